@@ -1,0 +1,19 @@
+const usual = Reading { signal: 60, current: 10_000, depth: 80, paint: 300 }
+
+fn change_to(after: Reading) -> Change { change_up_to([usual, after], 1, 1) }
+
+test "a jolt begins at a fall of 30%, a rise of 15% or a step of 25 cm" {
+  by_current = [7_000, 7_001, 11_499, 11_500].map(current => Reading { ..usual, current })
+  by_depth = [55, 56, 104, 105].map(depth => Reading { ..usual, depth })
+  expect by_current.map(after => change_to(after).is_jolt()) == [true, false, false, true]
+  expect by_depth.map(after => change_to(after).is_jolt()) == [true, false, false, true]
+}
+
+expect change_to(Reading { ..usual, current: 8_800 }).is_unsettled()
+expect not change_to(Reading { ..usual, current: 8_801 }).is_unsettled()
+
+test "neither a weak signal nor a bend in the paint is a clue" {
+  expect not change_to(Reading { ..usual, signal: 5, paint: 500 }).is_unsettled()
+}
+
+expect not jolts_at([usual], 0)
