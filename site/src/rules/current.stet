@@ -17,6 +17,9 @@ pub type Section = List<Conductor>
 
 // The slice at each meter of the street.
 pub fn sections(lines: Layout) -> List<Section> {
+  claim result.size == street_length + 1
+  claim every meter in 0..=street_length { is_slice(result[meter], lines, meter) }
+
   var currents = List<Microamps>.filled(lines.size, 0), found = List<Section>()
   currents[target] = transmitter_current
   for meter in 0..=street_length {
@@ -65,6 +68,8 @@ fn after_a_meter(current: Microamps) -> Microamps {
 }
 
 fn section_at(lines: Layout, currents: [Microamps], meter: Meter) -> Section {
+  claim is_slice(result, lines, meter)
+
   var section = List<Conductor>()
   for index, line in lines {
     spot = line.spot_at(meter) else continue
@@ -72,4 +77,10 @@ fn section_at(lines: Layout, currents: [Microamps], meter: Meter) -> Section {
   }
 
   section
+}
+
+pub spec fn is_slice(section: Section, lines: Layout, meter: Meter) -> Bool {
+  every found in section {
+    0 <= found.line < lines.size and lines[found.line].spot_at(meter) == found.spot
+  }
 }

@@ -1,8 +1,19 @@
 // Small layouts that several files' tests share.
-import ./layout { Across, Depth, Kind, Line, Link, waypoint }
+import ./layout { Across, Depth, Kind, Line, Link, Meter, Percent, Waypoint, waypoint }
+import ./survey { Survey }
 
 pub fn straight(kind: Kind, across: Across, depth: Depth, link: Link = :insulated) -> Line {
   Line { kind, route: [waypoint(0, across, depth), waypoint(60, across, depth)], link }
 }
 
 pub const plain_cable = straight(:cable, 300, 80)
+
+// A straight line beside `plain_cable`, which is joined to it at its first meter.
+pub fn tap(kind: Kind, from: Meter, to: Meter, depth: Depth, share: Percent) -> Line {
+  route: List<Waypoint> = [waypoint(from, 310, depth), waypoint(to, 310, depth)]
+  Line { kind, route, link: :joined(from, share) }
+}
+
+pub fn survey_with(others: List<Line>) -> Survey {
+  Survey.of_layout([plain_cable] + others) else panic("the sample is unfair")
+}

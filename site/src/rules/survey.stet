@@ -1,0 +1,90 @@
+// One walk down a street, worked out in full from its layout before any of it is shown.
+import ./clues { is_plain_to_see, jolts_at }
+import ./current { Conductor, Section, is_slice }
+import ./layout { Layout, Meter, street_length, target }
+import ./receiver { Reading, is_faithful, loudest, read_over }
+
+// Each list has an item for each meter.
+pub type Survey {
+  pub readonly lines: Layout,
+  pub readonly sections: List<Section>,
+  pub readonly followed: List<Conductor>,
+  pub readonly readings: List<Reading>,
+}
+  claim @sections.size == @followed.size == @readings.size == street_length + 1
+  // Each reading is of a line that really lies there.
+  claim every meter in 0..=street_length {
+    is_slice(@sections[meter], @lines, meter)
+      and @sections[meter].has(@followed[meter])
+      and is_faithful(@readings[meter], @followed[meter])
+  }
+  // The walk starts on the cable, and the readings jolt where it changes lines and nowhere else.
+  claim @followed[0].line == target
+  claim every meter in 1..=street_length {
+    (@followed[meter].line != @followed[meter - 1].line) == jolts_at(@readings, meter)
+  }
+
+// This is none for a layout that would be unfair to a trainee, such as one whose trap has no clue.
+pub fn Survey.of_layout(lines: Layout) -> Survey? {
+  claim if result is some(made) {
+    made.lines == lines and made.sections == current.sections(lines)
+  }
+
+  sections = current.sections(lines)
+  var standing = (try lines[target].spot_at(0)).across
+  var followed = List<Conductor>(), readings = List<Reading>()
+  for meter in 0..=street_length {
+    found = try loudest(sections[meter], standing)
+    standing = found.spot.across
+    followed.push(found)
+    readings.push(read_over(found, sections[meter], meter))
+  }
+
+  if followed[0].line != target { return none }
+  for meter in 1..=street_length {
+    changes_line = followed[meter].line != followed[meter - 1].line
+    if changes_line != jolts_at(readings, meter) { return none }
+  }
+
+  Survey { lines, sections, followed, readings }
+}
+
+// A stretch of paint that follows one wrong line. Both ends are part of it.
+pub data Trap { key from: Meter, to: Meter, line: Int }
+
+pub fn Trap.covers(self, meter: Int) -> Bool { @from <= meter <= @to }
+
+pub fn Survey.traps(self) -> List<Trap> {
+  // Every trap leaves a clue, at the very meter where it begins.
+  claim every trap in result {
+    trap.from > 0 and is_plain_to_see(@readings[trap.from - 1], @readings[trap.from])
+  }
+
+  var found = List<Trap>()
+  for meter in 1..=street_length {
+    line = @followed[meter].line
+    if line != target and line != @followed[meter - 1].line {
+      found.push(Trap { from: meter, to: @end_of_stretch(meter), line })
+    }
+  }
+
+  found
+}
+
+fn Survey.end_of_stretch(self, from: Meter) -> Meter {
+  for meter in from..street_length {
+    if @followed[meter + 1].line != @followed[from].line { return meter }
+  }
+
+  street_length
+}
+
+// A trainee who has seen no clue yet is never misled: her paint is within 5 cm of the cable.
+pub proof fn steady_readings_mean_good_paint(survey: Survey, meter: Meter) {
+  require every earlier in 1..=meter { not jolts_at(survey.readings, earlier) }
+  claim survey.followed[meter].line == target
+  claim survey.lines[target].spot_at(meter) is some(cable)
+    and (survey.readings[meter].paint - cable.across).abs() <= 5
+
+  if meter > 0 { steady_readings_mean_good_paint(survey, meter - 1) }
+}
