@@ -1,5 +1,6 @@
 // Small layouts that several files' tests share.
 import ./layout { Across, Depth, Kind, Line, Link, Meter, Percent, Waypoint, waypoint }
+import ./streets { Street }
 import ./survey { Survey }
 
 pub fn straight(kind: Kind, across: Across, depth: Depth, link: Link = :insulated) -> Line {
@@ -16,4 +17,8 @@ pub fn tap(kind: Kind, from: Meter, to: Meter, depth: Depth, share: Percent) -> 
 
 pub fn survey_with(others: List<Line>) -> Survey {
   Survey.of_layout([plain_cable] + others) else panic("the sample is unfair")
+}
+
+pub fn surveyed(street: Street) -> Survey {
+  Survey.of_layout(street.lines()) else panic("the street is unfair")
 }

@@ -1,9 +1,5 @@
 import ./clues { change_up_to }
-import ./survey { Survey }
-
-fn surveyed(street: Street) -> Survey {
-  Survey.of_layout(street.lines()) else panic("the street is unfair")
-}
+import ./samples { surveyed }
 
 fn traps_on(street: Street) -> List<Text> {
   surveyed(street)

@@ -1,0 +1,88 @@
+// How each flag is judged once the street is open.
+import ./clues { Change, change_up_to, look_back }
+import ./layout { Meter }
+import ./survey { Survey, Trap }
+
+// A flag is in time up to this many meters after the signal strays, while the clue is still within
+// `look_back`.
+pub const grace = look_back - 1
+
+pub type Verdict = caught(Trap) | late(Trap) | again(Trap) | fair_doubt | false_alarm
+
+pub fn Verdict.trap(self) -> Trap? {
+  match self {
+    :caught(trap) | :late(trap) | :again(trap) => trap
+    :fair_doubt | :false_alarm => none
+  }
+}
+
+pub data Mark { key meter: Meter, verdict: Verdict, evidence: Change }
+pub data Report { marks: List<Mark>, traps: List<Trap> }
+
+pub fn report_on(survey: Survey, flags: [Meter]) -> Report {
+  claim result.marks.size == flags.size
+
+  // Every flag gets a mark, whose evidence is readings that she had when she stood there.
+  claim every index, mark in result.marks {
+    mark.meter == flags[index] and was_in_hand(mark.evidence, survey, mark.meter)
+  }
+
+  traps = survey.traps()
+  var marks = List<Mark>()
+  for flag in flags { marks.push(mark_flag(survey, traps, marks, flag)) }
+
+  Report { marks, traps }
+}
+
+spec fn was_in_hand(evidence: Change, survey: Survey, flag: Meter) -> Bool {
+  evidence.from <= evidence.to == flag
+    and evidence.before == survey.readings[evidence.from]
+    and evidence.after == survey.readings[flag]
+}
+
+fn mark_flag(survey: Survey, traps: [Trap], earlier: [Mark], flag: Meter) -> Mark {
+  claim result.meter == flag and was_in_hand(result.evidence, survey, flag)
+
+  // She's never told that wrong paint was good, or that she found a trap where there are none.
+  claim if traps.any(trap => trap.covers(flag)) { result.verdict.trap() is not none }
+  claim if traps.is_empty() { result.verdict.trap() is none }
+
+  evidence = change_up_to(survey.readings, flag, look_back)
+  verdict: Verdict = match trap_meant(survey, traps, flag) {
+    some(trap) if is_flagged(trap, earlier) => :again(trap)
+    some(trap) if flag <= trap.from + grace => :caught(trap)
+    some(trap) => :late(trap)
+    none if evidence.is_unsettled() => :fair_doubt
+    none => :false_alarm
+  }
+
+  Mark { meter: flag, verdict, evidence }
+}
+
+fn trap_meant(survey: Survey, traps: [Trap], flag: Meter) -> Trap? {
+  if traps.first_where(trap => trap.covers(flag)) is some(trap) { return trap }
+  traps.first_where(trap => foresees(survey, flag, trap))
+}
+
+// An early flag counts if it's on the last good dot, or if the readings never settle from there on.
+fn foresees(survey: Survey, flag: Meter, trap: Trap) -> Bool {
+  if flag + 1 == trap.from { return true }
+  for meter in flag..trap.from {
+    if not change_up_to(survey.readings, meter, look_back).is_unsettled() { return false }
+  }
+
+  flag < trap.from
+}
+
+fn is_flagged(trap: Trap, marks: [Mark]) -> Bool { marks.any(mark => mark.verdict.trap() == trap) }
+
+pub fn Report.missed(self) -> List<Trap> { @traps.filter(trap => not is_flagged(trap, @marks)) }
+pub fn Report.caught(self) -> Int { @marks.count(mark => mark.verdict is :caught(_)) }
+pub fn Report.late(self) -> Int { @marks.count(mark => mark.verdict is :late(_)) }
+pub fn Report.false_alarms(self) -> Int { @marks.count(mark => mark.verdict is :false_alarm) }
+
+pub fn Report.stars(self) -> Int {
+  if @caught() == @traps.size and @false_alarms() == 0 { return 3 }
+  if @missed().is_empty() and @false_alarms() <= 1 { return 2 }
+  if @caught() + @late() > 0 { 1 } else { 0 }
+}

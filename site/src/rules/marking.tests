@@ -1,0 +1,50 @@
+import ./samples { surveyed }
+import ./streets { Street }
+
+fn verdicts(street: Street, flags: [Meter]) -> List<Verdict> {
+  report_on(surveyed(street), flags).marks.map(mark => mark.verdict)
+}
+
+fn stars(street: Street, flags: [Meter]) -> Int { report_on(surveyed(street), flags).stars() }
+
+test "a flag is in time from the last good dot to four meters into the trap" {
+  trap = Trap { from: 27, to: 60, line: 1 }
+  expect verdicts(:marigold, [25]) == [:false_alarm]
+  expect verdicts(:marigold, [26]) == [:caught(trap)]
+  expect verdicts(:marigold, [31]) == [:caught(trap)]
+  expect verdicts(:marigold, [32]) == [:late(trap)]
+  expect verdicts(:marigold, [0, 27, 28, 60])
+    == [:false_alarm, :caught(trap), :again(trap), :again(trap)]
+}
+
+test "a flag in the sag that leads up to a trap catches it" {
+  trap = Trap { from: 37, to: 60, line: 1 }
+  expect verdicts(:tangerine, [26, 29]) == [:false_alarm, :caught(trap)]
+}
+
+test "a service, or the signal's return to the cable, is a fair doubt for five meters" {
+  expect verdicts(:peppermint, [13, 14, 18, 19])
+    == [:false_alarm, :fair_doubt, :fair_doubt, :false_alarm]
+  expect verdicts(:plum, [40, 44, 45]) == [:fair_doubt, :fair_doubt, :false_alarm]
+}
+
+test "a trap without a flag is missed" {
+  expect report_on(surveyed(:carnival), [25]).missed() == [Trap { from: 45, to: 60, line: 3 }]
+}
+
+test "stars" {
+  expect stars(:carnival, [7, 16, 45]) == 3
+  expect stars(:carnival, [16, 55]) == 2 and stars(:carnival, [2, 16, 45]) == 2
+  expect stars(:carnival, [16]) == 1 and stars(:carnival, [2, 3, 16, 45]) == 1
+  expect stars(:carnival, []) == 0
+  expect stars(:bluebell, []) == 3 and stars(:bluebell, [9]) == 2 and stars(:bluebell, [9, 30]) == 0
+}
+
+test "flagging each jolt always earns three stars, and flagging everything never earns two" {
+  everywhere = List<Meter>.filled_by(61, meter => meter)
+  for street in Street.all {
+    readings = surveyed(street).readings
+    expect stars(street, everywhere.filter(meter => clues.jolts_at(readings, meter))) == 3
+    expect stars(street, everywhere) < 2
+  }
+}
