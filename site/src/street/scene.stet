@@ -1,0 +1,51 @@
+// The street, with the locator and her paint.
+import ../rules/walk { Sight }
+import ./plan { x_of, y_of }
+import ./scenery { Scenery }
+
+pub view Scene(sight: Sight, seed: Int) {
+  <svg
+    class="scene"
+    viewBox="0 0 {plan.width} {plan.height}"
+    role="img"
+    aria-label="The street, painted as far as {sight.position} m"
+  >
+    <Scenery seed={seed}/>
+    <Transmitter y={y_of(sight.readings[0].paint)}/>
+    for meter, reading in sight.readings key meter {
+      <circle class="paint" cx={x_of(meter)} cy={y_of(reading.paint)} r="4.6"/>
+    }
+    <g class="locator" style.translate="{x_of(sight.position)}px {y_of(sight.latest().paint)}px">
+      <Locator is_striding={sight.position % 2 == 1}/>
+    </g>
+  </svg>
+}
+
+view Transmitter(y: Int) {
+  <g transform="translate({x_of(0)} {y})" stroke="#2b2350" stroke-width="2" fill="none">
+    <path d="M-62 0q18 22 34 10t28 -10" stroke="#e5173f" stroke-width="3"/>
+    <path d="M-96 -16v-7h22v7"/>
+    <rect x="-108" y="-16" width="46" height="32" rx="6" fill="#ffd84d"/>
+    <path d="M-100 0q5 -16 10 0t10 0t10 0" stroke-linecap="round"/>
+  </g>
+}
+
+// The tip of her receiver is at the origin.
+view Locator(is_striding: Bool) {
+  <g stroke="#2b2350" stroke-width="1.5" stroke-linecap="round" stroke-linejoin="round">
+    <ellipse cx="-19" cy="-6" rx="16" ry="4" fill="#2b235030" stroke="none"/>
+    <path
+      d={if is_striding { "M-22 -28l-7 20M-17 -28l6 20" } else { "M-23 -28v20M-16 -28v20" }}
+      stroke-width="6"
+    />
+    <path d="M-27 -62q-9 2 -8 13" stroke="#5a3218" stroke-width="5" fill="none"/>
+    <rect x="-29" y="-51" width="19" height="26" rx="6" fill="#ff8a1e"/>
+    <path d="M-26 -33h13" stroke="#fffbe6" stroke-width="4"/>
+    <circle cx="-19" cy="-59" r="8.5" fill="#d99a6c"/>
+    <path d="M-14.5 -58h0" stroke-width="2.5"/>
+    <path d="M-29 -62a10 10 0 0 1 20 0h4z" fill="white"/>
+    <path d="M-18 -45l7 7h9" stroke="#5b3fd6" stroke-width="5" fill="none"/>
+    <path d="M-3 -36h6l-1 29h-4z" fill="#ffd84d"/>
+    <rect x="-6" y="-45" width="14" height="10" rx="3" fill="#ffd84d"/>
+  </g>
+}
