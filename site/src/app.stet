@@ -1,3 +1,4 @@
+import ./dashboard/instruments { Instruments }
 import ./rules/layout { street_length }
 import ./session
 import ./street/scene { Scene }
@@ -15,6 +16,7 @@ view Page() {
         value={Int(session.sight.position)}
         on.input={session.go_to(value)}
       />
+      <Instruments sight={session.sight}/>
     </section>
   </main>
 }

@@ -1,4 +1,5 @@
 import test_tabs { css, open_tab }
+import ./reading { attribute_of, dials, number_in, points_of }
 
 with test_tabs
 
@@ -9,6 +10,25 @@ test "there's a dot of paint for each meter walked, over the line that's followe
   expect tab.count(css(".paint")) == 21
 
   // The cable is 240 cm from the houses, which is at 198 in the picture.
-  y = (tab.attribute(css(".paint[cx='450']"), "cy") else "").to_int() else panic("no dot")
-  expect 196 <= y <= 200
+  expect 196.0 <= number_in(attribute_of(tab, ".paint[cx='450']", "cy")) <= 200.0
+}
+
+// The soil leaves 90 × 0.995²⁷ = 78.6 mA by the joint, and the branch takes 56% of it, or 44.0 mA.
+// Both lines are 80 cm down, so the signal is 78,600 / 80 / 15.
+test "the dials read the line that's followed" {
+  tab = open_tab("/")
+  tab.type("Position", "27")
+  [signal, current, depth] = dials(tab) else panic("there should be three dials")
+  expect signal == 65.0 and 43.5 <= current <= 44.5 and 78.0 <= depth <= 82.0
+  expect attribute_of(tab, ".gauge-signal .needle", "style").contains("117deg")
+}
+
+test "each chart plots its own readings, as far as she has come" {
+  tab = open_tab("/")
+  tab.type("Position", "27")
+  signal = points_of(tab, ".gauge-signal .trace")
+  expect signal.size == 28 and signal[0] == (0.0, 25.0) and signal[27] == (27.0, 35.0)
+  current = points_of(tab, ".gauge-current .trace")
+  expect 20.2 <= current[26].1 <= 21.8 and 55.5 <= current[27].1 <= 56.5
+  expect points_of(tab, ".gauge-depth .trace").all(point => 48.7 <= point.1 <= 51.3)
 }

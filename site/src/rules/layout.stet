@@ -6,7 +6,7 @@ pub const pavement_width = 600
 
 pub type Meter = Int where 0 <= it <= street_length
 pub type Across = Int where 0 <= it <= pavement_width
-pub type Depth = Int where 30 <= it <= 180
+pub type Depth = Int where 30 <= it <= 150
 pub type Percent = Int where 0 <= it <= 100
 
 // A place in a slice across the street. `across` is measured from the house fronts.

@@ -1,0 +1,31 @@
+.instruments { display: grid; gap: 8px; padding-bottom: 14px }
+
+.instrument {
+  display: grid;
+  grid-template-columns: var(--track-start) 1fr var(--track-end);
+  min-height: 88px;
+}
+
+.gauge-signal { --trace: #ffd84d }
+.gauge-current { --trace: #4fe3c1 }
+.gauge-depth { --trace: #c3a6ff }
+
+.dial { display: grid; justify-items: center; align-content: center }
+.dial svg { width: min(112px, 90%) }
+.dial p { font-size: 0.85rem; color: #cfc8ee; text-align: center }
+.figure { font-size: 1.05rem; color: var(--trace); font-variant-numeric: tabular-nums; white-space: nowrap }
+.arc { fill: none; stroke: #ffffff22; stroke-width: 8; stroke-linecap: round }
+.arc.lit { stroke: var(--trace); transition: stroke-dasharray 300ms }
+.tick { stroke: #ffffff77; stroke-width: 1.5 }
+.needle { fill: white; transition: rotate 350ms cubic-bezier(0.3, 1.5, 0.6, 1) }
+
+.chart { position: relative; background: #1c1738 }
+.chart svg { position: absolute; width: 100%; height: 100%; overflow: visible }
+.chart svg * { vector-effect: non-scaling-stroke }
+.chart small { position: absolute; right: 4px; font-size: 0.68rem; color: #b3aadb }
+.top { top: 0 }
+.bottom { bottom: 0 }
+.rule { stroke: #ffffff18 }
+.area { fill: var(--trace); opacity: 0.14 }
+.trace { fill: none; stroke: var(--trace); stroke-width: 2.5; stroke-linejoin: round }
+.pen { stroke: white; stroke-width: 8; stroke-linecap: round }

@@ -1,0 +1,21 @@
+// Helpers with which page tests read the page back.
+import test_tabs { BrowserTab, css }
+
+pub fn attribute_of(tab: BrowserTab, selector: Str, name: Str) -> Text {
+  tab.attribute(css(selector), name) else panic("there's no such attribute")
+}
+
+// The number that some text begins with.
+pub fn number_in(text: Str) -> F64 { text.cut(' ').0.to_float() else panic("that isn't a number") }
+
+// The dials' signal, current and depth.
+pub fn dials(tab: BrowserTab) -> List<F64> {
+  tab.texts(css(".figure")).map(text => number_in(text))
+}
+
+pub fn points_of(tab: BrowserTab, selector: Str) -> List<(F64, F64)> {
+  attribute_of(tab, selector, "points").split(' ').list().map(point => {
+    (x, y) = point.cut(',')
+    (number_in(x), number_in(y else ""))
+  })
+}
