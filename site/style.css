@@ -13,8 +13,6 @@
   --track-end: 3%;
 }
 
-body { background: #fff7e8; color: var(--ink) }
-
 @media (prefers-reduced-motion: reduce) {
   * { animation: none !important; transition: none !important }
 }

@@ -1,22 +1,23 @@
+import widgets/tooltips
+import ./dashboard/controls { Controls }
 import ./dashboard/instruments { Instruments }
-import ./rules/layout { street_length }
 import ./session
 import ./street/scene { Scene }
 
 view Page() {
-  <main class="light">
-    <header><h1>"Cable Trace Replay"</h1></header>
-    <section class="dashboard" aria-label="Replay">
-      <Scene sight={session.sight} seed={Int(session.street)}/>
-      <input
-        type="range"
-        aria-label="Position"
-        min="0"
-        max={street_length}
-        value={Int(session.sight.position)}
-        on.input={session.go_to(value)}
-      />
-      <Instruments sight={session.sight}/>
-    </section>
-  </main>
+  <div class="page light">
+    <main>
+      <header><h1>"Cable Trace Replay"</h1></header>
+      <Dashboard/>
+    </main>
+    <tooltips.Tooltips/>
+  </div>
+}
+
+view Dashboard() {
+  <section class="dashboard" aria-label="Dashboard">
+    <Scene sight={session.sight} seed={Int(session.street)}/>
+    <Controls/>
+    <Instruments sight={session.sight}/>
+  </section>
 }

@@ -1,0 +1,20 @@
+.timeline {
+  display: grid;
+  grid-template-columns: var(--track-start) 1fr var(--track-end);
+  align-items: center;
+  padding-top: 4px;
+}
+
+.position { text-align: center; color: #cfc8ee; font-variant-numeric: tabular-nums }
+.position b { color: white; font-size: 1.15rem }
+
+/* The slider overhangs by half its thumb, so that the thumb is under the locator. */
+input { width: calc(100% + 16px); max-width: none; margin-inline: -8px; --primary: #ffd84d }
+
+.buttons { display: flex; flex-wrap: wrap; gap: 6px; padding: 4px 3% 12px }
+button, select { height: 40px; border: 0; background-color: #463c7a; color: white }
+button:hover, select:hover { filter: brightness(1.15) }
+button:focus-visible, select:focus-visible { outline: 2px solid white; outline-offset: 1px }
+button.icon { width: 40px }
+select { width: auto }
+button.play { width: 7rem; background: #ffd84d; color: var(--ink); font-weight: 700 }

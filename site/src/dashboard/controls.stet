@@ -1,0 +1,48 @@
+// The slider and buttons that move the replay.
+import icons { Icon }
+import ../rules/layout { street_length }
+import ../session { Pace }
+
+pub view Controls() {
+  position = Int(session.sight.position)
+
+  <div class="timeline">
+    <p class="position"><b>"{position}"</b> " of {street_length} m"</p>
+    <input
+      type="range"
+      aria-label="Position"
+      aria-valuetext="{position} meters"
+      min="0"
+      max={street_length}
+      value={position}
+      on.input={session.go_to(value)}
+    />
+  </div>
+  <div class="buttons">
+    <PlayButton/>
+    <MoveButton label="Rewind to the start" to={0}><Icon name={icons.skip_back}/></MoveButton>
+    <MoveButton label="Back 1 m" to={position - 1}><Icon name={icons.chevron_left}/></MoveButton>
+    <MoveButton label="Forward 1 m" to={position + 1}>
+      <Icon name={icons.chevron_right}/>
+    </MoveButton>
+    <MoveButton label="Skip to the end" to={street_length}>
+      <Icon name={icons.skip_forward}/>
+    </MoveButton>
+    <select aria-label="Pace" value={session.pace} on.change={session.set_pace(value)}>
+      for pace in Pace.all { <option value={pace.name}>{pace.label}</option> }
+    </select>
+  </div>
+}
+
+view PlayButton() {
+  <button class="play" on.click={session.play_or_pause()}>
+    <Icon name={if session.is_playing { icons.pause } else { icons.play }}/>
+    if session.is_playing { "Pause" } else if session.is_at_end { "Replay" } else { "Play" }
+  </button>
+}
+
+view MoveButton(label: Str, to: Int, children: view()) {
+  <button class="icon" aria-label={label} data-tip={label} on.click={session.go_to(to)}>
+    children()
+  </button>
+}

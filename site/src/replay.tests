@@ -1,0 +1,57 @@
+import test_tabs { BrowserTab, css, open_tab, wait }
+import ./reading { attribute_of }
+
+with test_tabs
+
+// The figures, the traces and every dot of paint.
+fn moment(tab: BrowserTab) -> List<Text> {
+  traces =
+    ["signal", "current", "depth"].map(name => attribute_of(tab, ".gauge-{name} .trace", "points"))
+  paint = List.filled_by(
+    tab.count(css(".paint")),
+    meter => attribute_of(tab, ".paint[cx='{190 + 13 * meter}']", "cy"),
+  )
+  tab.texts(css(".figure")) + traces + paint
+}
+
+test "a moment looks the same by playing, skipping and rewinding" {
+  tab = open_tab("/")
+  tab.click("Play")
+  wait(18s + 100ms)
+  tab.click("Pause")
+  wait(5s)
+  expect tab.texts(css(".position")) == ["30 of 60 m"]
+  played = moment(tab)
+
+  tab.click("Skip to the end")
+  expect moment(tab) != played
+  tab.type("Position", "31")
+  tab.click("Back 1 m")
+  expect moment(tab) == played
+
+  tab.reload()
+  tab.type("Position", "29")
+  tab.click("Forward 1 m")
+  expect moment(tab) == played
+}
+
+test "the replay stops at the end, and can be played again" {
+  tab = open_tab("/")
+  tab.type("Pace", "Brisk")
+  tab.click("Play")
+  wait(19s)
+  expect tab.value("Position") == "60"
+  tab.click("Replay")
+  wait(1s)
+  expect tab.value("Position") == "3"
+}
+
+test "moving by hand pauses, and stays on the street" {
+  tab = open_tab("/")
+  tab.click("Play")
+  wait(2s)
+  tab.click("Rewind to the start")
+  tab.click("Back 1 m")
+  wait(2s)
+  expect tab.value("Position") == "0" and tab.is_visible("Play")
+}
