@@ -6,6 +6,7 @@
   --radius: 12px;
   --ink: #2b2350;
   --paint: #e5173f;
+  --flag: #d4148a;
   --font-heading: ui-rounded, "Trebuchet MS", system-ui, sans-serif;
 
   /* Meter 0 and the last meter are this far from the street picture's edges, as in plan.stet. */

@@ -1,6 +1,7 @@
 import widgets/tooltips
 import ./dashboard/controls { Controls }
 import ./dashboard/instruments { Instruments }
+import ./panel/briefing { Briefing }
 import ./session
 import ./street/scene { Scene }
 
@@ -9,6 +10,7 @@ view Page() {
     <main>
       <header><h1>"Cable Trace Replay"</h1></header>
       <Dashboard/>
+      <aside><Briefing/></aside>
     </main>
     <tooltips.Tooltips/>
   </div>

@@ -1,4 +1,4 @@
-// Helpers with which page tests read the page back.
+// Helpers with which page tests drive the page and read it back.
 import test_tabs { BrowserTab, css }
 
 pub fn attribute_of(tab: BrowserTab, selector: Str, name: Str) -> Text {
@@ -18,4 +18,11 @@ pub fn points_of(tab: BrowserTab, selector: Str) -> List<(F64, F64)> {
     (x, y) = point.cut(',')
     (number_in(x), number_in(y else ""))
   })
+}
+
+pub fn plant(tab: BrowserTab, meters: [Int]) {
+  for meter in meters {
+    tab.type("Position", "{meter}")
+    tab.click("Plant a flag")
+  }
 }

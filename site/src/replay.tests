@@ -1,5 +1,5 @@
 import test_tabs { BrowserTab, css, open_tab, wait }
-import ./reading { attribute_of }
+import ./reading { attribute_of, plant }
 
 with test_tabs
 
@@ -54,4 +54,29 @@ test "moving by hand pauses, and stays on the street" {
   tab.click("Back 1 m")
   wait(2s)
   expect tab.value("Position") == "0" and tab.is_visible("Play")
+}
+
+test "planting pauses, planting twice makes one flag, and rewinding keeps them all" {
+  tab = open_tab("/")
+  tab.type("Position", "28")
+  tab.click("Play")
+  wait(1300ms)
+  tab.double_click("Plant a flag")
+  wait(3s)
+  expect tab.value("Position") == "30"
+  tab.type("Position", "10")
+  tab.click("Plant a flag")
+  tab.click("Rewind to the start")
+  expect tab.texts(css(".flags li")) == ["Flag 1 at 10 m", "Flag 2 at 30 m"]
+  expect tab.texts(css(".flag[transform='translate(580 328)']")) == ["2"]
+  expect tab.count(css(".flag-line[d='M30 0v100']")) == 3
+}
+
+test "a flag in the list can be gone back to, or pulled" {
+  tab = open_tab("/")
+  plant(tab, [10, 30])
+  tab.click("Flag 1 at 10 m")
+  expect tab.value("Position") == "10"
+  tab.click("Pull the flag at 30 m")
+  expect tab.texts(css(".flags li")) == ["Flag 1 at 10 m"] and tab.count(css(".flag")) == 1
 }

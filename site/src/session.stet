@@ -1,5 +1,5 @@
 // The page's state, and the only code that changes it.
-import ./rules/layout { street_length }
+import ./rules/layout { Meter, street_length }
 import ./rules/streets { Street }
 import ./rules/survey { Survey }
 import ./rules/walk { Walk }
@@ -48,4 +48,9 @@ pub fn go_to(meter: Int) {
   @current_walk.apply(:go_to(meter))
 }
 
-pub fn move_by(meters: Int) { go_to(@current_walk.position + meters) }
+pub fn plant_flag() {
+  @is_playing = false
+  @current_walk.apply(:plant_flag)
+}
+
+pub fn pull_flag(meter: Meter) { @current_walk.apply(:pull_flag(meter)) }

@@ -18,3 +18,4 @@ button:focus-visible, select:focus-visible { outline: 2px solid white; outline-o
 button.icon { width: 40px }
 select { width: auto }
 button.play { width: 7rem; background: #ffd84d; color: var(--ink); font-weight: 700 }
+button.plant { margin-left: auto; padding-inline: 20px; background: var(--flag); font-weight: 700 }

@@ -29,3 +29,4 @@
 .area { fill: var(--trace); opacity: 0.14 }
 .trace { fill: none; stroke: var(--trace); stroke-width: 2.5; stroke-linejoin: round }
 .pen { stroke: white; stroke-width: 8; stroke-linecap: round }
+.flag-line { stroke: #ff7ac8; stroke-width: 2; stroke-dasharray: 4 3 }

@@ -56,6 +56,7 @@ view StripChart(gauge: Gauge, sight: Sight) {
     >
       for meter in 0..=street_length by 10 { <path class="rule" d="M{meter} 0v100"/> }
       for y in [25, 50, 75] { <path class="rule" d="M0 {y}h{street_length}"/> }
+      for meter in sight.flags { <path class="flag-line" d="M{meter} 0v100"/> }
       <polygon class="area" points="0,{zero} {points} {sight.position},{zero}"/>
       <polyline class="trace" points={points}/>
       <path class="pen" d="M{sight.position} {gauge.chart_y(sight.latest()).to_fixed(1)}h0.001"/>

@@ -4,3 +4,8 @@
 @keyframes spray { from { r: 0 } 70% { r: 6.5px } }
 
 .locator { transition: translate 300ms ease-out }
+
+.chalk { stroke: #f04fb0; stroke-width: 2; stroke-dasharray: 4 4 }
+.pennant { animation: plant 300ms ease-in }
+.pennant text { fill: white; font-size: 13px; font-weight: 700; text-anchor: middle }
+@keyframes plant { from { translate: 0 -40px; opacity: 0 } }

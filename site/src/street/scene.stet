@@ -12,6 +12,7 @@ pub view Scene(sight: Sight, seed: Int) {
   >
     <Scenery seed={seed}/>
     <Transmitter y={y_of(sight.readings[0].paint)}/>
+    for index, meter in sight.flags key meter { <Flag number={index + 1} meter={meter}/> }
     for meter, reading in sight.readings key meter {
       <circle class="paint" cx={x_of(meter)} cy={y_of(reading.paint)} r="4.6"/>
     }
@@ -19,6 +20,21 @@ pub view Scene(sight: Sight, seed: Int) {
       <Locator is_striding={sight.position % 2 == 1}/>
     </g>
   </svg>
+}
+
+// A flag stands on the curb, so that it has a place even when rewinding has taken back its paint.
+// The poles are of two heights, so that neighbors don't hide each other.
+view Flag(number: Int, meter: Int) {
+  top = if number % 2 == 1 { -38 } else { -60 }
+
+  <g class="flag" transform="translate({x_of(meter)} {plan.curb})">
+    <path class="chalk" d="M0 0V{plan.house_fronts - plan.curb}"/>
+    <g class="pennant">
+      <path d="M0 {top}h28l-5 10l5 10h-28z" fill="var(--flag)" stroke="white" stroke-width="1.5"/>
+      <rect x="-1.5" y={top - 2} width="3" height={8 - top} rx="1.5" fill="white" stroke="#2b2350"/>
+      <text x="12" y={top + 15}>"{number}"</text>
+    </g>
+  </g>
 }
 
 view Transmitter(y: Int) {

@@ -1,0 +1,12 @@
+h2 { font-size: 1.2rem; font-weight: 800 }
+h3 { font-size: 1rem; margin-bottom: 4px }
+ul { display: grid; gap: 6px; margin: 0; padding: 0; list-style: none }
+li { margin: 0 }
+
+.tips li { padding: 8px 12px; border-radius: 10px; font-size: 0.85rem }
+.current { background: #d3f8ef }
+.depth { background: #ebe1ff }
+.signal { background: #fff3c2 }
+
+.flags { flex: 1; outline: none }
+.flags li { display: flex; justify-content: space-between; border-radius: 10px; background: #ffe3f3 }
