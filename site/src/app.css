@@ -1,7 +1,21 @@
 .page { min-height: 100dvh; background: #fff3dc; color: var(--ink) }
-main { display: grid; grid-template-columns: minmax(0, 1fr) 330px; gap: 12px; max-width: 1560px; margin: auto; padding: 12px 16px }
-header { grid-column: 1 / -1; display: flex; align-items: center; gap: 4px 20px }
+main { max-width: 1560px; margin: auto; padding: 10px 16px }
+.outing { display: grid; grid-template-columns: minmax(0, 1fr) 330px; gap: 12px; margin: 8px 0 0; padding: 0 }
+
+header { display: flex; align-items: center; gap: 4px 20px }
 h1 { font-size: 1.35rem; font-weight: 800; white-space: nowrap }
+header :global([role="tablist"]) { flex: 1; gap: 2px; min-width: 0; border: 0; box-shadow: none }
+
+header :global([role="tab"]) {
+  min-height: 34px;
+  padding: 0 10px;
+  border: 0;
+  border-radius: 17px;
+  box-shadow: none;
+  font-size: 0.8rem;
+}
+
+header :global([role="tab"][aria-selected="true"]) { background: var(--ink); color: white }
 
 .dashboard { overflow: hidden; border-radius: 18px; background: var(--ink); box-shadow: 0 6px 24px #2b235033 }
 

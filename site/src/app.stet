@@ -1,3 +1,4 @@
+import widgets/tabs
 import widgets/tooltips
 import ./dashboard/controls { Controls }
 import ./dashboard/instruments { Instruments }
@@ -8,17 +9,34 @@ import ./street/scene { Scene }
 view Page() {
   <div class="page light">
     <main>
-      <header><h1>"Cable Trace Replay"</h1></header>
-      <Dashboard/>
-      <aside><Briefing/></aside>
+      <Header/>
+      <tabs.Panel id="streets" class="outing">
+        <Dashboard key={session.chosen}/>
+        <aside><Briefing/></aside>
+      </tabs.Panel>
     </main>
     <tooltips.Tooltips/>
   </div>
 }
 
+view Header() {
+  <header>
+    <h1>"Cable Trace Replay"</h1>
+    <tabs.Tabs
+      id="streets"
+      aria-label="Streets"
+      items={List<Int>.filled_by(session.titles.size, index => index)}
+      selected={session.chosen}
+      on.select={session.choose(value)}
+    >
+      view label(index) { {session.titles[index]} }
+    </tabs.Tabs>
+  </header>
+}
+
 view Dashboard() {
   <section class="dashboard" aria-label="Dashboard">
-    <Scene sight={session.sight} seed={Int(session.street)}/>
+    <Scene sight={session.sight} seed={session.chosen}/>
     <Controls/>
     <Instruments sight={session.sight}/>
   </section>

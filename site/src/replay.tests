@@ -80,3 +80,14 @@ test "a flag in the list can be gone back to, or pulled" {
   tab.click("Pull the flag at 30 m")
   expect tab.texts(css(".flags li")) == ["Flag 1 at 10 m"] and tab.count(css(".flag")) == 1
 }
+
+test "each street keeps its own place and flags, and changing streets pauses" {
+  tab = open_tab("/")
+  plant(tab, [10])
+  tab.click("Play")
+  tab.click("Plum Parade")
+  wait(3s)
+  expect tab.value("Position") == "0" and tab.count(css(".flag")) == 0
+  tab.click("Marigold Lane")
+  expect tab.value("Position") == "10" and tab.texts(css(".flags li")) == ["Flag 1 at 10 m"]
+}

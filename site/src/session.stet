@@ -2,7 +2,7 @@
 import ./rules/layout { Meter, street_length }
 import ./rules/streets { Street }
 import ./rules/survey { Survey }
-import ./rules/walk { Walk }
+import ./rules/walk { Step, Walk }
 
 pub table Pace | label: Str | step_time: Duration {
   slow         | "Slow"     | 1200ms
@@ -10,16 +10,28 @@ pub table Pace | label: Str | step_time: Duration {
   brisk        | "Brisk"    | 300ms
 }
 
-pub var street = Street.marigold
+data Outing { title: Text, walk: Walk }
+
+// Each street keeps its own walk, so a look at another loses nothing.
+var outings = Street.all.map(outing_on)
+pub var chosen = 0
 pub var pace = Pace.steady
 pub var is_playing = false
-var current_walk = fresh_walk(:marigold)
 
-pub live sight = @current_walk.sight()
-pub live is_at_end = @current_walk.position == street_length
+pub live titles = @outings.map(outing => outing.title)
+pub live sight = @outings[@chosen].walk.sight()
+pub live is_at_end = @sight.position == street_length
 
-fn fresh_walk(chosen: Street) -> Walk {
-  Walk(Survey.of_layout(chosen.lines()) else panic("the street is unfair"))
+fn outing_on(street: Street) -> Outing {
+  surveyed = Survey.of_layout(street.lines()) else panic("the street is unfair")
+  Outing { title: street.title, walk: Walk(surveyed) }
+}
+
+fn apply(step: Step) { @outings[@chosen].walk.apply(step) }
+
+pub fn choose(index: Int) {
+  @is_playing = false
+  @chosen = index
 }
 
 // The clock decides only when she steps, and never what she reads.
@@ -29,7 +41,7 @@ task play {
 
   while not @is_at_end {
     await sleep(@pace.step_time)
-    @current_walk.apply(:go_to(@current_walk.position + 1))
+    apply(:go_to(@sight.position + 1))
   }
 
   @is_playing = false
@@ -40,17 +52,17 @@ pub fn play_or_pause() {
   @is_playing = not @is_playing
 }
 
-pub fn set_pace(chosen: Pace) { @pace = chosen }
+pub fn set_pace(wanted: Pace) { @pace = wanted }
 
 // Moving by hand pauses the replay, so that the moment that she picked stays on the screen.
 pub fn go_to(meter: Int) {
   @is_playing = false
-  @current_walk.apply(:go_to(meter))
+  apply(:go_to(meter))
 }
 
 pub fn plant_flag() {
   @is_playing = false
-  @current_walk.apply(:plant_flag)
+  apply(:plant_flag)
 }
 
-pub fn pull_flag(meter: Meter) { @current_walk.apply(:pull_flag(meter)) }
+pub fn pull_flag(meter: Meter) { apply(:pull_flag(meter)) }
