@@ -14,6 +14,17 @@
   --track-end: 3%;
 }
 
+/* Where the trade has a color for a kind of line, these follow it. */
+.kind-cable { --line: #ff5468 }
+.kind-branch { --line: #c3a6ff }
+.kind-service { --line: #ffb0c8 }
+.kind-gas { --line: #ffd84d }
+.kind-water { --line: #4db5ff }
+.kind-telecom { --line: #ffa03a }
+.kind-drain { --line: #63d47f }
+
+h1, h2, h3, p { margin: 0 }
+
 @media (prefers-reduced-motion: reduce) {
   * { animation: none !important; transition: none !important }
 }

@@ -3,6 +3,7 @@ import widgets/tooltips
 import ./dashboard/controls { Controls }
 import ./dashboard/instruments { Instruments }
 import ./panel/briefing { Briefing }
+import ./panel/debrief { Debrief }
 import ./session
 import ./street/scene { Scene }
 
@@ -12,7 +13,9 @@ view Page() {
       <Header/>
       <tabs.Panel id="streets" class="outing">
         <Dashboard key={session.chosen}/>
-        <aside><Briefing/></aside>
+        <aside>
+          if session.is_revealed { <Debrief/> } else { <Briefing/> }
+        </aside>
       </tabs.Panel>
     </main>
     <tooltips.Tooltips/>
@@ -35,9 +38,9 @@ view Header() {
 }
 
 view Dashboard() {
-  <section class="dashboard" aria-label="Dashboard">
-    <Scene sight={session.sight} seed={session.chosen}/>
+  <section class="dashboard dark" aria-label="Dashboard">
+    <Scene sight={session.sight} answer={session.answer} seed={session.chosen}/>
     <Controls/>
-    <Instruments sight={session.sight}/>
+    <Instruments sight={session.sight} traps={session.answer?.traps() else []}/>
   </section>
 }

@@ -26,3 +26,8 @@ pub fn plant(tab: BrowserTab, meters: [Int]) {
     tab.click("Plant a flag")
   }
 }
+
+pub fn peel_back(tab: BrowserTab) {
+  tab.click("Skip to the end")
+  tab.click("Peel back the street")
+}

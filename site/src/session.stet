@@ -20,6 +20,8 @@ pub var is_playing = false
 
 pub live titles = @outings.map(outing => outing.title)
 pub live sight = @outings[@chosen].walk.sight()
+pub live answer = @outings[@chosen].walk.answer()
+pub live is_revealed = @answer is not none
 pub live is_at_end = @sight.position == street_length
 
 fn outing_on(street: Street) -> Outing {
@@ -66,3 +68,10 @@ pub fn plant_flag() {
 }
 
 pub fn pull_flag(meter: Meter) { apply(:pull_flag(meter)) }
+
+pub fn peel_back() { apply(:peel_back) }
+
+pub fn start_over() {
+  @is_playing = false
+  @outings[@chosen].walk.start_over()
+}

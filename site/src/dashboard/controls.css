@@ -9,7 +9,7 @@
 .position b { color: white; font-size: 1.15rem }
 
 /* The slider overhangs by half its thumb, so that the thumb is under the locator. */
-input { width: calc(100% + 16px); max-width: none; margin-inline: -8px; --primary: #ffd84d }
+input { width: calc(100% + 16px); max-width: none; margin-inline: -8px; accent-color: #ffd84d }
 
 .buttons { display: flex; flex-wrap: wrap; gap: 6px; padding: 4px 3% 12px }
 button, select { height: 40px; border: 0; background-color: #463c7a; color: white }

@@ -31,7 +31,7 @@ pub view Controls() {
     <select aria-label="Pace" value={session.pace} on.change={session.set_pace(value)}>
       for pace in Pace.all { <option value={pace.name}>{pace.label}</option> }
     </select>
-    <button class="plant" on.click={session.plant_flag()}>
+    <button class="plant" disabled={session.is_revealed} on.click={session.plant_flag()}>
       <Icon name={icons.flag}/>"Plant a flag"
     </button>
   </div>

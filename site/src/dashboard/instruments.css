@@ -22,7 +22,7 @@
 .chart { position: relative; background: #1c1738 }
 .chart svg { position: absolute; width: 100%; height: 100%; overflow: visible }
 .chart svg * { vector-effect: non-scaling-stroke }
-.chart small { position: absolute; right: 4px; font-size: 0.68rem; color: #b3aadb }
+.chart small { position: absolute; left: calc(100% + 4px); font-size: 0.68rem; color: #b3aadb }
 .top { top: 0 }
 .bottom { bottom: 0 }
 .rule { stroke: #ffffff18 }
@@ -30,3 +30,4 @@
 .trace { fill: none; stroke: var(--trace); stroke-width: 2.5; stroke-linejoin: round }
 .pen { stroke: white; stroke-width: 8; stroke-linecap: round }
 .flag-line { stroke: #ff7ac8; stroke-width: 2; stroke-dasharray: 4 3 }
+.trap { fill: #ff9d5c2e }

@@ -2,14 +2,16 @@
 import ../rules/gauges { Gauge }
 import ../rules/layout { street_length }
 import ../rules/receiver { Reading }
+import ../rules/survey { Trap }
 import ../rules/walk { Sight }
 
-pub view Instruments(sight: Sight) {
+// `traps` is empty until the reveal.
+pub view Instruments(sight: Sight, traps: List<Trap>) {
   <div class="instruments">
     for gauge in Gauge.all {
       <div class="instrument gauge-{gauge.name}">
         <Dial gauge={gauge} reading={sight.latest()}/>
-        <StripChart gauge={gauge} sight={sight}/>
+        <StripChart gauge={gauge} sight={sight} traps={traps}/>
       </div>
     }
   </div>
@@ -43,7 +45,7 @@ fn points_of(gauge: Gauge, readings: [Reading]) -> Text {
     .join(" ")
 }
 
-view StripChart(gauge: Gauge, sight: Sight) {
+view StripChart(gauge: Gauge, sight: Sight, traps: List<Trap>) {
   points = points_of(gauge, sight.readings)
   zero = if gauge == :depth { 0 } else { 100 }
 
@@ -56,6 +58,9 @@ view StripChart(gauge: Gauge, sight: Sight) {
     >
       for meter in 0..=street_length by 10 { <path class="rule" d="M{meter} 0v100"/> }
       for y in [25, 50, 75] { <path class="rule" d="M0 {y}h{street_length}"/> }
+      for trap in traps {
+        <rect class="trap" x={trap.from} width={trap.to - trap.from} height="100"/>
+      }
       for meter in sight.flags { <path class="flag-line" d="M{meter} 0v100"/> }
       <polygon class="area" points="0,{zero} {points} {sight.position},{zero}"/>
       <polyline class="trace" points={points}/>

@@ -10,3 +10,8 @@ li { margin: 0 }
 
 .flags { flex: 1; outline: none }
 .flags li { display: flex; justify-content: space-between; border-radius: 10px; background: #ffe3f3 }
+
+footer { position: sticky; bottom: -18px; display: grid; gap: 6px; margin-bottom: -18px; padding: 8px 0 18px; background: white; text-align: center }
+footer button { height: 46px; font-size: 1rem; font-weight: 700 }
+footer button:enabled { animation: beckon 900ms 3 }
+@keyframes beckon { from { box-shadow: 0 0 0 0 #5b3fd688 } to { box-shadow: 0 0 0 14px #5b3fd600 } }

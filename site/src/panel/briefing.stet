@@ -20,6 +20,18 @@ pub view Briefing() {
     <li class="signal"><b>"Signal"</b> " proves nothing. The wrong pipe can be the strong one."</li>
   </ul>
   <FlagList/>
+  <footer>
+    <small role="status">
+      if session.is_at_end {
+        "That's the end. Rewind to check your flags, or dig in."
+      } else {
+        "The street opens at the end of the walk."
+      }
+    </small>
+    <button class="primary" disabled={not session.is_at_end} on.click={session.peel_back()}>
+      <Icon name={icons.shovel}/>"Peel back the street"
+    </button>
+  </footer>
 }
 
 view FlagList() {

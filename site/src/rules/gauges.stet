@@ -4,8 +4,8 @@ import ./receiver { Reading }
 
 pub table Gauge | label: Str | full_scale: Int | top_label: Str | bottom_label: Str {
   signal        | "Signal"   | 100             | "100"          | "0"
-  current       | "Current"  | 100_000         | "100 mA"       | "0"
-  depth         | "Depth"    | 160             | "0"            | "160 cm"
+  current       | "Current"  | 100_000         | "100"          | "0"
+  depth         | "Depth"    | 160             | "0"            | "160"
 }
 
 pub fn Gauge.value(self, reading: Reading) -> Int {

@@ -1,9 +1,11 @@
 // The street, with the locator and her paint.
+import ../rules/survey { Survey }
 import ../rules/walk { Sight }
 import ./plan { x_of, y_of }
-import ./scenery { Scenery }
+import ./scenery { Road, Scenery }
+import ./underground { Underground }
 
-pub view Scene(sight: Sight, seed: Int) {
+pub view Scene(sight: Sight, answer: Survey?, seed: Int) {
   <svg
     class="scene"
     viewBox="0 0 {plan.width} {plan.height}"
@@ -11,6 +13,8 @@ pub view Scene(sight: Sight, seed: Int) {
     aria-label="The street, painted as far as {sight.position} m"
   >
     <Scenery seed={seed}/>
+    if answer is some(opened) { <Underground survey={opened}/> }
+    <Road/>
     <Transmitter y={y_of(sight.readings[0].paint)}/>
     for index, meter in sight.flags key meter { <Flag number={index + 1} meter={meter}/> }
     for meter, reading in sight.readings key meter {

@@ -30,7 +30,6 @@ pub view Scenery(seed: Int) {
     </g>
   }
   <Pavement seed={seed}/>
-  <Road/>
 }
 
 view House(hue: Int, height: Int, is_shop: Bool) {
@@ -105,7 +104,7 @@ view Pavement(seed: Int) {
   }
 }
 
-view Road() {
+pub view Road() {
   <g transform="translate(0 {plan.curb})">
     <rect width={plan.width} height={plan.height - plan.curb} fill="#4a4670"/>
     <rect width={plan.width} height="9" fill="#e6e1f2"/>

@@ -1,0 +1,45 @@
+import test_tabs { css, open_tab }
+import ./reading { attribute_of, peel_back, plant, points_of }
+import ./rules/streets { Street }
+
+with test_tabs
+
+const buried = css(".underground, .route, .joint, .line-name, .trap")
+
+test "nothing buried is in the page before the reveal, and every street is briefed alike" {
+  tab = open_tab("/")
+  tab.click("Skip to the end")
+  briefing = tab.texts(css("aside"))
+  for street in Street.all {
+    tab.click(street.title)
+    tab.type("Position", "59")
+    expect tab.is_disabled("Peel back the street")
+    tab.click("Forward 1 m")
+    expect tab.count(buried) == 0 and tab.texts(css("aside")) == briefing
+    tab.click("Peel back the street")
+    expect tab.count(buried) > 0
+  }
+}
+
+test "the reveal draws the real routes, and shades the wrong paint" {
+  tab = open_tab("/")
+  peel_back(tab)
+  expect tab.texts(css(".line-name")) == ["target cable", "branch cable"]
+
+  // The cable ends 490 cm from the houses, and the branch begins at 27 m, 240 cm from them.
+  expect points_of(tab, ".kind-cable .core").last() == (970.0, 288.0)
+  expect points_of(tab, ".kind-branch .core").first() == (541.0, 198.0)
+  expect attribute_of(tab, ".wrong-stretch", "x") == "541"
+  expect tab.count(css(".trap[x='27'][width='33']")) == 3
+}
+
+test "flags are fixed after the reveal, and walking it again clears them and covers the street" {
+  tab = open_tab("/")
+  plant(tab, [27])
+  peel_back(tab)
+  tab.click("Rewind to the start")
+  expect tab.is_disabled("Plant a flag") and tab.count(css(".flag")) == 1
+  tab.click("Play")
+  tab.click("Walk it again")
+  expect tab.count(buried) == 0 and tab.count(css(".flag")) == 0 and tab.is_visible("Play")
+}

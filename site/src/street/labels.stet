@@ -1,0 +1,37 @@
+// Finds a clear place for each buried line's name.
+import ../rules/layout { Meter, pavement_width, street_length }
+import ../rules/survey { Survey }
+
+// A label is this many centimeters to one side of its line, and reaches this many meters each way.
+const offset = 58
+const reach = 4
+
+pub data Place { meter: Meter, across: Int }
+
+pub fn place_for(survey: Survey, line: Int) -> Place? {
+  var places = List<Place>()
+  for meter in reach..=street_length - reach {
+    spot = survey.lines[line].spot_at(meter) else continue
+    for across in [spot.across + offset, spot.across - offset] {
+      if offset / 2 <= across <= pavement_width - offset / 2 {
+        places.push(Place { meter, across })
+      }
+    }
+  }
+
+  places.max_by(place => room_at(survey, line, place))
+}
+
+// Keeping off every line comes first, and then being far from the lines that it doesn't name.
+fn room_at(survey: Survey, line: Int, place: Place) -> (Int, Int) {
+  var to_any = offset * 4 / 5, to_others = pavement_width
+  for meter in place.meter - reach..=place.meter + reach {
+    for conductor in survey.sections[meter] {
+      gap = (conductor.spot.across - place.across).abs()
+      to_any = min(to_any, gap)
+      if conductor.line != line { to_others = min(to_others, gap) }
+    }
+  }
+
+  (to_any, to_others)
+}
