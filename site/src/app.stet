@@ -13,8 +13,8 @@ view Page() {
       <Header/>
       <tabs.Panel id="streets" class="outing">
         <Dashboard key={session.chosen}/>
-        <aside>
-          if session.is_revealed { <Debrief/> } else { <Briefing/> }
+        <aside key={(session.chosen, session.is_revealed)}>
+          if session.answer is some(opened) { <Debrief survey={opened}/> } else { <Briefing/> }
         </aside>
       </tabs.Panel>
     </main>

@@ -69,7 +69,10 @@ pub fn plant_flag() {
 
 pub fn pull_flag(meter: Meter) { apply(:pull_flag(meter)) }
 
-pub fn peel_back() { apply(:peel_back) }
+pub fn peel_back() {
+  apply(:peel_back)
+  Window.focus("debrief")
+}
 
 pub fn start_over() {
   @is_playing = false

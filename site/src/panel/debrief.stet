@@ -1,6 +1,52 @@
 // The side panel after the reveal.
+import ../rules/explain { Note, notes_on, summary }
+import ../rules/gauges { Gauge }
+import ../rules/marking { report_on }
+import ../rules/survey { Survey }
 import ../session
 
-pub view Debrief() {
-  <button on.click={session.start_over()}>"Walk it again"</button>
+table praise(stars: Int) -> Str {
+  3    => "Spot on!"
+  2    => "Nearly there"
+  else => "Worth another walk"
+}
+
+pub view Debrief(survey: Survey) {
+  live report = report_on(survey, session.sight.flags)
+  live stars = @report.stars()
+
+  <header tabindex="-1" id="debrief">
+    <h2>{praise(@stars)}</h2>
+    <span class="stars" role="img" aria-label="{@stars} of 3 stars">
+      {"★".repeat(@stars)}{"☆".repeat(3 - @stars)}
+    </span>
+    <p class="summary">{summary(@report)}</p>
+    <button class="small" on.click={session.start_over()}>"Walk it again"</button>
+  </header>
+  <ol>
+    for index, note in notes_on(survey, @report) key index { <NoteCard note={note}/> }
+  </ol>
+}
+
+view NoteCard(note: Note) {
+  <li class="note tone-{note.tone.name}" class.here={session.sight.position == note.meter}>
+    <div class="heading">
+      <h3>
+        if note.flag is some(number) { "Flag {number}: {note.title}" } else { {note.title} }
+      </h3>
+      <button class="small" on.click={session.go_to(note.meter)}>"Go to {note.meter} m"</button>
+    </div>
+    <p class="seen">{note.seen}</p>
+    <dl>
+      for gauge in Gauge.all {
+        <div>
+          <dt>{gauge.label}</dt>
+          <dd>
+            "{gauge.figure(note.evidence.before)} " <b>"→ {gauge.figure(note.evidence.after)}"</b>
+          </dd>
+        </div>
+      }
+    </dl>
+    <p class="buried">{note.buried}</p>
+  </li>
 }

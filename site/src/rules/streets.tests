@@ -1,4 +1,5 @@
 import ./clues { change_up_to }
+import ./explain { widest_miss }
 import ./samples { surveyed }
 
 fn traps_on(street: Street) -> List<Text> {
@@ -17,15 +18,7 @@ expect traps_on(:carnival) == ["branch 16-30", "water 45-60"]
 test "every street is fair, and each trap leads the paint over a meter from the cable" {
   for street in Street.all {
     walked = surveyed(street)
-    for trap in walked.traps() {
-      var widest = 0
-      for meter in trap.from..=trap.to {
-        widest =
-          max(widest, (walked.readings[meter].paint - walked.sections[meter][0].spot.across).abs())
-      }
-
-      expect widest > 100
-    }
+    for trap in walked.traps() { expect widest_miss(walked, trap) > 100 }
   }
 }
 

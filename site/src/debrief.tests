@@ -1,0 +1,57 @@
+import test_tabs { css, open_tab }
+import ./reading { peel_back, plant }
+
+with test_tabs
+
+test "each flag and each missed trap gets a note, in order down the street" {
+  tab = open_tab("/")
+  tab.click("Carnival Street")
+  plant(tab, [25, 3, 8, 28])
+  peel_back(tab)
+  expect tab.texts(css(".note h3")) == [
+    "Flag 1: False alarm",
+    "Flag 2: Fair doubt",
+    "Flag 3: Right, but late",
+    "Flag 4: Already called",
+    "Missed trap",
+  ]
+  expect tab.texts(css(".summary"))
+    == ["0 of 2 traps caught in time, 1 flagged late. 1 false alarm."]
+  expect tab.texts(css(".stars")) == ["★☆☆"] and tab.is_focused(css("#debrief"))
+  tab.click("Go to 45 m")
+  expect tab.value("Position") == "45" and tab.texts(css(".here h3")) == ["Missed trap"]
+}
+
+test "a note quotes the figures that were on the dials" {
+  tab = open_tab("/")
+  tab.type("Position", "24")
+  before = tab.texts(css(".figure"))
+  plant(tab, [29])
+  after = tab.texts(css(".figure"))
+  peel_back(tab)
+  expect tab.texts(css(".note dd")) == [0, 1, 2].map(index => "{before[index]} → {after[index]}")
+
+  // At the end the cable is 490 cm from the houses, and the branch 215.
+  expect tab.texts(css(".buried")) == [
+    "You stopped 2 m after the signal strayed. "
+      + "A joint at 27 m passed 56% of the cable's current to a branch cable. "
+      + "The paint followed that from 27 to 60 m, and was up to 2.8 m off.",
+  ]
+  expect tab.texts(css(".summary")) == ["1 of 1 trap caught in time. 0 false alarms."]
+}
+
+test "the trouble-free walk is best left without a flag" {
+  tab = open_tab("/")
+  tab.click("Bluebell Walk")
+  peel_back(tab)
+  expect tab.texts(css(".stars")) == ["★★★"] and tab.count(css(".note")) == 0
+  expect tab.has_text(css(".summary"), "A trouble-free walk")
+}
+
+test "a double click on the reveal doesn't land on the button that clears her flags" {
+  tab = open_tab("/")
+  plant(tab, [27])
+  tab.click("Skip to the end")
+  tab.double_click("Peel back the street")
+  expect tab.texts(css(".note h3")) == ["Flag 1: Good call"]
+}

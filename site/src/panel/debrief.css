@@ -1,0 +1,29 @@
+header { display: grid; grid-template-columns: 1fr auto; gap: 0 8px; align-items: center; outline: none }
+h2 { font-size: 1.1rem; font-weight: 800 }
+h3 { font-size: 0.9rem; color: var(--tone) }
+.stars { font-size: 1.5rem; color: #e89b00; text-align: right }
+
+ol { display: grid; align-content: start; flex: 1; gap: 10px; margin: 0; padding: 0; list-style: none }
+
+.tone-good { --tone: #12733a }
+.tone-fair { --tone: #8a5a00 }
+.tone-poor { --tone: #b81f3d }
+
+.note {
+  display: grid;
+  gap: 6px;
+  margin: 0;
+  padding: 10px 12px;
+  border-radius: 12px;
+  background: color-mix(in srgb, var(--tone) 9%, white);
+  font-size: 0.82rem;
+}
+
+.note.here { box-shadow: inset 0 0 0 2px var(--tone) }
+.heading { display: flex; align-items: center; justify-content: space-between; gap: 6px }
+.heading button { background: white; white-space: nowrap }
+
+dl { display: grid; grid-template-columns: auto auto auto; gap: 4px; margin: 0; font-size: 0.75rem }
+dl div { display: block; padding: 4px 8px; border-radius: 8px; background: white }
+dd { margin: 0 }
+dd b { display: block }

@@ -1,0 +1,179 @@
+// Puts a report into words: what the readings said at each flag, and what was really there.
+import ./clues { Change, change_up_to, sag_percent }
+import ./current { share_taken }
+import ./layout { Meter, target }
+import ./marking { Mark, Report }
+import ./survey { Survey, Trap }
+
+pub type Tone = good | fair | poor
+
+// `flag` is the flag's number, or none for a trap that she missed.
+pub data Note {
+  meter: Meter,
+  flag: Int?,
+  title: Text,
+  tone: Tone,
+  evidence: Change,
+  seen: Text,
+  buried: Text,
+}
+
+// A note for each flag and each missed trap, in order down the street.
+pub fn notes_on(survey: Survey, report: Report) -> List<Note> {
+  var notes = report.missed().map(trap => note_on_miss(survey, trap))
+  for index, mark in report.marks { notes.push(note_on_flag(survey, mark, index + 1)) }
+
+  notes.sorted_by(note => note.meter)
+}
+
+pub fn summary(report: Report) -> Text {
+  alarms = report.false_alarms().with_noun("false alarm", "false alarms")
+  if report.traps.is_empty() {
+    return "A trouble-free walk: the paint never left the cable. {alarms}."
+  }
+
+  late = if report.late() > 0 { ", {report.late()} flagged late" } else { "" }
+  "{report.caught()} of {report.traps.size.with_noun("trap", "traps")} caught in time{late}. {alarms}."
+}
+
+fn note_on_miss(survey: Survey, trap: Trap) -> Note {
+  evidence = change_up_to(survey.readings, trap.from, 1)
+  Note {
+    meter: trap.from,
+    flag: none,
+    title: "Missed trap",
+    tone: :poor,
+    evidence,
+    seen: describe(evidence),
+    buried: story_of(survey, trap),
+  }
+}
+
+fn note_on_flag(survey: Survey, mark: Mark, flag: Int) -> Note {
+  (title, tone, buried) = match mark.verdict {
+    :caught(trap) => ("Good call", Tone.good, "{timing(mark.meter, trap)} {story_of(survey, trap)}")
+    :late(trap) =>
+      ("Right, but late", Tone.fair, "{timing(mark.meter, trap)} {story_of(survey, trap)}")
+    :again(trap) => (
+      "Already called",
+      Tone.fair,
+      "An earlier flag marks the same {survey.lines[trap.line].kind.label}. This one costs nothing.",
+    )
+    :fair_doubt => (
+      "Fair doubt",
+      Tone.fair,
+      "The paint was good, but it was right to check. {cause_of_doubt(survey, mark.evidence)}",
+    )
+    :false_alarm => ("False alarm", Tone.poor, reassurance(mark.evidence))
+  }
+
+  Note {
+    meter: mark.meter,
+    flag,
+    title,
+    tone,
+    evidence: mark.evidence,
+    seen: seen_by(survey, mark),
+    buried,
+  }
+}
+
+// If she had walked well past a trap's clue, this recalls that too.
+fn seen_by(survey: Survey, mark: Mark) -> Text {
+  recent = describe(mark.evidence)
+  :late(trap) = mark.verdict else return recent
+  "{describe(change_up_to(survey.readings, trap.from, 1))} That was the clue. {recent}"
+}
+
+fn describe(change: Change) -> Text {
+  (before, after) = (change.before, change.after)
+  var signs = List<Text>()
+  if change.current_fell(sag_percent) {
+    signs.push("the current fell {percent_change(before.current, after.current)}%")
+  }
+
+  if change.current_rose() {
+    signs.push("the current rose {percent_change(before.current, after.current)}%")
+  }
+
+  if change.depth_jumped() {
+    signs.push("the depth jumped by {(after.depth - before.depth).abs()} cm")
+  }
+
+  told = if signs.is_empty() {
+    "neither the current nor the depth changed sharply"
+  } else {
+    signs.join(" and ")
+  }
+
+  lure = if change.is_jolt() and after.signal > before.signal {
+    ", while the signal grew stronger"
+  } else {
+    ""
+  }
+
+  if change.from == change.to {
+    return "This was the first reading, with nothing to compare it to."
+  }
+
+  "From {change.from} to {change.to} m {told}{lure}."
+}
+
+fn percent_change(before: Int, after: Int) -> Text {
+  (F64((after - before).abs()) * 100.0 / F64(before)).to_fixed(0)
+}
+
+fn timing(flag: Meter, trap: Trap) -> Text {
+  if flag == trap.from { return "You stopped just where the signal strayed." }
+  side = if flag < trap.from { "before" } else { "after" }
+  "You stopped {(flag - trap.from).abs()} m {side} the signal strayed."
+}
+
+fn story_of(survey: Survey, trap: Trap) -> Text {
+  line = survey.lines[trap.line]
+  cause = match line.link {
+    :joined(meter, share) =>
+      "A joint at {meter} m passed {share}% of the cable's current to a {line.kind.label}."
+    else => "A {line.kind.label} ran close beside the cable, and soaked up its current."
+  }
+
+  miss = (F64(widest_miss(survey, trap)) / 100.0).to_fixed(1)
+  "{cause} The paint followed that from {trap.from} to {trap.to} m, and was up to {miss} m off."
+}
+
+// How far the paint gets from the cable, in centimeters.
+pub fn widest_miss(survey: Survey, trap: Trap) -> Int {
+  var widest = 0
+  for meter in trap.from..=trap.to {
+    cable = survey.lines[target].spot_at(meter) else continue
+    widest = max(widest, (survey.readings[meter].paint - cable.across).abs())
+  }
+
+  widest
+}
+
+fn cause_of_doubt(survey: Survey, change: Change) -> Text {
+  if survey.traps().last_where(trap => change.from <= trap.to < change.to) is some(left) {
+    return "The signal came back to the cable from a {survey.lines[left.line].kind.label} at {left.to + 1} m."
+  }
+
+  for meter in change.from + 1..=change.to {
+    if survey.lines.first_where(line => share_taken(line, survey.lines[target], meter) > 0)
+        is some(taker) {
+      return "A {taker.kind.label} took some of the current, and the cable stayed the loudest."
+    }
+  }
+
+  "The cable itself was changing depth."
+}
+
+fn reassurance(change: Change) -> Text {
+  (before, after) = (change.before, change.after)
+  var text = "The paint was right over the cable."
+  if (after.paint - before.paint).abs() >= 30 { text.add(" It bent because the cable does.") }
+  if after.signal < before.signal and after.depth - before.depth >= 8 {
+    text.add(" The signal faded because the cable was going deeper.")
+  }
+
+  text
+}
