@@ -4,7 +4,7 @@ import ./rules/streets { Street }
 
 with test_tabs
 
-const buried = css(".underground, .route, .joint, .line-name, .trap")
+const buried = css(".underground, .route, .joint, .line-name, .trap, .note, .cutaway")
 
 test "nothing buried is in the page before the reveal, and every street is briefed alike" {
   tab = open_tab("/")
@@ -42,4 +42,18 @@ test "flags are fixed after the reveal, and walking it again clears them and cov
   tab.click("Play")
   tab.click("Walk it again")
   expect tab.count(buried) == 0 and tab.count(css(".flag")) == 0 and tab.is_visible("Play")
+}
+
+// The soil leaves 90 × 0.995⁴⁰ = 73.65 mA, or 73.67 as each loss is rounded down. The cable has 44%
+// of that, and the branch 56%.
+test "the cutaway follows the replay" {
+  tab = open_tab("/")
+  peel_back(tab)
+  tab.type("Position", "40")
+  expect tab.texts(css("figcaption")) == ["At 40 m she's following the branch cable"]
+  expect tab.texts(css(".cutaway li")) == ["target cable 32.4 mA", "branch cable 41.3 mA"]
+  expect tab.count(css("circle.kind-cable[cx='490'][cy='85']")) == 1
+  tab.click("Rewind to the start")
+  expect tab.texts(css(".cutaway li")) == ["target cable 90.0 mA"]
+  expect points_of(tab, ".field").min_by(point => point.1) == (240.0, -75.0)
 }

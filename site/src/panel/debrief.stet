@@ -4,6 +4,7 @@ import ../rules/gauges { Gauge }
 import ../rules/marking { report_on }
 import ../rules/survey { Survey }
 import ../session
+import ./cutaway { Cutaway }
 
 table praise(stars: Int) -> Str {
   3    => "Spot on!"
@@ -26,6 +27,7 @@ pub view Debrief(survey: Survey) {
   <ol>
     for index, note in notes_on(survey, @report) key index { <NoteCard note={note}/> }
   </ol>
+  <Cutaway survey={survey} meter={session.sight.position}/>
 }
 
 view NoteCard(note: Note) {

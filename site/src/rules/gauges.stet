@@ -19,10 +19,12 @@ pub fn Gauge.value(self, reading: Reading) -> Int {
 pub fn Gauge.figure(self, reading: Reading) -> Text {
   match self {
     :signal => "{reading.signal}"
-    :current => "{(F64(reading.current) / 1000.0).to_fixed(1)} mA"
+    :current => milliamps(reading.current)
     :depth => "{reading.depth} cm"
   }
 }
+
+pub fn milliamps(microamps: Int) -> Text { "{(F64(microamps) / 1000.0).to_fixed(1)} mA" }
 
 pub fn Gauge.percent(self, reading: Reading) -> F64 {
   F64(@value(reading)) * 100.0 / F64(@full_scale)
