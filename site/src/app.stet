@@ -4,6 +4,7 @@ import ./dashboard/controls { Controls }
 import ./dashboard/instruments { Instruments }
 import ./panel/briefing { Briefing }
 import ./panel/debrief { Debrief }
+import ./panel/mystery_picker { MysteryPicker }
 import ./session
 import ./street/scene { Scene }
 
@@ -14,6 +15,7 @@ view Page() {
       <tabs.Panel id="streets" class="outing">
         <Dashboard key={session.chosen}/>
         <aside key={(session.chosen, session.is_revealed)}>
+          if session.is_mystery { <MysteryPicker/> }
           if session.answer is some(opened) { <Debrief survey={opened}/> } else { <Briefing/> }
         </aside>
       </tabs.Panel>
@@ -39,7 +41,7 @@ view Header() {
 
 view Dashboard() {
   <section class="dashboard dark" aria-label="Dashboard">
-    <Scene sight={session.sight} answer={session.answer} seed={session.chosen}/>
+    <Scene sight={session.sight} answer={session.answer} seed={session.scenery_seed}/>
     <Controls/>
     <Instruments sight={session.sight} traps={session.answer?.traps() else []}/>
   </section>

@@ -1,5 +1,6 @@
 // The page's state, and the only code that changes it.
 import ./rules/layout { Meter, street_length }
+import ./rules/mystery { MysteryNumber, mystery_count, mystery_street }
 import ./rules/streets { Street }
 import ./rules/survey { Survey }
 import ./rules/walk { Step, Walk }
@@ -12,13 +13,19 @@ pub table Pace | label: Str | step_time: Duration {
 
 data Outing { title: Text, walk: Walk }
 
+const mystery_index = Street.all.size
+
+pub var mystery_number: MysteryNumber = Random.below(mystery_count) + 1
+
 // Each street keeps its own walk, so a look at another loses nothing.
-var outings = Street.all.map(outing_on)
+var outings = Street.all.map(outing_on) + [mystery_outing(@mystery_number)]
 pub var chosen = 0
 pub var pace = Pace.steady
 pub var is_playing = false
 
 pub live titles = @outings.map(outing => outing.title)
+pub live is_mystery = @chosen == mystery_index
+pub live scenery_seed: Int = if @is_mystery { @mystery_number } else { @chosen }
 pub live sight = @outings[@chosen].walk.sight()
 pub live answer = @outings[@chosen].walk.answer()
 pub live is_revealed = @answer is not none
@@ -29,11 +36,27 @@ fn outing_on(street: Street) -> Outing {
   Outing { title: street.title, walk: Walk(surveyed) }
 }
 
+fn mystery_outing(number: MysteryNumber) -> Outing {
+  Outing { title: "Mystery No. {number}", walk: Walk(mystery_street(number)) }
+}
+
 fn apply(step: Step) { @outings[@chosen].walk.apply(step) }
 
 pub fn choose(index: Int) {
   @is_playing = false
   @chosen = index
+}
+
+pub fn open_mystery(number: MysteryNumber) {
+  if number == @mystery_number { return }
+  @is_playing = false
+  @mystery_number = number
+  @outings[mystery_index] = mystery_outing(number)
+}
+
+// This picks any number but the one that's open.
+pub fn draw_mystery() {
+  open_mystery((@mystery_number + Random.below(mystery_count - 1)) % mystery_count + 1)
 }
 
 // The clock decides only when she steps, and never what she reads.

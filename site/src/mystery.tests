@@ -1,0 +1,41 @@
+import test_tabs { BrowserTab, css, open_tab }
+import ./reading { attribute_of, peel_back, plant }
+
+with test_tabs
+
+fn open_number(number: Str) -> BrowserTab {
+  tab = open_tab("/")
+  tab.click(css("[role=tab]", showing: "Mystery"))
+  tab.type("No.", number)
+  tab.click("Open")
+  tab
+}
+
+test "two trainees who type the same number walk the same street" {
+  traces = ["42", "42", "43"].map(number => {
+    tab = open_number(number)
+    tab.click("Skip to the end")
+    attribute_of(tab, ".gauge-current .trace", "points")
+  })
+
+  expect traces[0] == traces[1] and traces[0] != traces[2]
+}
+
+test "a bad number, or the same one again, leaves her flags alone" {
+  tab = open_number("42")
+  plant(tab, [20])
+  for number in ["", "0", "1000", "4x", "42"] {
+    tab.type("No.", number)
+    tab.click("Open")
+    expect tab.is_visible("Mystery No. 42") and tab.count(css(".flag")) == 1
+  }
+}
+
+test "another street starts covered, and its number is shown" {
+  tab = open_number("42")
+  plant(tab, [20])
+  peel_back(tab)
+  tab.click("Another")
+  expect tab.value("No.") != "42" and tab.is_visible("Mystery No. {tab.value("No.")}")
+  expect tab.count(css(".route, .flag")) == 0 and tab.value("Position") == "0"
+}

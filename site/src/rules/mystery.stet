@@ -1,0 +1,117 @@
+// Invents a street from a number, for trainees who know the other streets by heart. This only
+// proposes layouts, and `Survey.of_layout` decides whether one is fair.
+import random { Rng }
+import ./layout {
+  Across, Depth, Kind, Layout, Line, Link, Meter, Waypoint, pavement_width, street_length, waypoint,
+}
+import ./survey { Survey }
+
+pub const mystery_count = 999
+pub type MysteryNumber = Int where 1 <= it <= mystery_count, "Pick a number from 1 to 999."
+
+// The cable runs straight for this many meters up to the first site, and takes as many to turn
+// away.
+const run = 9
+
+type Feature = nothing | service | branch | shallow_main | bare_main
+
+// A place where something may happen. A line that begins there goes on `until` some meter.
+data Site { meter: Meter, across: Across, depth: Depth, until: Meter }
+
+pub fn mystery_street(number: MysteryNumber) -> Survey {
+  var rng = random.new(number)
+  features = rng.sample(Feature.all, 2)
+  for _ in 0..100 {
+    if Survey.of_layout(propose(edit rng, features)) is some(fair) { return fair }
+  }
+
+  panic("no fair street was found")
+}
+
+fn propose(edit rng: Rng, features: [Feature]) -> Layout {
+  var lanes: List<Across> = [rng.between(160, 230), rng.between(370, 440)]
+  rng.shuffle(edit lanes)
+  first = Site {
+    meter: rng.between(15, 21),
+    across: lanes[0],
+    depth: rng.between(74, 88),
+    until: rng.between(31, 35),
+  }
+
+  second = Site {
+    meter: rng.between(45, 50),
+    across: lanes[1],
+    depth: rng.between(74, 96),
+    until: street_length,
+  }
+
+  var lines: Layout = [cable_through(first, second)]
+  for index, site in [first, second] {
+    if line_for(edit rng, features[index], site) is some(line) { lines = lines + [line] }
+  }
+
+  lines
+}
+
+fn cable_through(first: Site, second: Site) -> Line {
+  route: List<Waypoint> = [
+    waypoint(0, pavement_width / 2, first.depth),
+    waypoint(first.meter - run, first.across, first.depth),
+    waypoint(first.meter, first.across, first.depth),
+    waypoint(first.meter + run, second.across, first.depth),
+    waypoint(second.meter, second.across, second.depth),
+    waypoint(street_length, first.across, second.depth),
+  ]
+  Line { kind: :cable, route }
+}
+
+fn line_for(edit rng: Rng, feature: Feature, site: Site) -> Line? {
+  match feature {
+    :nothing => none
+    :service => spur(:service, site, waypoint(site.meter + 4, 0, 60), rng.between(14, 20))
+    :branch =>
+      spur(:branch, site, waypoint(site.until, site.across, site.depth), rng.between(54, 66))
+    :shallow_main => {
+      kind: Kind = if rng.chance(0.5) { :gas } else { :telecom }
+      passing_main(
+        kind,
+        site,
+        site.meter,
+        rng.between(34, 46),
+        :joined(site.meter, rng.between(45, 70)),
+      )
+    }
+    :bare_main => passing_main(
+      :water,
+      site,
+      site.meter - 7,
+      site.depth + rng.between(32, 45),
+      :bare(rng.between(9, 12)),
+    )
+  }
+}
+
+fn spur(kind: Kind, site: Site, end: Waypoint, share: Int) -> Line {
+  Line {
+    kind,
+    route: [waypoint(site.meter, site.across, site.depth), end],
+    link: :joined(site.meter, share),
+  }
+}
+
+// A main keeps to the nearer edge of the pavement, and then swings in to meet the cable.
+fn passing_main(kind: Kind, site: Site, meets: Meter, depth: Depth, link: Link) -> Line {
+  (edge, beside) = if site.across < pavement_width / 2 {
+    (45, site.across - 15)
+  } else {
+    (pavement_width - 45, site.across + 15)
+  }
+
+  route: List<Waypoint> = [
+    waypoint(0, edge, depth),
+    waypoint(meets - 7, edge, depth),
+    waypoint(meets, beside, depth),
+    waypoint(site.until, beside, depth),
+  ]
+  Line { kind, route, link }
+}
