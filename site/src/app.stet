@@ -2,6 +2,8 @@ import widgets/tabs
 import widgets/tooltips
 import ./dashboard/controls { Controls }
 import ./dashboard/instruments { Instruments }
+import ./help { Help }
+import ./keys
 import ./panel/briefing { Briefing }
 import ./panel/debrief { Debrief }
 import ./panel/mystery_picker { MysteryPicker }
@@ -9,7 +11,7 @@ import ./session
 import ./street/scene { Scene }
 
 view Page() {
-  <div class="page light">
+  <div class="page light" on.keydown={keys.press(event)}>
     <main>
       <Header/>
       <tabs.Panel id="streets" class="outing">
@@ -36,6 +38,7 @@ view Header() {
     >
       view label(index) { {session.titles[index]} }
     </tabs.Tabs>
+    <Help/>
   </header>
 }
 

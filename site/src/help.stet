@@ -1,0 +1,30 @@
+// How the model and the marking work, and the keys.
+import icons { Icon }
+import widgets/dialog
+import widgets/shortcuts
+import ./keys
+import ./rules/marking { grace }
+
+pub view Help() {
+  var is_open = false
+
+  <button class="ghost" on.click={@is_open = true}><Icon name={icons.info}/>"Help"</button>
+  if @is_open {
+    <dialog.Dialog aria-label="How it works" on.close={@is_open = false}>
+      <div class="stack">
+        <h2>"How it works"</h2>
+        <p>
+          "A transmitter sends current down the cable. The soil takes a little, and a joint or a nearby metal pipe can take a lot. "
+          "A shallow line sounds louder than a deep one, and the receiver reads whichever is loudest. "
+          "It's a simplified model, and real ground is messier."
+        </p>
+        <p>
+          "For three stars, flag each trap no more than {grace} m after it begins, and plant no flag on good paint whose readings were calm. "
+          "You can rewind as often as you like."
+        </p>
+        <shortcuts.Sheet commands={keys.commands}/>
+        <button on.click={@is_open = false}>"Close"</button>
+      </div>
+    </dialog.Dialog>
+  }
+}

@@ -1,0 +1,29 @@
+// The keyboard's shortcuts.
+import widgets/shortcuts { Command, Listener }
+import ./rules/layout { street_length }
+import ./session
+
+pub type Action = play_or_pause | plant_flag | back | forward | to_start | to_end
+
+pub const commands: List<Command<Action>> = [
+  Command { id: Action.play_or_pause, label: "Play or pause", keys: "space" },
+  Command { id: Action.plant_flag, label: "Plant a flag", keys: "f" },
+  Command { id: Action.back, label: "Back 1 m", keys: "left" },
+  Command { id: Action.forward, label: "Forward 1 m", keys: "right" },
+  Command { id: Action.to_start, label: "Rewind to the start", keys: "home" },
+  Command { id: Action.to_end, label: "Skip to the end", keys: "end" },
+]
+
+var listener = Listener()
+
+pub fn press(event: KeyEvent) {
+  pressed = @listener.press(event, commands) else return
+  match pressed {
+    :play_or_pause => if not event.repeat { session.play_or_pause() }
+    :plant_flag => session.plant_flag()
+    :back => session.go_to(session.sight.position - 1)
+    :forward => session.go_to(session.sight.position + 1)
+    :to_start => session.go_to(0)
+    :to_end => session.go_to(street_length)
+  }
+}

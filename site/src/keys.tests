@@ -1,0 +1,32 @@
+import test_tabs { css, open_tab, wait }
+
+with test_tabs
+
+test "a walk can be done from the keyboard" {
+  tab = open_tab("/")
+  tab.press("space")
+  wait(2s)
+  for key in ["f", "right", "right", "left", "f", "end", "f", "home"] { tab.press(key) }
+  expect tab.texts(css(".flags li")) == ["Flag 1 at 3 m", "Flag 2 at 4 m", "Flag 3 at 60 m"]
+  expect tab.value("Position") == "0"
+}
+
+test "a key that a focused control uses acts only once" {
+  tab = open_tab("/")
+  tab.press_in("Position", "right")
+  expect tab.value("Position") == "1"
+  tab.press_in("Marigold Lane", "right")
+  expect tab.is_focused("Peppermint Row") and tab.value("Position") == "0"
+  tab.click("Play")
+  tab.press("space")
+  expect tab.is_visible("Play")
+}
+
+test "the keys do nothing behind the help" {
+  tab = open_tab("/")
+  tab.click("Help")
+  expect tab.is_visible("Play or pause")
+  tab.press("f")
+  tab.click("Close")
+  expect tab.count(css(".flag")) == 0
+}
