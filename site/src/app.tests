@@ -32,3 +32,13 @@ test "each chart plots its own readings, as far as she has come" {
   expect 20.2 <= current[26].1 <= 21.8 and 55.5 <= current[27].1 <= 56.5
   expect points_of(tab, ".gauge-depth .trace").all(point => 48.7 <= point.1 <= 51.3)
 }
+
+test "the logbook has the readings so far, with the newest first" {
+  tab = open_tab("/")
+  first = tab.texts(css(".figure"))
+  tab.click("Skip to the end")
+  tab.type("Position", "1")
+  second = tab.texts(css(".figure"))
+  tab.click("Logbook")
+  expect tab.texts(css("tbody td")).filter(text => text != "") == ["1"] + second + ["0"] + first
+}
