@@ -91,3 +91,12 @@ test "each street keeps its own place and flags, and changing streets pauses" {
   tab.click("Marigold Lane")
   expect tab.value("Position") == "10" and tab.texts(css(".flags li")) == ["Flag 1 at 10 m"]
 }
+
+test "the sound starts off, and the replay goes on as usual with it" {
+  tab = open_tab("/")
+  expect tab.attribute("Sound", "aria-pressed") == "false"
+  tab.click("Sound")
+  tab.click("Play")
+  wait(2s)
+  expect tab.attribute("Sound", "aria-pressed") == "true" and tab.value("Position") == "3"
+}

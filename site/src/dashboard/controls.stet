@@ -3,6 +3,7 @@ import icons { Icon }
 import ../rules/layout { street_length }
 import ../session { Pace }
 import ./logbook { Logbook }
+import ./speaker { Speaker }
 
 pub view Controls() {
   position = Int(session.sight.position)
@@ -32,6 +33,7 @@ pub view Controls() {
     <select aria-label="Pace" value={session.pace} on.change={session.set_pace(value)}>
       for pace in Pace.all { <option value={pace.name}>{pace.label}</option> }
     </select>
+    <Speaker class="icon"/>
     <Logbook class="icon" sight={session.sight}/>
     <button class="plant" disabled={session.is_revealed} on.click={session.plant_flag()}>
       <Icon name={icons.flag}/>"Plant a flag"
