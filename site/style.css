@@ -14,6 +14,10 @@
   --track-end: 3%;
 }
 
+@media (max-width: 640px) {
+  :root { --track-start: 25%; --track-end: 8% }
+}
+
 /* Where the trade has a color for a kind of line, these follow it. */
 .kind-cable { --line: #ff5468 }
 .kind-branch { --line: #c3a6ff }

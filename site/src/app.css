@@ -1,5 +1,7 @@
 .page { min-height: 100dvh; background: #fff3dc; color: var(--ink) }
-main { max-width: 1560px; margin: auto; padding: 10px 16px }
+
+/* The street grows taller as it grows wider, so a short window limits the width too. */
+main { max-width: clamp(1120px, 263dvh - 780px, 1800px); margin: auto; padding: 10px 16px }
 .outing { display: grid; grid-template-columns: minmax(0, 1fr) 330px; gap: 12px; margin: 8px 0 0; padding: 0 }
 
 header { display: flex; align-items: center; gap: 4px 20px }
@@ -30,4 +32,12 @@ aside {
   border-radius: 18px;
   background: white;
   box-shadow: 0 6px 24px #2b23501a;
+}
+
+@media (max-width: 1000px) {
+  main { padding: 8px }
+  header { flex-wrap: wrap; justify-content: space-between }
+  header :global([role="tablist"]) { order: 1; flex-basis: 100% }
+  .outing { grid-template-columns: minmax(0, 1fr) }
+  aside { contain: none }
 }

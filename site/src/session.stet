@@ -95,6 +95,9 @@ pub fn pull_flag(meter: Meter) { apply(:pull_flag(meter)) }
 pub fn peel_back() {
   apply(:peel_back)
   Window.focus("debrief")
+
+  // On a phone the button is below the street, and she would miss the reveal.
+  Window.scroll_into_view("street")
 }
 
 pub fn start_over() {

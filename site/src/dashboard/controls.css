@@ -19,3 +19,10 @@ button.icon { width: 40px }
 select { width: auto }
 button.play { width: 7rem; background: #ffd84d; color: var(--ink); font-weight: 700 }
 button.plant { margin-left: auto; padding-inline: 20px; background: var(--flag); font-weight: 700 }
+
+@media (max-width: 640px) {
+  .position { font-size: 0.8rem }
+  .buttons { gap: 6px 4px }
+  button.play, button.plant { order: -1; flex: 1 0 48%; margin: 0 }
+  button.icon { flex: 1; width: auto; min-width: 28px; padding: 0 }
+}

@@ -22,7 +22,7 @@
 .chart { position: relative; background: #1c1738 }
 .chart svg { position: absolute; width: 100%; height: 100%; overflow: visible }
 .chart svg * { vector-effect: non-scaling-stroke }
-.chart small { position: absolute; left: calc(100% + 4px); font-size: 0.68rem; color: #b3aadb }
+.chart small { position: absolute; left: calc(100% + 2px); font-size: 0.62rem; color: #b3aadb }
 .top { top: 0 }
 .bottom { bottom: 0 }
 .rule { stroke: #ffffff18 }
@@ -31,3 +31,14 @@
 .pen { stroke: white; stroke-width: 8; stroke-linecap: round }
 .flag-line { stroke: #ff7ac8; stroke-width: 2; stroke-dasharray: 4 3 }
 .trap { fill: #ff9d5c2e }
+
+@media (max-width: 640px), (max-height: 740px) {
+  .instrument { min-height: 66px }
+  .dial svg { width: 76px }
+  .dial p { font-size: 0.72rem; line-height: 1.2 }
+  .figure { font-size: 0.9rem }
+}
+
+@media (max-width: 640px) {
+  .figure { display: block }
+}

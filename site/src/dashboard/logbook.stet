@@ -42,10 +42,10 @@ fn entries_of(sight: Sight) -> List<Entry> {
 
 view Entries(sight: Sight) {
   live columns = [
-    data_table.column("meter", "Meter", numeric: true),
-    data_table.column("signal", "Signal", numeric: true),
-    data_table.column("current", "Current", numeric: true),
-    data_table.column("depth", "Depth", numeric: true),
+    data_table.column("meter", "Meter", width: 84, numeric: true),
+    data_table.column("signal", "Signal", width: 80, numeric: true),
+    data_table.column("current", "Current", width: 88, numeric: true),
+    data_table.column("depth", "Depth", width: 80, numeric: true),
   ]
   live table = data_table.table(
     entries_of(sight),

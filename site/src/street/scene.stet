@@ -1,4 +1,5 @@
 // The street, with the locator and her paint.
+import ../rules/layout { street_length }
 import ../rules/survey { Survey }
 import ../rules/walk { Sight }
 import ./plan { x_of, y_of }
@@ -7,7 +8,9 @@ import ./underground { Underground }
 
 pub view Scene(sight: Sight, answer: Survey?, seed: Int) {
   <svg
+    id="street"
     class="scene"
+    style.--progress={F64(sight.position) / F64(street_length)}
     viewBox="0 0 {plan.width} {plan.height}"
     role="img"
     aria-label="The street, painted as far as {sight.position} m"
