@@ -37,7 +37,7 @@ test "a note quotes the figures that were on the dials" {
       + "A joint at 27 m passed 56% of the cable's current to a branch cable. "
       + "The paint followed that from 27 to 60 m, and was up to 2.8 m off.",
   ]
-  expect tab.texts(css(".summary")) == ["1 of 1 trap caught in time. 0 false alarms."]
+  expect tab.texts(css(".summary")) == ["1 of 1 trap caught in time. No false alarms."]
 }
 
 test "the trouble-free walk is best left without a flag" {

@@ -24,6 +24,11 @@ pub view Debrief(survey: Survey) {
     <p class="summary">{summary(@report)}</p>
     <button class="small" on.click={session.start_over()}>"Walk it again"</button>
   </header>
+  if @report.traps.is_empty() {
+    <p>
+      "A cable can bend, and its signal can fade, with nothing wrong. Neither the current nor the depth ever jolted here, so the paint deserved your trust."
+    </p>
+  }
   <ol>
     for index, note in notes_on(survey, @report) key index { <NoteCard note={note}/> }
   </ol>

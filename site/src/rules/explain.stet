@@ -27,7 +27,13 @@ pub fn notes_on(survey: Survey, report: Report) -> List<Note> {
 }
 
 pub fn summary(report: Report) -> Text {
-  alarms = report.false_alarms().with_noun("false alarm", "false alarms")
+  count = report.false_alarms()
+  alarms = if count == 0 {
+    "No false alarms"
+  } else {
+    count.with_noun("false alarm", "false alarms")
+  }
+
   if report.traps.is_empty() {
     return "A trouble-free walk: the paint never left the cable. {alarms}."
   }

@@ -9,8 +9,18 @@ const reach = 4
 pub data Place { meter: Meter, across: Int }
 
 pub fn place_for(survey: Survey, line: Int) -> Place? {
+  // A service is too steep to have a label above or below, so its label goes beside its end.
+  if survey.lines[line].kind == :service {
+    end = try survey.lines[line].route.last()
+    return Place {
+      meter: min(end.meter + reach + 1, street_length - reach + 1),
+      across: offset * 2 / 3,
+    }
+  }
+
+  // The last few meters are left free, since the locator stands there at the reveal.
   var places = List<Place>()
-  for meter in reach..=street_length - reach {
+  for meter in reach..=street_length - 2 * reach {
     spot = survey.lines[line].spot_at(meter) else continue
     for across in [spot.across + offset, spot.across - offset] {
       if offset / 2 <= across <= pavement_width - offset / 2 {
