@@ -16,7 +16,7 @@ view Page() {
       <Header/>
       <tabs.Panel id="streets" class="outing">
         <Dashboard key={session.chosen}/>
-        <aside key={(session.chosen, session.is_revealed)}>
+        <aside key={session.chosen}>
           if session.is_mystery { <MysteryPicker/> }
           if session.answer is some(opened) { <Debrief survey={opened}/> } else { <Briefing/> }
         </aside>

@@ -4,11 +4,17 @@ import widgets/dialog
 import widgets/shortcuts
 import ./keys
 import ./rules/marking { grace }
+import ./session
 
 pub view Help() {
   var is_open = false
 
-  <button class="ghost" on.click={@is_open = true}><Icon name={icons.info}/>"Help"</button>
+  fn open() {
+    session.pause()
+    @is_open = true
+  }
+
+  <button class="ghost" on.click={open()}><Icon name={icons.info}/>"Help"</button>
   if @is_open {
     <dialog.Dialog aria-label="How it works" on.close={@is_open = false}>
       <div class="stack">

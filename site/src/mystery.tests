@@ -36,6 +36,7 @@ test "another street starts covered, and its number is shown" {
   plant(tab, [20])
   peel_back(tab)
   tab.click("Another")
+  expect tab.is_focused("Another")
   expect tab.value("No.") != "42" and tab.is_visible("Mystery No. {tab.value("No.")}")
   expect tab.count(css(".route, .flag")) == 0 and tab.value("Position") == "0"
 }

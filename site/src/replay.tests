@@ -100,3 +100,13 @@ test "the sound starts off, and the replay goes on as usual with it" {
   wait(2s)
   expect tab.attribute("Sound", "aria-pressed") == "true" and tab.value("Position") == "3"
 }
+
+test "the walk doesn't run on behind a dialog" {
+  tab = open_tab("/")
+  tab.click("Play")
+  tab.click(each("Help", "Logbook"))
+  tab.click("Close")
+  expect tab.is_visible("Play")
+}
+
+test "random use never breaks the page" { open_tab("/").run_random_steps(80) }

@@ -43,13 +43,13 @@ fn mystery_outing(number: MysteryNumber) -> Outing {
 fn apply(step: Step) { @outings[@chosen].walk.apply(step) }
 
 pub fn choose(index: Int) {
-  @is_playing = false
+  pause()
   @chosen = index
 }
 
 pub fn open_mystery(number: MysteryNumber) {
   if number == @mystery_number { return }
-  @is_playing = false
+  pause()
   @mystery_number = number
   @outings[mystery_index] = mystery_outing(number)
 }
@@ -69,8 +69,10 @@ task play {
     apply(:go_to(@sight.position + 1))
   }
 
-  @is_playing = false
+  pause()
 }
+
+pub fn pause() { @is_playing = false }
 
 pub fn play_or_pause() {
   if @is_at_end { go_to(0) }
@@ -81,12 +83,12 @@ pub fn set_pace(wanted: Pace) { @pace = wanted }
 
 // Moving by hand pauses the replay, so that the moment that she picked stays on the screen.
 pub fn go_to(meter: Int) {
-  @is_playing = false
+  pause()
   apply(:go_to(meter))
 }
 
 pub fn plant_flag() {
-  @is_playing = false
+  pause()
   apply(:plant_flag)
 }
 
@@ -101,6 +103,6 @@ pub fn peel_back() {
 }
 
 pub fn start_over() {
-  @is_playing = false
+  pause()
   @outings[@chosen].walk.start_over()
 }

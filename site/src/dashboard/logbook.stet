@@ -5,6 +5,7 @@ import extra/data_table
 import widgets/dialog
 import ../rules/gauges { milliamps }
 import ../rules/walk { Sight }
+import ../session
 
 pub data Entry { meter: Int, signal: Int, current: Int, depth: Int }
 pub Entry is fields.Fields
@@ -12,7 +13,12 @@ pub Entry is fields.Fields
 pub view Logbook(sight: Sight, ...button) {
   var is_open = false
 
-  <button aria-label="Logbook" data-tip="Logbook" on.click={@is_open = true} ...>
+  fn open() {
+    session.pause()
+    @is_open = true
+  }
+
+  <button aria-label="Logbook" data-tip="Logbook" on.click={open()} ...>
     <Icon name={icons.notebook_text}/>
   </button>
   if @is_open {
