@@ -27,6 +27,7 @@ test "a bad number, or the same one again, leaves her flags alone" {
   for number in ["", "0", "1000", "4x", "42"] {
     tab.type("No.", number)
     tab.click("Open")
+    expect tab.is_visible("Pick a number from 1 to 999.") == (number != "42")
     expect tab.is_visible("Mystery No. 42") and tab.count(css(".flag")) == 1
   }
 }

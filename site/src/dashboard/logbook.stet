@@ -48,10 +48,10 @@ fn entries_of(sight: Sight) -> List<Entry> {
 
 view Entries(sight: Sight) {
   live columns = [
-    data_table.column("meter", "Meter", width: 84, numeric: true),
-    data_table.column("signal", "Signal", width: 80, numeric: true),
-    data_table.column("current", "Current", width: 88, numeric: true),
-    data_table.column("depth", "Depth", width: 80, numeric: true),
+    data_table.column("meter", "Meter", width: 76, numeric: true),
+    data_table.column("signal", "Signal", width: 64, numeric: true),
+    data_table.column("current", "Current", width: 84, numeric: true),
+    data_table.column("depth", "Depth", width: 72, numeric: true),
   ]
   live table = data_table.table(
     entries_of(sight),

@@ -6,3 +6,5 @@ form {
   padding-bottom: 12px;
   border-bottom: 1px solid #2b235022;
 }
+
+small { grid-column: 1 / -1 }

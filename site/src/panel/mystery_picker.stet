@@ -1,6 +1,6 @@
 // Chooses the mystery street, by chance or by a number that a whole crew can share.
 import icons { Icon }
-import ../rules/mystery { MysteryNumber }
+import ../rules/mystery { MysteryNumber, mystery_count }
 import ../session
 
 pub view MysteryPicker() {
@@ -16,5 +16,8 @@ pub view MysteryPicker() {
     <input id="mystery-number" inputmode="numeric" required value={edit @typed}/>
     <button>"Open"</button>
     <button type="button" on.click={draw_another()}><Icon name={icons.dices}/>"Another"</button>
+    if @typed is none {
+      <small class="danger" role="alert">"Pick a number from 1 to {mystery_count}."</small>
+    }
   </form>
 }

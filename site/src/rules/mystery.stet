@@ -7,7 +7,7 @@ import ./layout {
 import ./survey { Survey }
 
 pub const mystery_count = 999
-pub type MysteryNumber = Int where 1 <= it <= mystery_count, "Pick a number from 1 to 999."
+pub type MysteryNumber = Int where 1 <= it <= mystery_count
 
 // The cable runs straight for this many meters up to the first site, and takes as many to turn
 // away.

@@ -114,7 +114,7 @@ const there_and_back: Layout = [
     link: :joined(49, 18),
     route: [waypoint(49, 256, 97), waypoint(53, 0, 70)],
   },
-  Line { kind: :drain, route: [waypoint(0, 560, 140), waypoint(60, 555, 150)] },
+  Line { kind: :drain, route: [waypoint(0, 560, 140), waypoint(60, 560, 150)] },
 ]
 
 // A harmless service, a branch that comes to a dead end, and a main that only the depth gives away.

@@ -12,10 +12,7 @@ pub fn place_for(survey: Survey, line: Int) -> Place? {
   // A service is too steep to have a label above or below, so its label goes beside its end.
   if survey.lines[line].kind == :service {
     end = try survey.lines[line].route.last()
-    return Place {
-      meter: min(end.meter + reach + 1, street_length - reach + 1),
-      across: offset * 2 / 3,
-    }
+    return Place { meter: max(end.meter - reach - 2, 0), across: offset * 2 / 3 }
   }
 
   // The last few meters are left free, since the locator stands there at the reveal.

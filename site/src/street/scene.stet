@@ -19,7 +19,10 @@ pub view Scene(sight: Sight, answer: Survey?, seed: Int) {
     if answer is some(opened) { <Underground survey={opened}/> }
     <Road/>
     <Transmitter y={y_of(sight.readings[0].paint)}/>
-    for index, meter in sight.flags key meter { <Flag number={index + 1} meter={meter}/> }
+    // The last is drawn first, so that no pole hides its neighbor's number.
+    for index, meter in sight.flags.reversed() key meter {
+      <Flag number={sight.flags.size - index} meter={meter}/>
+    }
     for meter, reading in sight.readings key meter {
       <circle class="paint" cx={x_of(meter)} cy={y_of(reading.paint)} r="4.6"/>
     }
