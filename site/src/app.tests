@@ -40,7 +40,7 @@ test "the logbook has the readings so far, with the newest first" {
   tab.type("Position", "1")
   second = tab.texts(css(".figure"))
   tab.click("Logbook")
-  expect tab.texts(css("tbody td")).filter(text => text != "") == ["1"] + second + ["0"] + first
+  expect tab.texts(css("tbody td")).filter(text => text != "") == ["1 m"] + second + ["0 m"] + first
 }
 
 test "the page fits a phone, and the locator stays in view" {

@@ -48,9 +48,9 @@ fn entries_of(sight: Sight) -> List<Entry> {
 
 view Entries(sight: Sight) {
   live columns = [
-    data_table.column("meter", "Meter", width: 76, numeric: true),
-    data_table.column("signal", "Signal", width: 64, numeric: true),
-    data_table.column("current", "Current", width: 84, numeric: true),
+    data_table.column("meter", "At", width: 56, numeric: true),
+    data_table.column("signal", "Signal", width: 80, numeric: true),
+    data_table.column("current", "Current", width: 88, numeric: true),
     data_table.column("depth", "Depth", width: 72, numeric: true),
   ]
   live table = data_table.table(
@@ -64,6 +64,7 @@ view Entries(sight: Sight) {
   <data_table.Table table={@table} label="Readings" cards={false} style.max-height="80dvh">
     view cell(entry, field) {
       match field {
+        "meter" => "{entry.meter} m"
         "current" => "{milliamps(entry.current)}"
         "depth" => "{entry.depth} cm"
         else => "{@table.cell_text(entry, field)}"
