@@ -11,6 +11,11 @@ test "there's a dot of paint for each meter walked, over the line that's followe
 
   // The cable is 240 cm from the houses, which is at 198 in the picture.
   expect 196.0 <= number_in(attribute_of(tab, ".paint[cx='450']", "cy")) <= 200.0
+
+  // This cable has swerved out to 440 cm by 34 m.
+  tab.click("Bluebell Walk")
+  tab.click("Skip to the end")
+  expect 268.0 <= number_in(attribute_of(tab, ".paint[cx='632']", "cy")) <= 272.0
 }
 
 // The soil leaves 90 × 0.995²⁷ = 78.6 mA by the joint, and the branch takes 56% of it, or 44.0 mA.

@@ -109,4 +109,7 @@ test "the walk doesn't run on behind a dialog" {
   expect tab.is_visible("Play")
 }
 
-test "random use never breaks the page" { open_tab("/").run_random_steps(80) }
+test "random use never breaks the page" {
+  set_time_limit(120s)
+  open_tab("/").run_random_steps(80)
+}

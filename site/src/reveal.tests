@@ -30,6 +30,7 @@ test "the reveal draws the real routes, and shades the wrong paint" {
   expect points_of(tab, ".kind-cable .core").last() == (970.0, 288.0)
   expect points_of(tab, ".kind-branch .core").first() == (541.0, 198.0)
   expect attribute_of(tab, ".wrong-stretch", "x") == "541"
+  expect attribute_of(tab, ".joint", "x") == "531"
   expect tab.count(css(".trap[x='27'][width='33']")) == 3
 }
 
@@ -53,6 +54,9 @@ test "the cutaway follows the replay" {
   expect tab.texts(css("figcaption")) == ["At 40 m she's following the branch cable"]
   expect tab.texts(css(".cutaway li")) == ["target cable 32.4 mA", "branch cable 41.3 mA"]
   expect tab.count(css("circle.kind-cable[cx='490'][cy='85']")) == 1
+
+  // The branch has eased 34% of the way from 240 cm to 215, and the receiver stands over it.
+  expect attribute_of(tab, ".cutaway g", "transform") == "translate(232 0)"
   tab.click("Rewind to the start")
   expect tab.texts(css(".cutaway li")) == ["target cable 90.0 mA"]
   expect points_of(tab, ".field").min_by(point => point.1) == (240.0, -75.0)
