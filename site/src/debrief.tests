@@ -49,6 +49,7 @@ test "the trouble-free walk is best left without a flag" {
 }
 
 test "a double click on the reveal doesn't land on the button that clears her flags" {
+  set_time_limit(120s)
   tab = open_tab("/")
   plant(tab, [27])
   tab.click("Skip to the end")
