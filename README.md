@@ -37,7 +37,7 @@ Three stars need every trap caught in time, and no false alarm. Two allow late f
 
 The rules are in site/src/rules/, which has no vars or views. session.stet has the state of the replay.
 
-**Nothing gives away the routes before the reveal.** It's proved that a walk withholds its layout until it's peeled back, which can happen only at the last meter. Until then it gives the same picture for any two streets that have read the same so far. It's tested that the page draws nothing buried, and briefs the six streets alike. The layouts are in the page's script, so this won't stop someone with a debugger.
+**Nothing gives away the routes before the reveal.** It's proved that a walk withholds its layout until it's peeled back, which can happen only at the last meter. Until then it tells the page the same about any two streets that have the same flags and have read the same so far. It's tested that the page draws nothing buried, and briefs the six streets alike. The layouts are in the page's script, so this won't stop someone with a debugger.
 
 **A moment is the same however you reach it, and rewinding keeps your flags.** It's proved that any series of steps gives the same readings and paint at a given meter, that moving changes no flag, that planting or pulling one changes no other, and that the reveal fixes them until you start over. That the buttons and keys take those steps, and that the page draws the result, is tested.
 
