@@ -41,3 +41,15 @@ test "another street starts covered, and its number is shown" {
   expect tab.value("No.") != "42" and tab.is_visible("Mystery No. {tab.value("No.")}")
   expect tab.count(css(".route, .flag")) == 0 and tab.value("Position") == "0"
 }
+
+test "a flag where the signal comes back is explained by that, and the next trap is still missed" {
+  tab = open_number("6")
+  plant(tab, [15, 36])
+  peel_back(tab)
+  expect tab.texts(css(".note h3")) == ["Flag 1: Good call", "Flag 2: Fair doubt", "Missed trap"]
+  expect tab.texts(css(".note button")) == ["Go to 15 m", "Go to 36 m", "Go to 48 m"]
+  expect tab.texts(css(".buried"))[1]
+    .ends_with("The signal came back to the cable from a gas main at 36 m.")
+  expect tab.texts(css(".summary")) == ["1 of 2 traps caught in time. No false alarms."]
+  expect tab.texts(css(".stars")) == ["★☆☆"]
+}

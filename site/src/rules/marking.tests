@@ -1,3 +1,4 @@
+import ./mystery { mystery_street }
 import ./samples { surveyed }
 import ./streets { Street }
 
@@ -20,12 +21,30 @@ test "a flag is in time from the last good dot to four meters into the trap" {
 test "a flag in the sag that leads up to a trap catches it" {
   trap = Trap { from: 37, to: 60, line: 1 }
   expect verdicts(:tangerine, [26, 29]) == [:false_alarm, :caught(trap)]
+  expect verdicts(:tangerine, [27]) == [:caught(trap)] and stars(:tangerine, [27]) == 3
 }
 
 test "a service, or the signal's return to the cable, is a fair doubt for five meters" {
   expect verdicts(:peppermint, [13, 14, 18, 19])
     == [:false_alarm, :fair_doubt, :fair_doubt, :false_alarm]
   expect verdicts(:plum, [40, 44, 45]) == [:fair_doubt, :fair_doubt, :false_alarm]
+}
+
+// The verdicts, the meters where the missed traps begin, and the stars.
+fn outcome(survey: Survey, flags: [Meter]) -> (List<Verdict>, List<Meter>, Int) {
+  report = report_on(survey, flags)
+  (report.marks.map(mark => mark.verdict), report.missed().map(trap => trap.from), report.stars())
+}
+
+test "a flag on the signal's return doesn't catch the next trap, though the readings never settle" {
+  street = mystery_street(6)
+  (gas, water) = (Trap { from: 15, to: 35, line: 1 }, Trap { from: 48, to: 60, line: 2 })
+  expect outcome(street, [15, 36]) == ([:caught(gas), :fair_doubt], [48], 1)
+  expect outcome(street, [15, 36, 48]) == ([:caught(gas), :fair_doubt, :caught(water)], [], 3)
+  expect outcome(street, [15, 40]) == ([:caught(gas), :fair_doubt], [48], 1)
+  expect outcome(street, [15, 41]) == ([:caught(gas), :caught(water)], [], 3)
+  expect outcome(mystery_street(63), [21, 33])
+    == ([:caught(Trap { from: 21, to: 32, line: 1 }), :fair_doubt], [45], 1)
 }
 
 test "a trap without a flag is missed" {
