@@ -27,6 +27,11 @@ pub fn report_on(survey: Survey, flags: [Meter]) -> Report {
     mark.meter == flags[index] and was_in_hand(mark.evidence, survey, mark.meter)
   }
 
+  // A flag on the signal's return to the cable is neither punished nor credited with a trap.
+  claim every mark in result.marks {
+    if answers_a_return(mark.meter, result.traps) { mark.verdict is :fair_doubt }
+  }
+
   traps = survey.traps()
   var marks = List<Mark>()
   for flag in flags { marks.push(mark_flag(survey, traps, marks, flag)) }
@@ -38,6 +43,12 @@ spec fn was_in_hand(evidence: Change, survey: Survey, flag: Meter) -> Bool {
   evidence.from <= evidence.to == flag
     and evidence.before == survey.readings[evidence.from]
     and evidence.after == survey.readings[flag]
+}
+
+// It's on good paint, where the signal comes back or up to 4 m on, and isn't a last good dot.
+spec fn answers_a_return(flag: Meter, traps: [Trap]) -> Bool {
+  (any trap in traps { 0 <= flag - (trap.to + 1) <= 4 })
+    and every trap in traps { not trap.covers(flag) and flag != trap.from - 1 }
 }
 
 fn mark_flag(survey: Survey, traps: [Trap], earlier: [Mark], flag: Meter) -> Mark {

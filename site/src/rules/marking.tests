@@ -1,4 +1,6 @@
-import ./mystery { mystery_street }
+import ./explain { notes_on }
+import ./layout { target }
+import ./mystery { mystery_count, mystery_street }
 import ./samples { surveyed }
 import ./streets { Street }
 
@@ -59,11 +61,38 @@ test "stars" {
   expect stars(:bluebell, []) == 3 and stars(:bluebell, [9]) == 2 and stars(:bluebell, [9, 30]) == 0
 }
 
+// A test that calls this runs once for each street that the page offers.
+fn each_street() -> Survey {
+  each(surveyed(each(Street.all)), mystery_street(each(1..=mystery_count)))
+}
+
 test "flagging each jolt always earns three stars, and flagging everything never earns two" {
+  survey = each_street()
   everywhere = List<Meter>.filled_by(61, meter => meter)
-  for street in Street.all {
-    readings = surveyed(street).readings
-    expect stars(street, everywhere.filter(meter => clues.jolts_at(readings, meter))) == 3
-    expect stars(street, everywhere) < 2
+  jolts = everywhere.filter(meter => clues.jolts_at(survey.readings, meter))
+  expect report_on(survey, jolts).stars() == 3
+  expect report_on(survey, everywhere).stars() < 2
+}
+
+test "a flag before the last good dot never catches a trap whose line has no current yet" {
+  survey = each_street()
+  for flag in 0..=60 {
+    trap = report_on(survey, [flag]).marks[0].verdict.trap() else continue
+    if flag < trap.from - 1 {
+      expect survey.sections[flag].any(found => found.line == trap.line and found.current > 0)
+    }
+  }
+}
+
+test "a flag on a return, or in the four meters after it, is told where the signal came back from" {
+  survey = each_street()
+  for back in 1..=60 {
+    left = survey.followed[back - 1]
+    if left.line == target or survey.followed[back].line != target { continue }
+    told = "The signal came back to the cable from a {left.kind.label} at {back} m."
+    for flag in back..=back + 4 {
+      notes = notes_on(survey, report_on(survey, [flag]))
+      expect notes.any(note => note.title == "Fair doubt" and note.buried.ends_with(told))
+    }
   }
 }
