@@ -21,14 +21,15 @@ It's made for teaching, and real ground is far messier.
 
 - A transmitter sends 90 mA down the cable, and the soil takes 0.5% each meter. A joint passes a share to another line, and a bare main takes a share at each meter that it's within 70 cm.
 - A line's loudness is `current × depth / (depth² + distance to the side²)`. At each meter the locator moves over the loudest line, paints it, and reads its current and depth, with a small fixed wobble. The signal is the sum of all the lines.
-- A **trap** is a stretch of paint on a wrong line. A **jolt** is a step in which the current falls at least 30% or rises at least 15%, or the depth changes by at least 25 cm.
+- A **trap** is a stretch of paint on a wrong line, and a **return** is the meter where the signal comes back to the cable. A **jolt** is a step in which the current falls at least 30% or rises at least 15%, or the depth changes by at least 25 cm.
 
 | A flag is | if it's |
 |-|-|
-| a good call | up to 4 m into a trap, on the last good dot, or in a run of unsettled readings that leads up to the trap |
+| a good call | up to 4 m into a trap, on the last good dot, or in a run of unsettled readings that leads up to the trap. Such a run counts only from the fifth meter after a return |
 | right, but late | further into the trap |
 | already called | for a trap that an earlier flag marks |
-| a fair doubt | on other good paint where the readings are unsettled: over the last 5 m they've changed as much as in a jolt, or the current has fallen 12% |
+| a fair doubt | on a return, or on good paint in the 4 m after it. It catches no later trap, unless it's on that trap's last good dot, which makes it a good call |
+| a fair doubt, too | on other good paint where the readings are unsettled: over the last 5 m they've changed as much as in a jolt, or the current has fallen 12% |
 | a false alarm | anywhere else |
 
 Three stars need every trap caught in time, and no false alarm. Two allow late flags and one false alarm, and one is for flagging any trap.
@@ -45,7 +46,9 @@ The rules are in site/src/rules/, which has no vars or views. session.stet has t
 
 **Every trap leaves a clue.** This is checked each time that a street is made: a layout is refused unless its readings jolt wherever the locator changes lines, and nowhere else. It's proved that no street can skip the check, and that the paint is within 5 cm of the cable until the first jolt. It's tested that the six streets pass, that all 999 numbers give a street that does, and that the list of traps covers just the wrong paint.
 
-**Each flag is explained by the readings that you had.** It's proved that every flag gets a verdict, and that the figures kept with it are real readings from the flag or before it. Which verdict it gets, the wording and the stars are tested.
+**Each flag is explained by the readings that you had.** It's proved that every flag gets a verdict, and that the figures kept with it are real readings from the flag or before it. It's also proved that a flag on a return, or on good paint in the 4 m after it, is a fair doubt unless it's on a trap's last good dot. That proof goes by the list of traps, and where each one ends is only tested. The other verdicts, the wording and the stars are tested.
+
+**A flag before a trap's last good dot catches it only if the trap's own line had begun to take current, and flagging every jolt earns three stars.** Both are tested on all 1,005 streets, the first with a flag at every meter. Neither is proved of other layouts, so a new street has to pass those tests.
 
 The sound's pitch is tested, but nobody has listened to it.
 

@@ -2,7 +2,7 @@
 import ./clues { Change, change_up_to, sag_percent }
 import ./current { share_taken }
 import ./layout { Meter, target }
-import ./marking { Mark, Report }
+import ./marking { Mark, Report, trap_just_left }
 import ./survey { Survey, Trap }
 
 pub type Tone = good | fair | poor
@@ -159,7 +159,7 @@ pub fn widest_miss(survey: Survey, trap: Trap) -> Int {
 }
 
 fn cause_of_doubt(survey: Survey, change: Change) -> Text {
-  if survey.traps().last_where(trap => change.from <= trap.to < change.to) is some(left) {
+  if trap_just_left(survey.traps(), change.to) is some(left) {
     return "The signal came back to the cable from a {survey.lines[left.line].kind.label} at {left.to + 1} m."
   }
 

@@ -63,7 +63,7 @@ fn mark_flag(survey: Survey, traps: [Trap], earlier: [Mark], flag: Meter) -> Mar
     some(trap) if is_flagged(trap, earlier) => :again(trap)
     some(trap) if flag <= trap.from + grace => :caught(trap)
     some(trap) => :late(trap)
-    none if evidence.is_unsettled() => :fair_doubt
+    none if evidence.is_unsettled() or trap_just_left(traps, flag) is not none => :fair_doubt
     none => :false_alarm
   }
 
@@ -72,12 +72,22 @@ fn mark_flag(survey: Survey, traps: [Trap], earlier: [Mark], flag: Meter) -> Mar
 
 fn trap_meant(survey: Survey, traps: [Trap], flag: Meter) -> Trap? {
   if traps.first_where(trap => trap.covers(flag)) is some(trap) { return trap }
+
+  // A flag on the last good dot always counts.
+  if traps.first_where(trap => flag + 1 == trap.from) is some(trap) { return trap }
+
+  // The signal's return unsettles the readings by itself, so there they foretell nothing.
+  if trap_just_left(traps, flag) is not none { return none }
   traps.first_where(trap => foresees(survey, flag, trap))
 }
 
-// An early flag counts if it's on the last good dot, or if the readings never settle from there on.
+// For a flag on good paint, the trap that the signal came back from within `look_back`.
+pub fn trap_just_left(traps: [Trap], flag: Meter) -> Trap? {
+  traps.last_where(trap => flag - look_back <= trap.to < flag)
+}
+
+// An early flag counts if the readings never settle from there on.
 fn foresees(survey: Survey, flag: Meter, trap: Trap) -> Bool {
-  if flag + 1 == trap.from { return true }
   for meter in flag..trap.from {
     if not change_up_to(survey.readings, meter, look_back).is_unsettled() { return false }
   }

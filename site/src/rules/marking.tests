@@ -1,7 +1,7 @@
 import ./explain { notes_on }
-import ./layout { target }
+import ./layout { Line, target, waypoint }
 import ./mystery { mystery_count, mystery_street }
-import ./samples { surveyed }
+import ./samples { survey_with, surveyed, tap }
 import ./streets { Street }
 
 fn verdicts(street: Street, flags: [Meter]) -> List<Verdict> {
@@ -47,6 +47,25 @@ test "a flag on the signal's return doesn't catch the next trap, though the read
   expect outcome(street, [15, 41]) == ([:caught(gas), :caught(water)], [], 3)
   expect outcome(mystery_street(63), [21, 33])
     == ([:caught(Trap { from: 21, to: 32, line: 1 }), :fair_doubt], [45], 1)
+}
+
+test "just after a return, only a flag on the next trap or its last good dot catches it" {
+  street = survey_with([tap(:gas, 20, 30, 40, 50), tap(:branch, 34, 60, 80, 60)])
+  next = Trap { from: 34, to: 60, line: 2 }
+  expect outcome(street, [31, 32, 33]).0 == [:fair_doubt, :fair_doubt, :caught(next)]
+  expect outcome(street, [34, 35]).0 == [:caught(next), :again(next)]
+}
+
+test "a flag just after a return is a fair doubt even if its readings are calm" {
+  // Each line has half of the current, so the cable at 31 m reads as the gas main did at 26 m.
+  gas = Line {
+    kind: :gas,
+    link: :joined(20, 50),
+    route: [waypoint(20, 310, 70), waypoint(26, 310, 70), waypoint(30, 310, 40)],
+  }
+
+  mark = report_on(survey_with([gas]), [31]).marks[0]
+  expect not mark.evidence.is_unsettled() and mark.verdict == :fair_doubt
 }
 
 test "a trap without a flag is missed" {
