@@ -14,11 +14,21 @@ pub type Walk {
   claim every later in 0..@flags.size {
     every earlier in 0..later { @flags[earlier] < @flags[later] }
   }
+  // Nothing that she does changes what's under the street.
+  claim every method { identical(@survey, old @survey) }
 
 pub fn Walk.new(take survey: Survey) -> Walk {
-  claim result.position == 0 and result.flags.is_empty() and not result.is_revealed
+  claim is_fresh(result, survey)
 
   Walk { survey, position: 0, flags: [], is_revealed: false }
+}
+
+// She's at the start of this street, which is covered and has no flags.
+pub spec fn is_fresh(walk: Walk, survey: Survey) -> Bool {
+  identical(walk.survey, survey)
+    and walk.position == 0
+    and walk.flags.is_empty()
+    and not walk.is_revealed
 }
 
 // Playing, skipping and rewinding are all `go_to`.
@@ -60,12 +70,17 @@ pub fn Walk.apply(edit self, step: Step) {
   }
 }
 
-pub fn Walk.start_over(edit self) { self = Walk(@survey) }
+pub fn Walk.start_over(edit self) {
+  claim is_fresh(self, old @survey)
+
+  self = Walk(@survey)
+}
 
 // All that the dashboard draws from. It has a reading for each meter up to her position.
 pub data Sight { position: Meter, readings: List<Reading>, flags: List<Meter> }
 
 pub fn Walk.sight(self) -> Sight {
+  claim result.position == @position and result.flags == @flags
   claim result.readings == @survey.readings[..@position + 1]
 
   Sight { position: @position, readings: @survey.readings[..@position + 1], flags: @flags }
@@ -75,6 +90,9 @@ pub fn Sight.latest(self) -> Reading { @readings[@position] }
 
 pub fn Walk.answer(self) -> Survey? {
   claim (result is none) == not @is_revealed
+
+  // What she's shown is the street that she walked.
+  claim if result is some(shown) { identical(shown, @survey) }
 
   if @is_revealed { @survey } else { none }
 }
@@ -92,8 +110,15 @@ pub proof fn any_way_there_looks_the_same(start: Walk, steps: [Step], meter: Met
   claim arrive(start, steps, meter).sight().readings == start.survey.readings[..meter + 1]
 }
 
+// However she moves, and whatever else she plants or pulls, she sees a flag until she pulls it.
+pub proof fn a_flag_stays_until_pulled(start: Walk, steps: [Step], meter: Meter, flag: Meter) {
+  require start.sight().flags.has(flag) and not steps.has(:pull_flag(flag))
+  claim arrive(start, steps, meter).sight().flags.has(flag)
+}
+
 fn arrive(start: Walk, steps: [Step], meter: Meter) -> Walk {
   claim identical(result.survey, start.survey) and result.position == meter
+  claim every flag in start.flags { result.flags.has(flag) or steps.has(:pull_flag(flag)) }
 
   var walk = start
   for step in steps {
