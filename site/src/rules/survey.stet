@@ -60,8 +60,19 @@ pub fn Survey.traps(self) -> List<Trap> {
     trap.from > 0 and is_plain_to_see(@readings[trap.from - 1], @readings[trap.from])
   }
 
+  // Each trap is a whole stretch of wrong paint, and no wrong paint is left out.
+  claim every trap in result { @is_wrong_stretch(trap) }
+  claim every meter in 0..=street_length {
+    (@followed[meter].line != target) == any trap in result { trap.from <= meter <= trap.to }
+  }
+
+  claim are_in_order(result)
+
   var found = List<Trap>()
   for meter in 1..=street_length {
+    invariant every trap in found { trap.from < meter and @is_wrong_stretch(trap) }
+    invariant are_in_order(found)
+
     line = @followed[meter].line
     if line != target and line != @followed[meter - 1].line {
       found.push(Trap { from: meter, to: @end_of_stretch(meter), line })
@@ -71,7 +82,28 @@ pub fn Survey.traps(self) -> List<Trap> {
   found
 }
 
+// She follows the trap's line, which isn't the cable, from its first meter to its last, and not at
+// the meter before or the meter after.
+pub spec fn Survey.is_wrong_stretch(self, trap: Trap) -> Bool {
+  0 < trap.from <= trap.to
+    and trap.line != target
+    and @followed[trap.from - 1].line != trap.line
+    and (trap.to == street_length or @followed[trap.to + 1].line != trap.line)
+    and every meter in trap.from..=trap.to { @followed[meter].line == trap.line }
+}
+
+// They go down the street, and no two overlap.
+pub spec fn are_in_order(traps: [Trap]) -> Bool {
+  every later in 0..traps.size {
+    every earlier in 0..later { traps[earlier].to < traps[later].from }
+  }
+}
+
 fn Survey.end_of_stretch(self, from: Meter) -> Meter {
+  spec line = @followed[from].line
+  claim result >= from and every meter in from..=result { @followed[meter].line == line }
+  claim result == street_length or @followed[result + 1].line != line
+
   for meter in from..street_length {
     if @followed[meter + 1].line != @followed[from].line { return meter }
   }
