@@ -79,8 +79,17 @@ fn section_at(lines: Layout, currents: [Microamps], meter: Meter) -> Section {
   section
 }
 
+// It has each line that passes this meter, just once, where the layout puts it, and nothing else.
 pub spec fn is_slice(section: Section, lines: Layout, meter: Meter) -> Bool {
-  every found in section {
-    0 <= found.line < lines.size and lines[found.line].spot_at(meter) == found.spot
+  are_real = every found in section {
+    0 <= found.line < lines.size
+      and lines[found.line].spot_at(meter) == found.spot
+      and lines[found.line].kind == found.kind
   }
+
+  has_all = every index, line in lines {
+    line.spot_at(meter) is none or any found in section { found.line == index }
+  }
+
+  are_real and has_all and every at in 1..section.size { section[at - 1].line < section[at].line }
 }

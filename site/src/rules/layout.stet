@@ -39,6 +39,10 @@ pub fn waypoint(meter: Meter, across: Across, depth: Depth) -> Waypoint {
 
 // This is none before the line begins and after it ends.
 pub fn Line.spot_at(self, meter: Meter) -> Spot? {
+  claim never panics
+  claim (result is none)
+    == (@route.all(point => point.meter > meter) or @route.all(point => point.meter < meter))
+
   from = try @route.last_where(point => point.meter <= meter)
   to = try @route.first_where(point => point.meter >= meter)
   if from.meter == to.meter { return from.spot }
@@ -51,6 +55,14 @@ pub fn Line.spot_at(self, meter: Meter) -> Spot? {
 }
 
 // Buried lines sweep round their bends, so this follows an S-curve.
-fn ease(from: Int, to: Int, done: Int, span: Int) -> Int {
+fn ease(from: Int, to: Int, done: Meter, span: Meter) -> Int {
+  require done <= span and span > 0
+  require 0 <= from <= pavement_width and 0 <= to <= pavement_width
+  claim never panics
+  claim min(from, to) <= result <= max(from, to)
+
+  prove span * span * span - done * done * (3 * span - 2 * done)
+    == (span - done) * (span - done) * (span + 2 * done)
+  prove 0 <= done * done * (3 * span - 2 * done) <= span * span * span
   from + (to - from) * done * done * (3 * span - 2 * done) / (span * span * span)
 }
