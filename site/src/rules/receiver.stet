@@ -13,25 +13,42 @@ const field_per_mark = 15
 
 // A line's field at the surface grows with its current, and fades with depth and to either side.
 pub fn loudness(conductor: Conductor, across: Across) -> Int {
+  claim result == field_of(conductor, across)
+
   (sideways, depth) = (conductor.spot.across - across, conductor.spot.depth)
   conductor.current * depth / (depth * depth + sideways * sideways)
 }
 
+// The formula in README.md. The claims use this, so that a slip in `loudness` can't hide in both.
+pub spec fn field_of(line: Conductor, across: Across) -> Int {
+  (depth, aside) = (line.spot.depth, line.spot.across - across)
+  line.current * depth / (depth * depth + aside * aside)
+}
+
 pub fn signal_at(section: Section, across: Across) -> Signal {
+  claim result == signal_of_all(section, across)
+
   min(section.sum(conductor => loudness(conductor, across)) / field_per_mark, 100)
+}
+
+pub spec fn signal_of_all(section: Section, across: Across) -> Int {
+  min(section.sum(line => field_of(line, across)) / 15, 100)
 }
 
 pub fn loudest(section: Section, from: Across) -> Conductor? {
   claim (result is none) == section.is_empty()
-  claim if result is some(found) {
-    section.has(found) and every other in section { loudness(other, from) <= loudness(found, from) }
-  }
+  claim if result is some(found) { is_loudest(found, section, from) }
 
   section.max_by(conductor => loudness(conductor, from))
 }
 
+pub spec fn is_loudest(line: Conductor, section: Section, from: Across) -> Bool {
+  section.has(line) and every other in section { field_of(other, from) <= field_of(line, from) }
+}
+
 pub fn read_over(followed: Conductor, section: Section, meter: Meter) -> Reading {
   claim is_faithful(result, followed)
+  claim result.signal == signal_of_all(section, followed.spot.across)
 
   Reading {
     signal: signal_at(section, followed.spot.across),

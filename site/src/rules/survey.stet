@@ -2,7 +2,7 @@
 import ./clues { is_plain_to_see, jolts_at }
 import ./current { Conductor, Section, is_slice }
 import ./layout { Layout, Meter, street_length, target }
-import ./receiver { Reading, is_faithful, loudest, read_over }
+import ./receiver { Reading, is_faithful, is_loudest, loudest, read_over, signal_of_all }
 
 // Each list has an item for each meter.
 pub type Survey {
@@ -18,6 +18,14 @@ pub type Survey {
       and @sections[meter].has(@followed[meter])
       and is_faithful(@readings[meter], @followed[meter])
   }
+  // That line is the loudest from where she stood a meter before, or at the start from over it.
+  claim every meter in 0..=street_length {
+    is_loudest(@followed[meter], @sections[meter], @followed[max(meter - 1, 0)].spot.across)
+  }
+  // The signal is that of all the lines together, heard from over the one that she follows.
+  claim every meter in 0..=street_length {
+    @readings[meter].signal == signal_of_all(@sections[meter], @followed[meter].spot.across)
+  }
   // The walk starts on the cable, and the readings jolt where it changes lines and nowhere else.
   claim @followed[0].line == target
   claim every meter in 1..=street_length {
@@ -32,8 +40,18 @@ pub fn Survey.of_layout(lines: Layout) -> Survey? {
 
   sections = current.sections(lines)
   var standing = (try lines[target].spot_at(0)).across
+  spec start = standing
   var followed = List<Conductor>(), readings = List<Reading>()
   for meter in 0..=street_length {
+    invariant followed.size == readings.size == meter
+    invariant standing == if meter == 0 { start } else { followed[meter - 1].spot.across }
+    invariant every done in 0..meter {
+      from = if done == 0 { start } else { followed[done - 1].spot.across }
+      is_loudest(followed[done], sections[done], from)
+        and is_faithful(readings[done], followed[done])
+        and readings[done].signal == signal_of_all(sections[done], followed[done].spot.across)
+    }
+
     found = try loudest(sections[meter], standing)
     standing = found.spot.across
     followed.push(found)
