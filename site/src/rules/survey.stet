@@ -1,6 +1,6 @@
 // One walk down a street, worked out in full from its layout before any of it is shown.
 import ./clues { is_plain_to_see, jolts_at }
-import ./current { Conductor, Section, is_slice }
+import ./current { Conductor, Section, has_true_currents, is_slice }
 import ./layout { Layout, Meter, street_length, target }
 import ./receiver { Reading, is_faithful, is_loudest, loudest, read_over, signal_of_all }
 
@@ -12,9 +12,10 @@ pub type Survey {
   pub readonly readings: List<Reading>,
 }
   claim @sections.size == @followed.size == @readings.size == street_length + 1
-  // Each reading is of a line that really lies there.
+  // Each reading is of a line that really lies there, with the current that the layout gives it.
   claim every meter in 0..=street_length {
     is_slice(@sections[meter], @lines, meter)
+      and has_true_currents(@sections[meter], @lines, meter)
       and @sections[meter].has(@followed[meter])
       and is_faithful(@readings[meter], @followed[meter])
   }
