@@ -37,18 +37,22 @@ pub fn Change.depth_jumped(self) -> Bool { (@after.depth - @before.depth).abs() 
 
 // The signal's strength plays no part in either test, which is the lesson.
 pub fn Change.is_jolt(self) -> Bool {
+  claim result == is_plain_to_see(@before, @after)
+
   @current_fell(jolt_fall_percent) or @current_rose() or @depth_jumped()
 }
 
-pub fn Change.is_unsettled(self) -> Bool { @is_jolt() or @current_fell(sag_percent) }
+pub fn Change.is_unsettled(self) -> Bool {
+  claim result == is_worth_a_check(@before, @after)
+
+  @is_jolt() or @current_fell(sag_percent)
+}
 
 pub fn jolts_at(readings: [Reading], meter: Meter) -> Bool {
   require meter < readings.size
 
   // A clue is large enough to see on the charts, and far larger than the receiver's wobble.
-  claim if result {
-    meter > 0 and is_plain_to_see(readings[meter - 1], readings[meter])
-  }
+  claim result == (meter > 0 and is_plain_to_see(readings[meter - 1], readings[meter]))
 
   change_up_to(readings, meter, 1).is_jolt()
 }
@@ -58,4 +62,9 @@ pub spec fn is_plain_to_see(before: Reading, after: Reading) -> Bool {
   (after.depth - before.depth).abs() >= 25
     or (rise < 0 and -rise * 100 >= 30 * before.current)
     or (rise > 0 and rise * 100 >= 15 * before.current)
+}
+
+pub spec fn is_worth_a_check(before: Reading, after: Reading) -> Bool {
+  fall = before.current - after.current
+  is_plain_to_see(before, after) or (fall > 0 and fall * 100 >= 12 * before.current)
 }

@@ -1,7 +1,8 @@
 // How each flag is judged once the street is open.
 import ./clues { Change, change_up_to, look_back }
-import ./layout { Meter }
-import ./survey { Survey, Trap }
+import ./layout { Meter, target }
+import ./rubric { is_called, is_deserved, is_unsettled_at, points_at }
+import ./survey { Survey, Trap, are_in_order }
 
 // A flag is in time up to this many meters after the signal strays, while the clue is still within
 // `look_back`.
@@ -32,9 +33,42 @@ pub fn report_on(survey: Survey, flags: [Meter]) -> Report {
     if answers_a_return(mark.meter, result.traps) { mark.verdict is :fair_doubt }
   }
 
+  // Every flag gets the verdict that the rubric gives it.
+  claim result.traps == survey.traps()
+  claim every index, mark in result.marks {
+    is_deserved(mark.verdict, survey, result.traps, flags[..index], flags[index])
+  }
+
+  // A flag on wrong paint is always put down to the line that the paint was really over.
+  claim every mark in result.marks {
+    line = survey.followed[mark.meter].line
+    line == target or (mark.verdict.trap() is some(trap) and trap.line == line)
+  }
+
   traps = survey.traps()
   var marks = List<Mark>()
-  for flag in flags { marks.push(mark_flag(survey, traps, marks, flag)) }
+  for at, flag in flags {
+    invariant marks.size == at
+    invariant every index, mark in marks {
+      mark.meter == flags[index]
+        and was_in_hand(mark.evidence, survey, mark.meter)
+        and is_deserved(mark.verdict, survey, traps, flags[..index], flags[index])
+    }
+
+    invariant every index, mark in marks {
+      every trap in traps {
+        (mark.verdict.trap() == trap) == points_at(survey, traps, flags[index], trap)
+      }
+    }
+
+    prove every trap in traps {
+      is_flagged(trap, marks) == is_called(survey, traps, flags[..at], trap)
+    }
+
+    next = mark_flag(survey, traps, marks, flag)
+    prove is_deserved(next.verdict, survey, traps, flags[..at], flag)
+    marks.push(next)
+  }
 
   Report { marks, traps }
 }
@@ -52,6 +86,7 @@ spec fn answers_a_return(flag: Meter, traps: [Trap]) -> Bool {
 }
 
 fn mark_flag(survey: Survey, traps: [Trap], earlier: [Mark], flag: Meter) -> Mark {
+  proved require are_in_order(traps) and every trap in traps { trap.from <= trap.to }
   claim result.meter == flag and was_in_hand(result.evidence, survey, flag)
 
   // She's never told that wrong paint was good, or that she found a trap where there are none.
@@ -71,6 +106,10 @@ fn mark_flag(survey: Survey, traps: [Trap], earlier: [Mark], flag: Meter) -> Mar
 }
 
 fn trap_meant(survey: Survey, traps: [Trap], flag: Meter) -> Trap? {
+  proved require are_in_order(traps) and every trap in traps { trap.from <= trap.to }
+  claim if result is some(trap) { traps.has(trap) }
+  claim every trap in traps { (result == trap) == points_at(survey, traps, flag, trap) }
+
   if traps.first_where(trap => trap.covers(flag)) is some(trap) { return trap }
 
   // A flag on the last good dot always counts.
@@ -88,6 +127,9 @@ pub fn trap_just_left(traps: [Trap], flag: Meter) -> Trap? {
 
 // An early flag counts if the readings never settle from there on.
 fn foresees(survey: Survey, flag: Meter, trap: Trap) -> Bool {
+  claim result
+    == (flag < trap.from and every meter in flag..trap.from { is_unsettled_at(survey, meter) })
+
   for meter in flag..trap.from {
     if not change_up_to(survey.readings, meter, look_back).is_unsettled() { return false }
   }

@@ -85,6 +85,19 @@ fn each_street() -> Survey {
   each(surveyed(each(Street.all)), mystery_street(each(1..=mystery_count)))
 }
 
+test "every trap's flag is in time from its last good dot to four meters in, and counts once" {
+  survey = each_street()
+  for trap in survey.traps() {
+    for flag in [trap.from - 1, trap.from + 4] {
+      expect outcome(survey, [flag]).0 == [:caught(trap)]
+    }
+
+    for flag in [trap.from + 5, trap.to] { expect outcome(survey, [flag]).0 == [:late(trap)] }
+    expect outcome(survey, [trap.from - 1, trap.from]).0 == [:caught(trap), :again(trap)]
+    expect outcome(survey, [trap.from + 5, trap.to]).0 == [:late(trap), :again(trap)]
+  }
+}
+
 test "flagging each jolt always earns three stars, and flagging everything never earns two" {
   survey = each_street()
   everywhere = List<Meter>.filled_by(61, meter => meter)

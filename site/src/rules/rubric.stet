@@ -1,0 +1,65 @@
+// README.md's table of verdicts, for claims only. Its figures are written out, and it calls none of
+// the marking's code, so that one slip can't change both.
+import ./clues { is_worth_a_check }
+import ./layout { Meter }
+import ./marking { Verdict }
+import ./survey { Survey, Trap }
+
+// `earlier` has the flags that come before this one.
+pub spec fn is_deserved(
+  verdict: Verdict,
+  survey: Survey,
+  traps: [Trap],
+  earlier: [Meter],
+  flag: Meter,
+) -> Bool {
+  match verdict {
+    :caught(trap) => is_first_call(survey, traps, earlier, flag, trap) and flag <= trap.from + 4
+    :late(trap) => is_first_call(survey, traps, earlier, flag, trap) and flag > trap.from + 4
+    :again(trap) => points_at(survey, traps, flag, trap) and is_called(survey, traps, earlier, trap)
+    :fair_doubt => points_at_none(survey, traps, flag) and is_doubtful(survey, traps, flag)
+    :false_alarm => points_at_none(survey, traps, flag) and not is_doubtful(survey, traps, flag)
+  }
+}
+
+// A flag on a trap means that trap. One on good paint means the next trap, if it's on the last good
+// dot, or in a run of unsettled readings that leads there and isn't just after a return.
+pub spec fn points_at(survey: Survey, traps: [Trap], flag: Meter, trap: Trap) -> Bool {
+  if not traps.has(trap) { return false }
+  if any other in traps { other.from <= flag <= other.to } { return trap.from <= flag <= trap.to }
+
+  is_next = flag < trap.from and every other in traps { not (flag < other.from < trap.from) }
+  never_settles = every meter in flag..trap.from { is_unsettled_at(survey, meter) }
+  is_next and (flag == trap.from - 1 or (never_settles and not follows_a_return(traps, flag)))
+}
+
+pub spec fn points_at_none(survey: Survey, traps: [Trap], flag: Meter) -> Bool {
+  every trap in traps { not points_at(survey, traps, flag, trap) }
+}
+
+pub spec fn is_called(survey: Survey, traps: [Trap], flags: [Meter], trap: Trap) -> Bool {
+  any flag in flags { points_at(survey, traps, flag, trap) }
+}
+
+spec fn is_first_call(
+  survey: Survey,
+  traps: [Trap],
+  earlier: [Meter],
+  flag: Meter,
+  trap: Trap,
+) -> Bool {
+  points_at(survey, traps, flag, trap) and not is_called(survey, traps, earlier, trap)
+}
+
+pub spec fn is_doubtful(survey: Survey, traps: [Trap], flag: Meter) -> Bool {
+  is_unsettled_at(survey, flag) or follows_a_return(traps, flag)
+}
+
+pub spec fn is_unsettled_at(survey: Survey, meter: Meter) -> Bool {
+  is_worth_a_check(survey.readings[max(meter - 5, 0)], survey.readings[meter])
+}
+
+// For a flag on good paint: the signal came back there, or up to 4 m before.
+pub spec fn follows_a_return(traps: [Trap], flag: Meter) -> Bool {
+  any trap in traps { 0 <= flag - (trap.to + 1) <= 4 }
+}
