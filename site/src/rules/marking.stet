@@ -18,7 +18,15 @@ pub fn Verdict.trap(self) -> Trap? {
 }
 
 pub data Mark { key meter: Meter, verdict: Verdict, evidence: Change }
-pub data Report { marks: List<Mark>, traps: List<Trap> }
+
+pub type Report { pub readonly marks: List<Mark>, pub readonly traps: List<Trap> }
+  // There's one good call for each trap caught, so two flags on one can't make up for a miss.
+  claim @marks.count(mark => mark.verdict is :caught(_))
+    == @traps.count(trap => was_caught(trap, @marks))
+
+pub spec fn was_caught(trap: Trap, marks: [Mark]) -> Bool {
+  any mark in marks { mark.verdict == :caught(trap) }
+}
 
 pub fn report_on(survey: Survey, flags: [Meter]) -> Report {
   claim result.marks.size == flags.size
@@ -49,6 +57,8 @@ pub fn report_on(survey: Survey, flags: [Meter]) -> Report {
   var marks = List<Mark>()
   for at, flag in flags {
     invariant marks.size == at
+    invariant marks.count(mark => mark.verdict is :caught(_))
+      == traps.count(trap => was_caught(trap, marks))
     invariant every index, mark in marks {
       mark.meter == flags[index]
         and was_in_hand(mark.evidence, survey, mark.meter)
@@ -67,10 +77,29 @@ pub fn report_on(survey: Survey, flags: [Meter]) -> Report {
 
     next = mark_flag(survey, traps, marks, flag)
     prove is_deserved(next.verdict, survey, traps, flags[..at], flag)
+    proof a_good_call_catches_one_more(traps, marks, next)
     marks.push(next)
   }
 
   Report { marks, traps }
+}
+
+proof fn a_good_call_catches_one_more(traps: [Trap], marks: [Mark], next: Mark) {
+  require are_in_order(traps)
+  require if next.verdict is :caught(trap) { traps.has(trap) and not was_caught(trap, marks) }
+  claim traps.count(trap => was_caught(trap, marks + [next]))
+    == traps.count(trap => was_caught(trap, marks)) + Int(next.verdict is :caught(_))
+
+  if next.verdict is :caught(caught) and traps.find(caught) is some(at) {
+    count_differs_at(
+      traps,
+      at,
+      trap => was_caught(trap, marks + [next]),
+      trap => was_caught(trap, marks),
+    )
+  } else {
+    count_same(traps, trap => was_caught(trap, marks + [next]), trap => was_caught(trap, marks))
+  }
 }
 
 spec fn was_in_hand(evidence: Change, survey: Survey, flag: Meter) -> Bool {
@@ -86,7 +115,7 @@ spec fn answers_a_return(flag: Meter, traps: [Trap]) -> Bool {
 }
 
 fn mark_flag(survey: Survey, traps: [Trap], earlier: [Mark], flag: Meter) -> Mark {
-  proved require are_in_order(traps) and every trap in traps { trap.from <= trap.to }
+  proved require are_in_order(traps)
   claim result.meter == flag and was_in_hand(result.evidence, survey, flag)
 
   // She's never told that wrong paint was good, or that she found a trap where there are none.
@@ -106,7 +135,7 @@ fn mark_flag(survey: Survey, traps: [Trap], earlier: [Mark], flag: Meter) -> Mar
 }
 
 fn trap_meant(survey: Survey, traps: [Trap], flag: Meter) -> Trap? {
-  proved require are_in_order(traps) and every trap in traps { trap.from <= trap.to }
+  proved require are_in_order(traps)
   claim if result is some(trap) { traps.has(trap) }
   claim every trap in traps { (result == trap) == points_at(survey, traps, flag, trap) }
 
@@ -139,12 +168,30 @@ fn foresees(survey: Survey, flag: Meter, trap: Trap) -> Bool {
 
 fn is_flagged(trap: Trap, marks: [Mark]) -> Bool { marks.any(mark => mark.verdict.trap() == trap) }
 
-pub fn Report.missed(self) -> List<Trap> { @traps.filter(trap => not is_flagged(trap, @marks)) }
+pub fn Report.missed(self) -> List<Trap> {
+  claim every trap: Trap {
+    result.has(trap) == (@traps.has(trap) and every mark in @marks { mark.verdict.trap() != trap })
+  }
+
+  @traps.filter(trap => not is_flagged(trap, @marks))
+}
+
 pub fn Report.caught(self) -> Int { @marks.count(mark => mark.verdict is :caught(_)) }
 pub fn Report.late(self) -> Int { @marks.count(mark => mark.verdict is :late(_)) }
 pub fn Report.false_alarms(self) -> Int { @marks.count(mark => mark.verdict is :false_alarm) }
 
 pub fn Report.stars(self) -> Int {
+  spec alarms = @marks.count(mark => mark.verdict is :false_alarm)
+  claim 0 <= result <= 3
+  claim (result == 3) == (alarms == 0 and every trap in @traps { was_caught(trap, @marks) })
+  claim (result >= 2)
+    == (alarms <= 1 and every trap in @traps {
+      any mark in @marks { mark.verdict.trap() == trap }
+    })
+
+  claim (result >= 1)
+    == (result >= 2 or any mark in @marks { mark.verdict is :caught(_) | :late(_) })
+
   if @caught() == @traps.size and @false_alarms() == 0 { return 3 }
   if @missed().is_empty() and @false_alarms() <= 1 { return 2 }
   if @caught() + @late() > 0 { 1 } else { 0 }

@@ -114,7 +114,8 @@ pub spec fn Survey.is_wrong_stretch(self, trap: Trap) -> Bool {
 // They go down the street, and no two overlap.
 pub spec fn are_in_order(traps: [Trap]) -> Bool {
   every later in 0..traps.size {
-    every earlier in 0..later { traps[earlier].to < traps[later].from }
+    traps[later].from <= traps[later].to
+      and every earlier in 0..later { traps[earlier].to < traps[later].from }
   }
 }
 
