@@ -1,8 +1,13 @@
 // How each flag is judged once the street is open.
-import ./clues { Change, change_up_to, look_back }
+import ./clues { Change, change_up_to, jolts_at, look_back }
 import ./layout { Meter, target }
-import ./rubric { is_called, is_deserved, is_unsettled_at, points_at }
+import ./rubric {
+  go_down_the_street, is_called, is_called_in_time, is_deserved, is_flawless, is_groundless,
+  is_unsettled_at, points_at,
+}
 import ./survey { Survey, Trap, are_in_order }
+
+part proofs/marking
 
 // A flag is in time up to this many meters after the signal strays, while the clue is still within
 // `look_back`.
@@ -82,24 +87,6 @@ pub fn report_on(survey: Survey, flags: [Meter]) -> Report {
   }
 
   Report { marks, traps }
-}
-
-proof fn a_good_call_catches_one_more(traps: [Trap], marks: [Mark], next: Mark) {
-  require are_in_order(traps)
-  require if next.verdict is :caught(trap) { traps.has(trap) and not was_caught(trap, marks) }
-  claim traps.count(trap => was_caught(trap, marks + [next]))
-    == traps.count(trap => was_caught(trap, marks)) + Int(next.verdict is :caught(_))
-
-  if next.verdict is :caught(caught) and traps.find(caught) is some(at) {
-    count_differs_at(
-      traps,
-      at,
-      trap => was_caught(trap, marks + [next]),
-      trap => was_caught(trap, marks),
-    )
-  } else {
-    count_same(traps, trap => was_caught(trap, marks + [next]), trap => was_caught(trap, marks))
-  }
 }
 
 spec fn was_in_hand(evidence: Change, survey: Survey, flag: Meter) -> Bool {
@@ -195,4 +182,41 @@ pub fn Report.stars(self) -> Int {
   if @caught() == @traps.size and @false_alarms() == 0 { return 3 }
   if @missed().is_empty() and @false_alarms() <= 1 { return 2 }
   if @caught() + @late() > 0 { 1 } else { 0 }
+}
+
+// What the help promises, and no less: three stars are for flagging each trap in time, and planting
+// no flag where nothing called for one. A walk keeps its flags in order, as this requires.
+pub proof fn three_stars_are_earned(survey: Survey, flags: [Meter]) {
+  require go_down_the_street(flags)
+  claim (report_on(survey, flags).stars() == 3) == is_flawless(survey, survey.traps(), flags)
+
+  report = report_on(survey, flags)
+  traps = survey.traps()
+  prove every trap in traps {
+    was_caught(trap, report.marks) == is_called_in_time(survey, traps, flags, trap)
+  } by {
+    the_first_flag_decides(survey, traps, flags, report.marks, trap)
+  }
+
+  prove every index, flag in flags {
+    (report.marks[index].verdict is :false_alarm) == is_groundless(survey, traps, flag)
+  }
+}
+
+// No street needs luck: flagging just the jolts, which she can see, earns three stars.
+pub proof fn the_readings_are_enough(survey: Survey, flags: [Meter]) {
+  require go_down_the_street(flags)
+  require every meter: Meter { flags.has(meter) == jolts_at(survey.readings, meter) }
+  claim report_on(survey, flags).stars() == 3
+
+  traps = survey.traps()
+  prove every trap in traps {
+    flags.has(trap.from) and points_at(survey, traps, trap.from, trap)
+  }
+
+  prove every flag in flags { not is_groundless(survey, traps, flag) } by {
+    prove flag > 0 and survey.followed[flag].line != survey.followed[flag - 1].line
+  }
+
+  three_stars_are_earned(survey, flags)
 }

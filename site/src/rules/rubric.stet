@@ -18,8 +18,13 @@ pub spec fn is_deserved(
     :late(trap) => is_first_call(survey, traps, earlier, flag, trap) and flag > trap.from + 4
     :again(trap) => points_at(survey, traps, flag, trap) and is_called(survey, traps, earlier, trap)
     :fair_doubt => points_at_none(survey, traps, flag) and is_doubtful(survey, traps, flag)
-    :false_alarm => points_at_none(survey, traps, flag) and not is_doubtful(survey, traps, flag)
+    :false_alarm => is_groundless(survey, traps, flag)
   }
+}
+
+pub spec fn is_flawless(survey: Survey, traps: [Trap], flags: [Meter]) -> Bool {
+  (every trap in traps { is_called_in_time(survey, traps, flags, trap) })
+    and every flag in flags { not is_groundless(survey, traps, flag) }
 }
 
 // A flag on a trap means that trap. One on good paint means the next trap, if it's on the last good
@@ -33,12 +38,18 @@ pub spec fn points_at(survey: Survey, traps: [Trap], flag: Meter, trap: Trap) ->
   is_next and (flag == trap.from - 1 or (never_settles and not follows_a_return(traps, flag)))
 }
 
-pub spec fn points_at_none(survey: Survey, traps: [Trap], flag: Meter) -> Bool {
+spec fn points_at_none(survey: Survey, traps: [Trap], flag: Meter) -> Bool {
   every trap in traps { not points_at(survey, traps, flag, trap) }
 }
 
 pub spec fn is_called(survey: Survey, traps: [Trap], flags: [Meter], trap: Trap) -> Bool {
   any flag in flags { points_at(survey, traps, flag, trap) }
+}
+
+pub spec fn is_called_in_time(survey: Survey, traps: [Trap], flags: [Meter], trap: Trap) -> Bool {
+  any flag in flags {
+    points_at(survey, traps, flag, trap) and flag <= trap.from + 4
+  }
 }
 
 spec fn is_first_call(
@@ -51,7 +62,11 @@ spec fn is_first_call(
   points_at(survey, traps, flag, trap) and not is_called(survey, traps, earlier, trap)
 }
 
-pub spec fn is_doubtful(survey: Survey, traps: [Trap], flag: Meter) -> Bool {
+pub spec fn is_groundless(survey: Survey, traps: [Trap], flag: Meter) -> Bool {
+  points_at_none(survey, traps, flag) and not is_doubtful(survey, traps, flag)
+}
+
+spec fn is_doubtful(survey: Survey, traps: [Trap], flag: Meter) -> Bool {
   is_unsettled_at(survey, flag) or follows_a_return(traps, flag)
 }
 
@@ -60,6 +75,12 @@ pub spec fn is_unsettled_at(survey: Survey, meter: Meter) -> Bool {
 }
 
 // For a flag on good paint: the signal came back there, or up to 4 m before.
-pub spec fn follows_a_return(traps: [Trap], flag: Meter) -> Bool {
+spec fn follows_a_return(traps: [Trap], flag: Meter) -> Bool {
   any trap in traps { 0 <= flag - (trap.to + 1) <= 4 }
+}
+
+pub spec fn go_down_the_street(flags: [Meter]) -> Bool {
+  every later in 0..flags.size {
+    every earlier in 0..later { flags[earlier] < flags[later] }
+  }
 }

@@ -1,0 +1,45 @@
+part of marking
+
+proof fn a_good_call_catches_one_more(traps: [Trap], marks: [Mark], next: Mark) {
+  require are_in_order(traps)
+  require if next.verdict is :caught(trap) { traps.has(trap) and not was_caught(trap, marks) }
+  claim traps.count(trap => was_caught(trap, marks + [next]))
+    == traps.count(trap => was_caught(trap, marks)) + Int(next.verdict is :caught(_))
+
+  if next.verdict is :caught(caught) and traps.find(caught) is some(at) {
+    count_differs_at(
+      traps,
+      at,
+      trap => was_caught(trap, marks + [next]),
+      trap => was_caught(trap, marks),
+    )
+  } else {
+    count_same(traps, trap => was_caught(trap, marks + [next]), trap => was_caught(trap, marks))
+  }
+}
+
+// Only a trap's first flag can be a good call, and if any of its flags is in time, that one is.
+proof fn the_first_flag_decides(
+  survey: Survey,
+  traps: [Trap],
+  flags: [Meter],
+  marks: [Mark],
+  trap: Trap,
+) {
+  require go_down_the_street(flags) and are_in_order(traps) and marks.size == flags.size
+  require every index, mark in marks {
+    is_deserved(mark.verdict, survey, traps, flags[..index], flags[index])
+  }
+
+  claim was_caught(trap, marks) == is_called_in_time(survey, traps, flags, trap)
+
+  if flags.find_where(flag => points_at(survey, traps, flag, trap)) is some(first) {
+    prove not is_called(survey, traps, flags[..first], trap)
+    prove every other in traps {
+      other == trap or not points_at(survey, traps, flags[first], other)
+    }
+
+    prove is_deserved(marks[first].verdict, survey, traps, flags[..first], flags[first])
+    prove if flags[first] <= trap.from + 4 { marks[first].verdict == :caught(trap) }
+  }
+}
