@@ -2,7 +2,7 @@
 import ./clues { Change, change_up_to, sag_percent }
 import ./current { share_taken }
 import ./layout { Meter, target }
-import ./marking { Mark, Report, trap_just_left }
+import ./marking { Mark, Report, Verdict, trap_just_left }
 import ./survey { Survey, Trap }
 
 pub type Tone = good | fair | poor
@@ -20,10 +20,46 @@ pub data Note {
 
 // A note for each flag and each missed trap, in order down the street.
 pub fn notes_on(survey: Survey, report: Report) -> List<Note> {
+  claim result.size == report.marks.size + report.missed().size
+  claim every index, mark in report.marks {
+    any note in result { explains_flag(note, mark, index + 1) }
+  }
+
+  claim every trap in report.missed() {
+    any note in result { explains_miss(note, survey, trap) }
+  }
+
+  claim every at in 1..result.size { result[at - 1].meter <= result[at].meter }
+
   var notes = report.missed().map(trap => note_on_miss(survey, trap))
   for index, mark in report.marks { notes.push(note_on_flag(survey, mark, index + 1)) }
 
   notes.sorted_by(note => note.meter)
+}
+
+spec fn explains_flag(note: Note, mark: Mark, number: Int) -> Bool {
+  note.flag == number
+    and note.meter == mark.meter
+    and note.evidence == mark.evidence
+    and note.title == name_of(mark.verdict)
+}
+
+// It shows the clue that she walked past.
+spec fn explains_miss(note: Note, survey: Survey, trap: Trap) -> Bool {
+  note.flag is none
+    and note.meter == trap.from
+    and note.evidence.before == survey.readings[max(trap.from - 1, 0)]
+    and note.evidence.after == survey.readings[trap.from]
+}
+
+spec fn name_of(verdict: Verdict) -> Str {
+  match verdict {
+    :caught(_) => "Good call"
+    :late(_) => "Right, but late"
+    :again(_) => "Already called"
+    :fair_doubt => "Fair doubt"
+    :false_alarm => "False alarm"
+  }
 }
 
 pub fn summary(report: Report) -> Text {
@@ -43,6 +79,8 @@ pub fn summary(report: Report) -> Text {
 }
 
 fn note_on_miss(survey: Survey, trap: Trap) -> Note {
+  claim explains_miss(result, survey, trap)
+
   evidence = change_up_to(survey.readings, trap.from, 1)
   Note {
     meter: trap.from,
@@ -56,6 +94,8 @@ fn note_on_miss(survey: Survey, trap: Trap) -> Note {
 }
 
 fn note_on_flag(survey: Survey, mark: Mark, flag: Int) -> Note {
+  claim explains_flag(result, mark, flag)
+
   (title, tone, buried) = match mark.verdict {
     :caught(trap) => ("Good call", Tone.good, "{timing(mark.meter, trap)} {story_of(survey, trap)}")
     :late(trap) =>

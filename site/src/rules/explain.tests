@@ -1,6 +1,7 @@
+import ./layout { Line, waypoint }
 import ./marking { report_on }
 import ./receiver { Reading }
-import ./samples { surveyed }
+import ./samples { each_street, surveyed }
 import ./streets { Street }
 
 const usual = Reading { signal: 60, current: 50_000, depth: 80, paint: 300 }
@@ -15,8 +16,9 @@ expect said(Reading { ..usual, current: 75_000, depth: 40, signal: 90 })
 expect said(Reading { ..usual, depth: 95 })
   == "From 3 to 8 m neither the current nor the depth changed sharply."
 
-fn note_at(street: Street, flag: Meter) -> Note {
-  walked = surveyed(street)
+fn note_at(street: Street, flag: Meter) -> Note { note_for(surveyed(street), flag) }
+
+fn note_for(walked: Survey, flag: Meter) -> Note {
   notes_on(walked, report_on(walked, [flag])).first_where(note => note.flag == 1)
     else panic("the flag has no note")
 }
@@ -39,5 +41,45 @@ test "a flag within four meters of a trap's start is always told its clue" {
         expect not note_at(street, flag).seen.contains("neither")
       }
     }
+  }
+}
+
+test "a steep dive is a fair doubt, and is put down to the cable itself" {
+  diving = Line {
+    kind: :cable,
+    route: [
+      waypoint(0, 300, 60), waypoint(20, 300, 60), waypoint(26, 300, 120), waypoint(60, 300, 120),
+    ],
+  }
+
+  survey = Survey.of_layout([diving]) else panic("the sample is unfair")
+  note = notes_on(survey, report_on(survey, [25]))[0]
+  expect note.title == "Fair doubt"
+    and note.buried.ends_with("The cable itself was changing depth.")
+}
+
+const words_for_good_paint = [
+  "The paint was good",
+  "The paint was right",
+  "before the signal strayed",
+]
+
+test "on every street, a flag's words agree with its figures and with what was buried" {
+  set_time_limit(120s)
+  survey = each_street()
+  for flag in 1..=60 {
+    note = note_for(survey, flag)
+    (before, after) = (survey.readings[max(flag - 5, 0)], survey.readings[flag])
+    (_, some(told)) = note.seen.cut_text("From {max(flag - 5, 0)} to {flag} m ")
+      else panic("the note is about other meters")
+    expect told.contains("the current fell") == (after.current * 100 <= before.current * 88)
+    expect told.contains("the current rose") == (after.current * 100 >= before.current * 115)
+    expect told.contains("the depth jumped") == ((after.depth - before.depth).abs() >= 25)
+    if told.contains("grew stronger") { expect after.signal > before.signal }
+
+    followed = survey.followed[flag]
+    says_good_paint = words_for_good_paint.any(words => note.buried.contains(words))
+    expect says_good_paint == (followed.line == target)
+    expect says_good_paint or note.buried.contains(followed.kind.label)
   }
 }

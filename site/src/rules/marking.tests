@@ -1,7 +1,7 @@
 import ./explain { notes_on }
 import ./layout { Line, target, waypoint }
-import ./mystery { mystery_count, mystery_street }
-import ./samples { survey_with, surveyed, tap }
+import ./mystery { mystery_street }
+import ./samples { each_street, survey_with, surveyed, tap }
 import ./streets { Street }
 
 fn verdicts(street: Street, flags: [Meter]) -> List<Verdict> {
@@ -78,11 +78,6 @@ test "stars" {
   expect stars(:carnival, [16]) == 1 and stars(:carnival, [2, 3, 16, 45]) == 1
   expect stars(:carnival, []) == 0
   expect stars(:bluebell, []) == 3 and stars(:bluebell, [9]) == 2 and stars(:bluebell, [9, 30]) == 0
-}
-
-// A test that calls this runs once for each street that the page offers.
-fn each_street() -> Survey {
-  each(surveyed(each(Street.all)), mystery_street(each(1..=mystery_count)))
 }
 
 test "every trap's flag is in time from its last good dot to four meters in, and counts once" {

@@ -1,5 +1,6 @@
 // Small layouts that several files' tests share.
 import ./layout { Across, Depth, Kind, Line, Link, Meter, Percent, Waypoint, waypoint }
+import ./mystery { mystery_count, mystery_street }
 import ./streets { Street }
 import ./survey { Survey }
 
@@ -21,4 +22,9 @@ pub fn survey_with(others: List<Line>) -> Survey {
 
 pub fn surveyed(street: Street) -> Survey {
   Survey.of_layout(street.lines()) else panic("the street is unfair")
+}
+
+// A test that calls this runs once for each street that the page offers.
+pub fn each_street() -> Survey {
+  each(surveyed(each(Street.all)), mystery_street(each(1..=mystery_count)))
 }
