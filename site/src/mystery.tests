@@ -1,5 +1,7 @@
 import test_tabs { BrowserTab, css, open_tab }
-import ./reading { attribute_of, peel_back, plant }
+import ./reading { attribute_of, peel_back, plant, points_of }
+import ./rules/gauges { Gauge }
+import ./rules/mystery { mystery_street }
 
 with test_tabs
 
@@ -19,6 +21,21 @@ test "two trainees who type the same number walk the same street" {
   })
 
   expect traces[0] == traces[1] and traces[0] != traces[2]
+}
+
+// rules/mystery.tests pins the streets down in native code, but the page makes them in JavaScript.
+test "a number gives the page the street that's pinned down, whichever was open before" {
+  tab = open_number("42")
+  for number in [1, 999, 500, 1] {
+    tab.type("No.", "{number}")
+    tab.click("Open")
+    tab.click("Skip to the end")
+    readings = mystery_street(number).readings
+    for gauge in Gauge.all {
+      expect points_of(tab, ".gauge-{gauge.name} .trace").map(point => point.1.to_fixed(1))
+        == readings.map(reading => gauge.chart_y(reading).to_fixed(1))
+    }
+  }
 }
 
 test "a bad number, or the same one again, leaves her flags alone" {
