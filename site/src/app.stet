@@ -2,13 +2,20 @@ import widgets/tabs
 import widgets/tooltips
 import ./dashboard/controls { Controls }
 import ./dashboard/instruments { Instruments }
+import ./ground { mystery_walk, street_walk }
 import ./help { Help }
 import ./keys
 import ./panel/briefing { Briefing }
 import ./panel/debrief { Debrief }
 import ./panel/mystery_picker { MysteryPicker }
+import ./rules/streets { Street }
+import ./rules/survey { Survey }
 import ./session
 import ./street/scene { Scene }
+
+// No view, handler or task can look up a street's layout or survey one for itself.
+claim never uses Street.lines except [street_walk]
+claim never uses Survey.of_layout except [street_walk, mystery_walk]
 
 view Page() {
   <div class="page light" on.keydown={keys.press(event)}>

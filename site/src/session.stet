@@ -1,8 +1,8 @@
 // The page's state, and the only code that changes it.
+import ./ground { mystery_walk, street_walk }
 import ./rules/layout { Meter, street_length }
-import ./rules/mystery { MysteryNumber, mystery_count, mystery_street }
+import ./rules/mystery { MysteryNumber, mystery_count }
 import ./rules/streets { Street }
-import ./rules/survey { Survey }
 import ./rules/walk { Step, Walk }
 
 pub table Pace | label: Str | step_time: Duration {
@@ -31,13 +31,10 @@ pub live answer = @outings[@chosen].walk.answer()
 pub live is_revealed = @answer is not none
 pub live is_at_end = @sight.position == street_length
 
-fn outing_on(street: Street) -> Outing {
-  surveyed = Survey.of_layout(street.lines()) else panic("the street is unfair")
-  Outing { title: street.title, walk: Walk(surveyed) }
-}
+fn outing_on(street: Street) -> Outing { Outing { title: street.title, walk: street_walk(street) } }
 
 fn mystery_outing(number: MysteryNumber) -> Outing {
-  Outing { title: "Mystery No. {number}", walk: Walk(mystery_street(number)) }
+  Outing { title: "Mystery No. {number}", walk: mystery_walk(number) }
 }
 
 fn apply(step: Step) { @outings[@chosen].walk.apply(step) }
