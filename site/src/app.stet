@@ -2,7 +2,7 @@ import widgets/tabs
 import widgets/tooltips
 import ./dashboard/controls { Controls }
 import ./dashboard/instruments { Instruments }
-import ./ground { mystery_walk, street_walk }
+import ./ground { Ground, RealGround, mystery_walk, street_walk }
 import ./help { Help }
 import ./keys
 import ./panel/briefing { Briefing }
@@ -13,7 +13,10 @@ import ./rules/survey { Survey }
 import ./session
 import ./street/scene { Scene }
 
+with Ground = RealGround {}
+
 // No view, handler or task can look up a street's layout or survey one for itself.
+claim never uses Ground except [street_walk, mystery_walk]
 claim never uses Street.lines except [street_walk]
 claim never uses Survey.of_layout except [street_walk, mystery_walk]
 

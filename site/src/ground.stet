@@ -1,12 +1,27 @@
 // Where the page gets its streets. Each leaves here already covered, inside a `Walk`, so no other
 // part of the page holds a layout before the reveal.
+import ./rules/layout { Layout }
 import ./rules/mystery { MysteryNumber, mystery_street }
 import ./rules/streets { Street }
 import ./rules/survey { Survey }
 import ./rules/walk { Walk }
 
-pub fn street_walk(street: Street) -> Walk {
-  Walk(Survey.of_layout(street.lines()) else panic("the street is unfair"))
+// This is a port so that a test can bury something else under the same street.
+pub port Ground {
+  under_street(street: Street) -> Layout
+  under_mystery(number: MysteryNumber) -> Layout
 }
 
-pub fn mystery_walk(number: MysteryNumber) -> Walk { Walk(mystery_street(number)) }
+pub data RealGround {}
+
+pub RealGround is Ground {
+  fn under_street(self, street: Street) -> Layout { street.lines() }
+  fn under_mystery(self, number: MysteryNumber) -> Layout { mystery_street(number).lines }
+}
+
+pub fn street_walk(street: Street) -> Walk { walk_over(Ground.under_street(street)) }
+pub fn mystery_walk(number: MysteryNumber) -> Walk { walk_over(Ground.under_mystery(number)) }
+
+fn walk_over(lines: Layout) -> Walk {
+  Walk(Survey.of_layout(lines) else panic("the street is unfair"))
+}

@@ -1,0 +1,106 @@
+// Each test buries two different layouts under the same street. For as long as they read alike, the
+// whole page has to be the same.
+import test_tabs { BrowserTab, css, open_tab }
+import ./ground { Ground }
+import ./likeness { expect_likeness, likeness_of }
+import ./reading { peel_back, plant }
+import ./rules/layout { Layout, Line, waypoint }
+import ./rules/mystery { MysteryNumber }
+import ./rules/samples { plain_cable, straight, tap }
+import ./rules/streets { Street }
+
+with test_tabs, Ground = FakeGround {}
+
+const no_trap: Layout = [plain_cable]
+const one_trap: Layout = [plain_cable, tap(:gas, 20, 30, 40, 50)]
+
+// This reads just as `one_trap` does, to the very end. While she's on the first wrong line, a
+// branch takes over the cable's place and all of its current, so what looks like a return is a
+// second trap.
+const two_traps: Layout = [
+  Line {
+    kind: :cable,
+    route: [waypoint(0, 300, 80), waypoint(25, 300, 80), waypoint(60, 550, 120)],
+  },
+  tap(:telecom, 20, 30, 40, 50),
+  Line {
+    kind: :branch,
+    link: :joined(25, 100),
+    route: [waypoint(25, 300, 80), waypoint(60, 300, 80)],
+  },
+  straight(:drain, 100, 50),
+]
+
+// What a test has buried under every street.
+port Buried {
+  lines() pure -> Layout
+}
+
+type FakeGround {}
+
+FakeGround is Ground {
+  fn under_street(self, _street: Street) -> Layout { Buried.lines() }
+  fn under_mystery(self, _number: MysteryNumber) -> Layout { Buried.lines() }
+}
+
+type Choice = laid_out | mystery
+
+fn open_street(choice: Choice) -> BrowserTab {
+  tab = open_tab("/")
+  tab.click(css("[role=tab]", showing: "Mystery"))
+  tab.type("No.", "42")
+  tab.click("Open")
+  if choice == :laid_out { tab.click("Plum Parade") }
+  tab
+}
+
+// She walks to the end, planting flags on good paint and bad, and then goes to `meter`.
+fn walk_over(lines: Layout, choice: Choice, meter: Int) -> BrowserTab {
+  Buried.lines.answer_next(lines)
+  tab = open_street(choice)
+  plant(tab, [5, 19, 22, 40, 60])
+  tab.type("Position", "{meter}")
+  tab
+}
+
+fn summary_at_reveal(tab: BrowserTab) -> List<Text> {
+  peel_back(tab)
+  tab.texts(css(".summary"))
+}
+
+fn expect_alike(a: Layout, b: Layout, meter: Int) {
+  choice = each(Choice.all)
+  first = walk_over(a, choice, meter)
+  likeness = likeness_of(first)
+  summary = summary_at_reveal(first)
+  second = walk_over(b, choice, meter)
+  expect_likeness(second, likeness)
+
+  // The comparison reached into the picture, and the ground really did differ.
+  expect likeness.elements.count(element => element.contains(`[class="paint"]`)) == meter + 1
+  expect summary_at_reveal(second) != summary
+}
+
+test "up to its first trap, a street looks just like a trouble-free one" {
+  set_time_limit(240s)
+  expect_alike(no_trap, two_traps, 19)
+}
+
+test "at the end of the walk, two streets that read alike look alike" {
+  set_time_limit(240s)
+  expect_alike(one_trap, two_traps, 60)
+}
+
+test "the logbook and the help say the same, whatever lies ahead" {
+  set_time_limit(120s)
+  (choice, dialog) = (each(Choice.all), each("Logbook", "Help"))
+  screens = [no_trap, two_traps].map(lines => {
+    Buried.lines.answer_next(lines)
+    tab = open_street(choice)
+    tab.type("Position", "19")
+    tab.click(dialog)
+    tab.screen()
+  })
+
+  expect screens[0] == screens[1] and screens[0].contains("[Close]")
+}
