@@ -21,6 +21,23 @@ test "nothing buried is in the page before the reveal, and every street is brief
   }
 }
 
+test "a mystery street is covered until the reveal too, and is briefed like the others" {
+  tab = open_tab("/")
+  tab.click("Skip to the end")
+  briefing = tab.texts(css("aside > *"))
+  tab.click(css("[role=tab]", showing: "Mystery"))
+  for number in ["6", "42", "999"] {
+    tab.type("No.", number)
+    tab.click("Open")
+    tab.type("Position", "59")
+    expect tab.is_disabled("Peel back the street")
+    tab.click("Forward 1 m")
+    expect tab.count(buried) == 0 and tab.texts(css("aside > :not(form)")) == briefing
+    tab.click("Peel back the street")
+    expect tab.count(buried) > 0
+  }
+}
+
 test "the reveal draws the real routes, and shades the wrong paint" {
   tab = open_tab("/")
   peel_back(tab)

@@ -1,0 +1,100 @@
+// Drives the page by its controls, beside a plain model of where each street's walk has got to.
+import test_tabs { BrowserTab, css, open_tab, role }
+import ./rules/gauges { Gauge }
+import ./rules/mystery { mystery_street }
+import ./rules/receiver { Reading }
+import ./rules/samples { surveyed }
+
+with test_tabs
+
+table Choice | title: Str {
+  marigold   | "Marigold Lane"
+  mystery    | "Mystery No. 6"
+}
+
+type Move = choose(Choice) | slide(Meter) | back | forward | plant | pull_first | finish
+type Moves = List<Move> where it.size <= 12
+
+data Model {
+  readings: List<Reading>,
+  position: Int = 0,
+  flags: List<Int> = [],
+  is_open: Bool = false,
+}
+
+fn make_move(tab: BrowserTab, edit model: Model, move: Move) {
+  match move {
+    :choose(choice) => tab.click(choice.title)
+    :slide(meter) => {
+      tab.type("Position", "{meter}")
+      model.position = meter
+    }
+    :back => {
+      tab.click(role(:button, "Back 1 m"))
+      model.position = max(model.position - 1, 0)
+    }
+    :forward => {
+      tab.click(role(:button, "Forward 1 m"))
+      model.position = min(model.position + 1, 60)
+    }
+    // Unlike the button, the key can still be pressed once the street is open.
+    :plant => {
+      tab.press("f")
+      if not model.is_open and not model.flags.has(model.position) {
+        model.flags = (model.flags + [model.position]).sorted()
+      }
+    }
+    :pull_first => if not model.is_open and not model.flags.is_empty() {
+      tab.click("Pull the flag at {model.flags.remove(0)} m")
+    }
+    :finish => if model.is_open {
+      tab.click("Walk it again")
+      model = Model { readings: model.readings }
+    } else {
+      tab.click(role(:button, "Skip to the end"))
+      tab.click("Peel back the street")
+      (model.position, model.is_open) = (60, true)
+    }
+  }
+}
+
+fn expect_to_show(tab: BrowserTab, model: Model) {
+  expect tab.value("Position") == "{model.position}"
+  expect tab.count(css(".paint")) == model.position + 1
+  expect tab.texts(css(".figure"))
+    == Gauge.all.map(gauge => gauge.figure(model.readings[model.position]))
+  expect (tab.count(css(".route")) > 0) == model.is_open
+  expect tab.count(css(".flag")) == model.flags.size
+  expect model.flags.all(flag => tab.count(css(".flag-line[d='M{flag} 0v100']")) == 3)
+}
+
+fn follow(moves: [Move]) {
+  tab = open_tab("/")
+  tab.click(css("[role=tab]", showing: "Mystery"))
+  tab.type("No.", "6")
+  tab.click("Open")
+  var models =
+    [surveyed(:marigold), mystery_street(6)].map(survey => Model { readings: survey.readings })
+  var showing = Choice.mystery
+  for move in moves {
+    if move is :choose(choice) { showing = choice }
+    make_move(tab, edit models[Int(showing)], move)
+    expect_to_show(tab, models[Int(showing)])
+  }
+}
+
+test "after any moves, each street shows its own place, readings and flags" (moves: Moves) {
+  set_time_limit(120s)
+  follow(moves)
+}
+
+test "opening one street, or walking it again, does nothing to another" {
+  follow([
+    :slide(15), :plant, :choose(:marigold), :slide(27), :plant, :finish, :plant, :choose(:mystery),
+    :choose(:marigold), :finish, :choose(:mystery), :finish, :finish, :slide(48),
+  ])
+}
+
+test "she can't step off the start, and can plant one flag there" {
+  follow([:back, :plant, :plant, :back])
+}
