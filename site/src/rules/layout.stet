@@ -61,6 +61,7 @@ fn ease(from: Int, to: Int, done: Meter, span: Meter) -> Int {
   claim never panics
   claim min(from, to) <= result <= max(from, to)
 
+  // The part of the change that's still to come is never negative, so the curve can't overshoot.
   prove span * span * span - done * done * (3 * span - 2 * done)
     == (span - done) * (span - done) * (span + 2 * done)
   prove 0 <= done * done * (3 * span - 2 * done) <= span * span * span

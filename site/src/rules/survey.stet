@@ -90,6 +90,8 @@ pub fn Survey.traps(self) -> List<Trap> {
   var found = List<Trap>()
   for meter in 1..=street_length {
     invariant every trap in found { trap.from < meter and @is_wrong_stretch(trap) }
+
+    // A new trap begins where she changes lines, which can't be inside an earlier one.
     invariant are_in_order(found)
 
     line = @followed[meter].line

@@ -121,11 +121,7 @@ fn arrive(start: Walk, steps: [Step], meter: Meter) -> Walk {
   claim every flag in start.flags { result.flags.has(flag) or steps.has(:pull_flag(flag)) }
 
   var walk = start
-  for step in steps {
-    invariant identical(walk.survey, start.survey)
-
-    walk.apply(step)
-  }
+  for step in steps { walk.apply(step) }
 
   walk.apply(:go_to(meter))
   walk

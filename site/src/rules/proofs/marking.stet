@@ -5,17 +5,6 @@ proof fn a_good_call_catches_one_more(traps: [Trap], marks: [Mark], next: Mark) 
   require if next.verdict is :caught(trap) { traps.has(trap) and not was_caught(trap, marks) }
   claim traps.count(trap => was_caught(trap, marks + [next]))
     == traps.count(trap => was_caught(trap, marks)) + Int(next.verdict is :caught(_))
-
-  if next.verdict is :caught(caught) and traps.find(caught) is some(at) {
-    count_differs_at(
-      traps,
-      at,
-      trap => was_caught(trap, marks + [next]),
-      trap => was_caught(trap, marks),
-    )
-  } else {
-    count_same(traps, trap => was_caught(trap, marks + [next]), trap => was_caught(trap, marks))
-  }
 }
 
 // Only a trap's first flag can be a good call, and if any of its flags is in time, that one is.
@@ -34,12 +23,8 @@ proof fn the_first_flag_decides(
   claim was_caught(trap, marks) == is_called_in_time(survey, traps, flags, trap)
 
   if flags.find_where(flag => points_at(survey, traps, flag, trap)) is some(first) {
-    prove not is_called(survey, traps, flags[..first], trap)
     prove every other in traps {
       other == trap or not points_at(survey, traps, flags[first], other)
     }
-
-    prove is_deserved(marks[first].verdict, survey, traps, flags[..first], flags[first])
-    prove if flags[first] <= trap.from + 4 { marks[first].verdict == :caught(trap) }
   }
 }
