@@ -36,19 +36,35 @@ Three stars need every trap caught in time, and no false alarm. Two allow late f
 
 ## The rules, and how they're kept
 
-The rules are in site/src/rules/, which has no vars or views. session.stet has the state of the replay.
+The rules are in site/src/rules/, which has no vars or views. ground.stet hands the page its streets, and session.stet has the state of the replay. No proof says what the page draws. A proof is about calls that return, and that making, marking and explaining a street never panics is only tested, on all 1,005 streets.
 
-**Nothing gives away the routes before the reveal.** It's proved that a walk withholds its layout until it's peeled back, which can happen only at the last meter. Until then it tells the page the same about any two streets that have the same flags and have read the same so far. It's tested that the page draws nothing buried, and briefs the six streets alike. The layouts are in the page's script, so this won't stop someone with a debugger.
+**Nothing gives away the routes before the reveal.**
+- Proved: a walk withholds its layout until it's peeled back, which can happen only at the last meter, and then gives the street that was walked. Until then it tells the page the same about any two streets that have the same flags and have read the same so far. Starting over covers the same street again.
+- Checked by the compiler: the page can look up a layout, or survey one, only through the two functions that wrap it in a walk. That wouldn't stop someone from adding a method that leaks to `Walk`, which is what the next test is for.
+- Tested: with two different layouts under the same street, laid out or mystery, the page has the same text, elements and attributes, both just before a trap and at the end of the walk. That's two pairs of layouts, and the attributes that likeness.tests lists. It's also tested that the six streets and three mystery ones draw nothing buried, and are briefed alike.
+- Not checked: the sound, and a hint that's written by hand, such as a street's name. The layouts are in the page's script, so none of this will stop someone with a debugger.
 
-**A moment is the same however you reach it, and rewinding keeps your flags.** It's proved that any series of steps gives the same readings and paint at a given meter, that moving changes no flag, that planting or pulling one changes no other, and that the reveal fixes them until you start over. That the buttons and keys take those steps, and that the page draws the result, is tested.
+**A moment is the same however you reach it, and rewinding keeps your flags.**
+- Proved: any series of steps gives the same readings and paint at a given meter, and the page is handed your real position and all your flags. Moving changes no flag, planting or pulling one changes no other, and the reveal fixes them until you start over, which clears them.
+- Tested: the buttons and keys take those steps, the page draws the result, and each street keeps its own walk.
 
-**The readings follow from the layout.** It's proved that each dot and depth is within 5 cm and 2 cm of a line that the layout puts there, and that the current is within 1% of what the model gives that line. The routes' curves, how much current each line takes and the signal's strength are tested against figures worked out by hand.
+**The readings follow from the layout.**
+- Proved: at each meter, every line that passes there is counted once, with the current that the model above gives it. The locator follows the loudest, and the signal is the sum of them all, up to the dial's 100. Her dot, depth and current are within 5 cm, 2 cm and 1% of that line's.
+- Tested: just where a route runs, at its waypoints and between them, against figures worked out by hand. The proofs take those places from the code.
 
-**Every trap leaves a clue.** This is checked each time that a street is made: a layout is refused unless its readings jolt wherever the locator changes lines, and nowhere else. It's proved that no street can skip the check, and that the paint is within 5 cm of the cable until the first jolt. It's tested that the six streets pass, that all 999 numbers give a street that does, and that the list of traps covers just the wrong paint.
+**Every trap leaves a clue.**
+- Checked each time that a street is made: a layout is refused unless its readings jolt wherever the locator changes lines, and nowhere else.
+- Proved: no street can skip that check, and a jolt is what the model says it is. The traps are exactly the stretches of paint on a wrong line, and each begins with a jolt. The paint is within 5 cm of the cable until the first jolt.
+- Tested: the six streets pass the check, all 999 numbers give a street that does, and no reading runs off its chart.
 
-**Each flag is explained by the readings that you had.** It's proved that every flag gets a verdict, and that the figures kept with it are real readings from the flag or before it. It's also proved that a flag on a return, or on good paint in the 4 m after it, is a fair doubt unless it's on a trap's last good dot. That proof goes by the list of traps, and where each one ends is only tested. The other verdicts, the wording and the stars are tested.
+**Each flag is judged by the table, and explained by the readings that you had.**
+- Proved, for any flags on any street: each flag gets the table's verdict, as rubric.stet states it, and the stars follow the rule below the table. A flag on wrong paint is put down to the line that was really followed. No trap counts as caught twice, and flagging just the jolts always earns three stars.
+- Proved: each flag has a note with its verdict's name, and with real readings from the flag or before it. Each missed trap has a note with the readings of its jolt.
+- Tested: the notes' sentences and the summary. For a flag at each meter after the start, on all 1,005 streets, the note tells of the changes that the readings show, says rightly whether the paint was good, and names the line if it wasn't.
 
-**A flag before a trap's last good dot catches it only if the trap's own line had begun to take current, and flagging every jolt earns three stars.** Both are tested on all 1,005 streets, the first with a flag at every meter. Neither is proved of other layouts, so a new street has to pass those tests.
+**A flag before a trap's last good dot catches it only if the trap's own line had begun to take current.** This is only tested, with a flag at every meter of all 1,005 streets. The marking goes by the readings, so a house service just before a trap could break it. A new street has to pass that test.
+
+**The same number gives the same street.** This is only tested. The layouts and readings of all 999 are pinned down, and the page is checked against three of them. An edit to the generator or the model that changes a street fails that test. So would a new version of Stet whose `between` or `chance` drew differently, which it doesn't rule out.
 
 The sound's pitch is tested, but nobody has listened to it.
 
