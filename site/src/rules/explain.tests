@@ -1,5 +1,6 @@
 import ./layout { Line, waypoint }
 import ./marking { report_on }
+import ./mystery { mystery_street }
 import ./receiver { Reading }
 import ./samples { each_street, surveyed }
 import ./streets { Street }
@@ -42,6 +43,12 @@ test "a flag within four meters of a trap's start is always told its clue" {
       }
     }
   }
+}
+
+// The dial goes from 29.8 to 47.2 mA on the first street, and from 25.6 to 34.4 on the second.
+test "a flag where the current leaps after a sag is told of the leap" {
+  expect note_at(:tangerine, 37).seen.starts_with("From 36 to 37 m the current rose 58%")
+  expect note_for(mystery_street(12), 46).seen.starts_with("From 45 to 46 m the current rose 34%")
 }
 
 test "a steep dive is a fair doubt, and is put down to the cable itself" {
