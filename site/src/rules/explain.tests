@@ -2,7 +2,7 @@ import ./layout { Line, waypoint }
 import ./marking { report_on }
 import ./mystery { mystery_street }
 import ./receiver { Reading }
-import ./samples { each_street, surveyed }
+import ./samples { each_crowded_street, each_street, surveyed }
 import ./streets { Street }
 
 const usual = Reading { signal: 60, current: 50_000, depth: 80, paint: 300 }
@@ -88,5 +88,28 @@ test "on every street, a flag's words agree with its figures and with what was b
     says_good_paint = words_for_good_paint.any(words => note.buried.contains(words))
     expect says_good_paint == (followed.line == target)
     expect says_good_paint or note.buried.contains(followed.kind.label)
+  }
+}
+
+// Whether one of a note's sentences has these words, and is about meters that include this step.
+fn tells_of(note: Note, step: Meter, words: Str) -> Bool {
+  note.seen.split('.').list().any(sentence => {
+    ["From", from, "to", to, ..] = sentence.words().list() else return false
+    (some(first), some(last)) = (from.to_int(), to.to_int()) else return false
+    first < step <= last <= note.meter and sentence.contains(words)
+  })
+}
+
+test "on every street, a flag is told of each sharp step in the 5 m that led up to it" {
+  set_time_limit(120s)
+  survey = each(some(each_street()), each_crowded_street()) else return
+  for flag in 1..=60 {
+    note = note_for(survey, flag)
+    for step in max(flag - 4, 1)..=flag {
+      (before, after) = (survey.readings[step - 1], survey.readings[step])
+      if after.current * 100 <= before.current * 70 { expect tells_of(note, step, "current fell") }
+      if after.current * 100 >= before.current * 115 { expect tells_of(note, step, "current rose") }
+      if (after.depth - before.depth).abs() >= 25 { expect tells_of(note, step, "depth jumped") }
+    }
   }
 }

@@ -28,3 +28,18 @@ pub fn surveyed(street: Street) -> Survey {
 pub fn each_street() -> Survey {
   each(surveyed(each(Street.all)), mystery_street(each(1..=mystery_count)))
 }
+
+// The page's streets keep their features far apart. These have two within a few meters, and are
+// none where that's unfair.
+pub fn each_crowded_street() -> Survey? {
+  Survey.of_layout([plain_cable, each_feature(20, each(20..=27)), each_feature(each(21..=32), 60)])
+}
+
+fn each_feature(from: Meter, to: Meter) -> Line {
+  each(
+    tap(:service, from, to, 80, 15),
+    tap(:branch, from, to, 80, 60),
+    tap(:gas, from, to, 40, 50),
+    Line { ..tap(:water, from, to, 120, 0), link: :bare(12) },
+  )
+}
