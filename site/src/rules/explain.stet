@@ -1,5 +1,5 @@
 // Puts a report into words: what the readings said at each flag, and what was really there.
-import ./clues { Change, change_up_to, sag_percent }
+import ./clues { Change, change_up_to, jolt_fall_percent, sag_percent }
 import ./current { share_taken }
 import ./layout { Meter, target }
 import ./marking { Mark, Report, Verdict, trap_just_left }
@@ -124,11 +124,30 @@ fn note_on_flag(survey: Survey, mark: Mark, flag: Int) -> Note {
   }
 }
 
-// If she had walked well past a trap's clue, this recalls that too.
 fn seen_by(survey: Survey, mark: Mark) -> Text {
   recent = describe(mark.evidence)
-  :late(trap) = mark.verdict else return recent
-  "{describe(change_up_to(survey.readings, trap.from, 1))} That was the clue. {recent}"
+  recalled = jolts_to_recall(survey, mark)
+  if recalled.is_empty() { return recent }
+  "{recalled.map(describe).join(" ")} That was the clue. {recent}"
+}
+
+// A flag's evidence compares just two readings. They don't show a jolt that she had walked well
+// past, or one that was canceled out between them, as a leap in the current is by a sag.
+fn jolts_to_recall(survey: Survey, mark: Mark) -> List<Change> {
+  var found = List<Change>()
+  if mark.verdict is :late(trap) { found.push(change_up_to(survey.readings, trap.from, 1)) }
+  for meter in mark.evidence.from + 1..=mark.evidence.to {
+    step = change_up_to(survey.readings, meter, 1)
+    if hides_jolt(mark.evidence, step) { found.push(step) }
+  }
+
+  found
+}
+
+fn hides_jolt(whole: Change, step: Change) -> Bool {
+  (step.current_fell(jolt_fall_percent) and not whole.current_fell(sag_percent))
+    or (step.current_rose() and not whole.current_rose())
+    or (step.depth_jumped() and not whole.depth_jumped())
 }
 
 fn describe(change: Change) -> Text {
