@@ -35,6 +35,10 @@ expect note_at(:plum, 44).buried.ends_with("came back to the cable from a phone 
 expect note_at(:bluebell, 25).buried.contains("It bent because the cable does. The signal faded")
 expect note_at(:bluebell, 5).buried == "The paint was right over the cable."
 
+// The signal falls by 7 as she leaves a house service behind, and under 2 of that is from depth.
+expect note_at(:plum, 54).buried
+  == "The paint was right over the cable. It bent because the cable does."
+
 test "a flag within four meters of a trap's start is always told its clue" {
   for street in Street.all {
     for trap in surveyed(street).traps() {
