@@ -117,3 +117,24 @@ test "on every street, a flag is told of each sharp step in the 5 m that led up 
     }
   }
 }
+
+test "on every street, a fade is put down to depth just when depth was most of its cause" {
+  set_time_limit(120s)
+  survey = each_street()
+  for flag in 1..=60 {
+    note = note_for(survey, flag)
+    if note.title != "False alarm" { continue }
+    (before, after) = (note.evidence.before, note.evidence.after)
+    (earlier, later) = (survey.followed[note.evidence.from], survey.followed[flag])
+
+    // Right over a line, its signal is current / depth / 15. The dial rounds off up to one mark.
+    by_depth =
+      F64(later.current) / 15.0 * (1.0 / F64(earlier.spot.depth) - 1.0 / F64(later.spot.depth))
+    fade = F64(before.signal - after.signal)
+    if note.buried.contains("going deeper") {
+      expect fade > 0.0 and by_depth * 2.0 >= fade - 1.0
+    } else if fade > 0.0 and after.depth - before.depth >= 8 {
+      expect by_depth * 2.0 <= fade + 1.0
+    }
+  }
+}
