@@ -1,8 +1,9 @@
 // Puts a report into words: what the readings said at each flag, and what was really there.
 import ./clues { Change, change_up_to, jolt_fall_percent, sag_percent }
-import ./current { share_taken }
+import ./current { Conductor, share_taken }
 import ./layout { Meter, target }
 import ./marking { Mark, Report, Verdict, trap_just_left }
+import ./receiver { loudness }
 import ./survey { Survey, Trap }
 
 pub type Tone = good | fair | poor
@@ -110,7 +111,7 @@ fn note_on_flag(survey: Survey, mark: Mark, flag: Int) -> Note {
       Tone.fair,
       "The paint was good, but it was right to check. {cause_of_doubt(survey, mark.evidence)}",
     )
-    :false_alarm => ("False alarm", Tone.poor, reassurance(mark.evidence))
+    :false_alarm => ("False alarm", Tone.poor, reassurance(survey, mark.evidence))
   }
 
   Note {
@@ -232,13 +233,23 @@ fn cause_of_doubt(survey: Survey, change: Change) -> Text {
   "The cable itself was changing depth."
 }
 
-fn reassurance(change: Change) -> Text {
+fn reassurance(survey: Survey, change: Change) -> Text {
   (before, after) = (change.before, change.after)
   var text = "The paint was right over the cable."
   if (after.paint - before.paint).abs() >= 30 { text.add(" It bent because the cable does.") }
-  if after.signal < before.signal and after.depth - before.depth >= 8 {
+  looks_like_a_dive = after.signal < before.signal and after.depth - before.depth >= 8
+  if looks_like_a_dive and faded_mostly_by_depth(survey, change) {
     text.add(" The signal faded because the cable was going deeper.")
   }
 
   text
+}
+
+// The signal also fades as the current leaks away, and as she leaves another line behind.
+fn faded_mostly_by_depth(survey: Survey, change: Change) -> Bool {
+  (earlier, later) = (survey.followed[change.from], survey.followed[change.to])
+  fade = survey.sections[change.from].sum(line => loudness(line, earlier.spot.across))
+    - survey.sections[change.to].sum(line => loudness(line, later.spot.across))
+  if_level = Conductor { ..later, spot: earlier.spot }
+  2 * (loudness(if_level, earlier.spot.across) - loudness(later, later.spot.across)) >= fade
 }
