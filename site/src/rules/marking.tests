@@ -68,6 +68,12 @@ test "a flag just after a return is a fair doubt even if its readings are calm" 
   expect not mark.evidence.is_unsettled() and mark.verdict == :fair_doubt
 }
 
+test "a flag on a house service doesn't catch a branch that begins 5 m further on" {
+  street = survey_with([tap(:service, 20, 24, 80, 15), tap(:branch, 25, 60, 80, 60)])
+  expect outcome(street, [20]) == ([:fair_doubt], [25], 0)
+  expect outcome(street, [23, 24]).0 == [:fair_doubt, :caught(Trap { from: 25, to: 60, line: 2 })]
+}
+
 test "a trap without a flag is missed" {
   expect report_on(surveyed(:carnival), [25]).missed() == [Trap { from: 45, to: 60, line: 3 }]
 }
