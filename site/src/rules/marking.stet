@@ -58,6 +58,13 @@ pub fn report_on(survey: Survey, flags: [Meter]) -> Report {
     line == target or (mark.verdict.trap() is some(trap) and trap.line == line)
   }
 
+  // Before the last good dot, she's never credited with a line that had no current to give it away.
+  claim every mark in result.marks {
+    if mark.verdict.trap() is some(trap) and mark.meter < trap.from - 1 {
+      any found in survey.sections[mark.meter] { found.line == trap.line and found.current > 0 }
+    }
+  }
+
   traps = survey.traps()
   var marks = List<Mark>()
   for at, flag in flags {

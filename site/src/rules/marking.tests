@@ -1,7 +1,7 @@
 import ./explain { notes_on }
 import ./layout { Line, target, waypoint }
 import ./mystery { mystery_street }
-import ./samples { each_street, survey_with, surveyed, tap }
+import ./samples { each_crowded_street, each_street, survey_with, surveyed, tap }
 import ./streets { Street }
 
 fn verdicts(street: Street, flags: [Meter]) -> List<Verdict> {
@@ -108,7 +108,7 @@ test "flagging each jolt always earns three stars, and flagging everything never
 }
 
 test "a flag before the last good dot never catches a trap whose line has no current yet" {
-  survey = each_street()
+  survey = each(some(each_street()), each_crowded_street()) else return
   for flag in 0..=60 {
     trap = report_on(survey, [flag]).marks[0].verdict.trap() else continue
     if flag < trap.from - 1 {
