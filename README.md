@@ -25,7 +25,7 @@ It's made for teaching, and real ground is far messier.
 
 | A flag is | if it's |
 |-|-|
-| a good call | up to 4 m into a trap, on the last good dot, or in a run of unsettled readings that leads up to the trap. Such a run counts only from the fifth meter after a return |
+| a good call | up to 4 m into a trap, on the last good dot, or in a run of unsettled readings that leads up to the trap. Such a run counts only once the trap's own line has begun to take current, and from the fifth meter after a return |
 | right, but late | further into the trap |
 | already called | for a trap that an earlier flag marks |
 | a fair doubt | on a return, or on good paint in the 4 m after it. It catches no later trap, unless it's on that trap's last good dot, which makes it a good call |
@@ -62,7 +62,7 @@ The rules are in site/src/rules/, which has no vars or views. ground.stet hands 
 - Proved: each flag has a note with its verdict's name, and with real readings from the flag or before it. Each missed trap has a note with the readings of its jolt.
 - Tested: the notes' sentences and the summary. For a flag at each meter after the start, on all 1,005 streets, the note tells of the changes that the readings show, says rightly whether the paint was good, and names the line if it wasn't.
 
-**A flag before a trap's last good dot catches it only if the trap's own line had begun to take current.** This is only tested, with a flag at every meter of all 1,005 streets. The marking goes by the readings, so a house service just before a trap could break it. A new street has to pass that test.
+**A flag before a trap's last good dot catches it only if the trap's own line had begun to take current.** This is proved, for any flags on any street.
 
 **The same number gives the same street.** This is only tested. The layouts and readings of all 999 are pinned down, and the page is checked against three of them. An edit to the generator or the model that changes a street fails that test. So would a new version of Stet whose `between` or `chance` drew differently, which it doesn't rule out.
 

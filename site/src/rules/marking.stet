@@ -2,8 +2,8 @@
 import ./clues { Change, change_up_to, jolts_at, look_back }
 import ./layout { Meter, target }
 import ./rubric {
-  go_down_the_street, is_called, is_called_in_time, is_deserved, is_flawless, is_groundless,
-  is_unsettled_at, points_at,
+  go_down_the_street, is_called, is_called_in_time, is_deserved, is_flawless, is_foretold,
+  is_groundless, is_unsettled_at, points_at,
 }
 import ./survey { Survey, Trap, are_in_order }
 
@@ -140,7 +140,8 @@ fn trap_meant(survey: Survey, traps: [Trap], flag: Meter) -> Trap? {
 
   // The signal's return unsettles the readings by itself, so there they foretell nothing.
   if trap_just_left(traps, flag) is not none { return none }
-  traps.first_where(trap => foresees(survey, flag, trap))
+  next = try traps.first_where(trap => flag < trap.from)
+  if foresees(survey, flag, next) { next } else { none }
 }
 
 // For a flag on good paint, the trap that the signal came back from within `look_back`.
@@ -148,16 +149,16 @@ pub fn trap_just_left(traps: [Trap], flag: Meter) -> Trap? {
   traps.last_where(trap => flag - look_back <= trap.to < flag)
 }
 
-// An early flag counts if the readings never settle from there on.
+// An early flag counts if the trap's line has begun to take current, and the readings never settle
+// from there on. Before that, something else unsettled them, such as a house service.
 fn foresees(survey: Survey, flag: Meter, trap: Trap) -> Bool {
-  claim result
-    == (flag < trap.from and every meter in flag..trap.from { is_unsettled_at(survey, meter) })
+  claim result == is_foretold(survey, flag, trap)
 
   for meter in flag..trap.from {
     if not change_up_to(survey.readings, meter, look_back).is_unsettled() { return false }
   }
 
-  flag < trap.from
+  survey.sections[flag].any(found => found.line == trap.line and found.current > 0)
 }
 
 fn is_flagged(trap: Trap, marks: [Mark]) -> Bool { marks.any(mark => mark.verdict.trap() == trap) }

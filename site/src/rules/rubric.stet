@@ -28,14 +28,20 @@ pub spec fn is_flawless(survey: Survey, traps: [Trap], flags: [Meter]) -> Bool {
 }
 
 // A flag on a trap means that trap. One on good paint means the next trap, if it's on the last good
-// dot, or in a run of unsettled readings that leads there and isn't just after a return.
+// dot, or if that trap is foretold there and it isn't just after a return.
 pub spec fn points_at(survey: Survey, traps: [Trap], flag: Meter, trap: Trap) -> Bool {
   if not traps.has(trap) { return false }
   if any other in traps { other.from <= flag <= other.to } { return trap.from <= flag <= trap.to }
 
   is_next = flag < trap.from and every other in traps { not (flag < other.from < trap.from) }
-  never_settles = every meter in flag..trap.from { is_unsettled_at(survey, meter) }
-  is_next and (flag == trap.from - 1 or (never_settles and not follows_a_return(traps, flag)))
+  is_early = is_foretold(survey, flag, trap) and not follows_a_return(traps, flag)
+  is_next and (flag == trap.from - 1 or is_early)
+}
+
+// The trap's own line has current at the flag, and a run of unsettled readings leads on from there.
+pub spec fn is_foretold(survey: Survey, flag: Meter, trap: Trap) -> Bool {
+  (any found in survey.sections[flag] { found.line == trap.line and found.current > 0 })
+    and every meter in flag..trap.from { is_unsettled_at(survey, meter) }
 }
 
 spec fn points_at_none(survey: Survey, traps: [Trap], flag: Meter) -> Bool {
