@@ -59,6 +59,15 @@ test "another street starts covered, and its number is shown" {
   expect tab.count(css(".route, .flag")) == 0 and tab.value("Position") == "0"
 }
 
+test "her flags are still there after a look at another mystery street" {
+  tab = open_number("42")
+  plant(tab, [20])
+  tab.click("Another")
+  tab.type("No.", "42")
+  tab.click("Open")
+  expect tab.texts(css(".flags li")) == ["Flag 1 at 20 m"] and tab.value("Position") == "20"
+}
+
 test "a flag where the signal comes back is explained by that, and the next trap is still missed" {
   tab = open_number("6")
   plant(tab, [15, 36])
