@@ -7,12 +7,18 @@ import ./rules/samples { surveyed }
 
 with test_tabs
 
-table Choice | title: Str {
-  marigold   | "Marigold Lane"
-  mystery    | "Mystery No. 6"
-}
+type Choice = marigold | mystery | other_mystery
 
-type Move = choose(Choice) | slide(Meter) | back | forward | plant | pull_first | finish
+type Move =
+  | choose(Choice)
+  | glance_at_another
+  | slide(Meter)
+  | back
+  | forward
+  | plant
+  | pull_first
+  | finish
+
 type Moves = List<Move> where it.size <= 12
 
 data Model {
@@ -22,9 +28,28 @@ data Model {
   is_open: Bool = false,
 }
 
-fn make_move(tab: BrowserTab, edit model: Model, move: Move) {
+const mystery_tab = css("[role=tab]", showing: "Mystery")
+
+fn open_street(tab: BrowserTab, choice: Choice) {
+  if choice == :marigold {
+    tab.click("Marigold Lane")
+  } else {
+    tab.click(mystery_tab)
+    tab.type("No.", if choice == :mystery { "6" } else { "42" })
+    tab.click("Open")
+  }
+}
+
+fn make_move(tab: BrowserTab, showing: Choice, edit model: Model, move: Move) {
   match move {
-    :choose(choice) => tab.click(choice.title)
+    :choose(choice) => open_street(tab, choice)
+    :glance_at_another => {
+      tab.click(mystery_tab)
+      tab.click("Another")
+      drawn = tab.value("No.").to_int() else panic("no number is shown")
+      expect_to_show(tab, Model { readings: mystery_street(drawn).readings })
+      open_street(tab, showing)
+    }
     :slide(meter) => {
       tab.type("Position", "{meter}")
       model.position = meter
@@ -70,15 +95,15 @@ fn expect_to_show(tab: BrowserTab, model: Model) {
 
 fn follow(moves: [Move]) {
   tab = open_tab("/")
-  tab.click(css("[role=tab]", showing: "Mystery"))
-  tab.type("No.", "6")
-  tab.click("Open")
-  var models =
-    [surveyed(:marigold), mystery_street(6)].map(survey => Model { readings: survey.readings })
+  open_street(tab, :mystery)
+  var models = [surveyed(:marigold), mystery_street(6), mystery_street(42)].map(survey => Model {
+    readings: survey.readings,
+  })
+
   var showing = Choice.mystery
   for move in moves {
     if move is :choose(choice) { showing = choice }
-    make_move(tab, edit models[Int(showing)], move)
+    make_move(tab, showing, edit models[Int(showing)], move)
     expect_to_show(tab, models[Int(showing)])
   }
 }
@@ -92,6 +117,13 @@ test "opening one street, or walking it again, does nothing to another" {
   follow([
     :slide(15), :plant, :choose(:marigold), :slide(27), :plant, :finish, :plant, :choose(:mystery),
     :choose(:marigold), :finish, :choose(:mystery), :finish, :finish, :slide(48),
+  ])
+}
+
+test "a mystery street that was peeled back stays open, and the others stay covered" {
+  follow([
+    :slide(15), :plant, :finish, :choose(:other_mystery), :slide(9), :plant, :glance_at_another,
+    :choose(:mystery), :finish, :choose(:other_mystery), :choose(:mystery),
   ])
 }
 
