@@ -6,7 +6,7 @@ A strong signal can belong to the wrong pipe. This page replays a locator's walk
 2. **Plant a flag** wherever you stop trusting the paint. Skip and rewind as you like.
 3. At the end, **Peel back the street**. Each flag and each missed trap is explained, and you can replay the walk over the open ground, with a slice through it beside you.
 
-Six streets are laid out by hand, and one of them is trouble-free. There are also 999 mystery streets, and a crew that types the same number gets the same one. Space plays and pauses, F plants a flag, and the arrow keys step. Nothing is saved, so a reload gives the next trainee covered streets.
+Six streets are laid out by hand, and one of them is trouble-free. There are also 999 mystery streets, and a crew that types the same number gets the same one. Each street keeps its own walk, and **Another** draws one that you haven't opened yet. Space plays and pauses, F plants a flag, and the arrow keys step. Nothing is saved, so a reload gives the next trainee covered streets.
 
 It's written in Stet, whose pages are experimental. It has been tried only in Chromium, and needs Node 22.15 or later to build.
 

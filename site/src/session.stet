@@ -17,8 +17,10 @@ const mystery_index = Street.all.size
 
 pub var mystery_number: MysteryNumber = Random.below(mystery_count) + 1
 
-// Each street keeps its own walk, so a look at another loses nothing.
+// Each street keeps its own walk, so a look at another loses nothing. There's an outing for each
+// tab, and the mystery streets that she has left are set aside.
 var outings = Street.all.map(outing_on) + [mystery_outing(@mystery_number)]
+var set_aside = Map<MysteryNumber, Outing>()
 pub var chosen = 0
 pub var pace = Pace.steady
 pub var is_playing = false
@@ -47,13 +49,23 @@ pub fn choose(index: Int) {
 pub fn open_mystery(number: MysteryNumber) {
   if number == @mystery_number { return }
   pause()
+  @set_aside[@mystery_number] = @outings[mystery_index]
   @mystery_number = number
-  @outings[mystery_index] = mystery_outing(number)
+  @outings[mystery_index] = @set_aside.swap_remove(number) else mystery_outing(number)
 }
 
-// This picks any number but the one that's open.
 pub fn draw_mystery() {
-  open_mystery((@mystery_number + Random.below(mystery_count - 1)) % mystery_count + 1)
+  numbers = numbers_to_draw(@mystery_number, @set_aside.keys())
+  open_mystery(numbers[Random.below(numbers.size)])
+}
+
+// A street that she has left may be peeled back already, so it's drawn only when none is new.
+fn numbers_to_draw(open: MysteryNumber, left: [MysteryNumber]) -> List<MysteryNumber> {
+  others = List<MysteryNumber>
+    .filled_by(mystery_count, index => index + 1)
+    .filter(number => number != open)
+  unseen = others.filter(number => not left.has(number))
+  if unseen.is_empty() { others } else { unseen }
 }
 
 // The clock decides only when she steps, and never what she reads.

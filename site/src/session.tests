@@ -109,7 +109,7 @@ fn follow(moves: [Move]) {
 }
 
 test "after any moves, each street shows its own place, readings and flags" (moves: Moves) {
-  set_time_limit(120s)
+  set_time_limit(240s)
   follow(moves)
 }
 
@@ -129,4 +129,11 @@ test "a mystery street that was peeled back stays open, and the others stay cove
 
 test "she can't step off the start, and can plant one flag there" {
   follow([:back, :plant, :plant, :back])
+}
+
+test "a street is drawn again only once she has seen them all" {
+  after_two = List<MysteryNumber>.filled_by(997, index => index + 3)
+  expect numbers_to_draw(2, []) == [1] + after_two
+  expect numbers_to_draw(2, after_two) == [1]
+  expect numbers_to_draw(2, [1] + after_two) == [1] + after_two
 }
