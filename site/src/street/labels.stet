@@ -9,11 +9,7 @@ const reach = 4
 pub data Place { meter: Meter, across: Int }
 
 pub fn place_for(survey: Survey, line: Int) -> Place? {
-  // A service is too steep to have a label above or below, so its label goes beside its end.
-  if survey.lines[line].kind == :service {
-    end = try survey.lines[line].route.last()
-    return Place { meter: max(end.meter - reach - 2, 0), across: offset * 2 / 3 }
-  }
+  if place_for_service(survey, line) is some(place) { return place }
 
   // The last few meters are left free, since the locator stands there at the reveal.
   var places = List<Place>()
@@ -26,7 +22,27 @@ pub fn place_for(survey: Survey, line: Int) -> Place? {
     }
   }
 
+  // A service has little choice of place, so the other lines give way to it.
+  for other in 0..survey.lines.size {
+    taken = place_for_service(survey, other) else continue
+    places.retain(place => are_apart(place, taken))
+  }
+
   places.max_by(place => room_at(survey, line, place))
+}
+
+// A service is too steep to have a label above or below, so its label goes beside its end, or
+// further out if a main runs along the houses there. This is none for any other line.
+fn place_for_service(survey: Survey, line: Int) -> Place? {
+  if survey.lines[line].kind != :service { return none }
+  end = try survey.lines[line].route.last()
+  near = Place { meter: max(end.meter - reach - 2, reach), across: offset * 2 / 3 }
+  far = Place { ..near, across: near.across + offset }
+  if room_at(survey, line, far).0 > room_at(survey, line, near).0 { far } else { near }
+}
+
+fn are_apart(a: Place, b: Place) -> Bool {
+  (a.meter - b.meter).abs() > 2 * reach or (a.across - b.across).abs() >= offset
 }
 
 // Keeping off every line comes first, and then being far from the lines that it doesn't name.
