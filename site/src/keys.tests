@@ -1,4 +1,5 @@
 import test_tabs { css, open_tab, wait }
+import ./reading { peel_back, plant }
 
 with test_tabs
 
@@ -29,4 +30,14 @@ test "the keys do nothing behind the help" {
   tab.press("f")
   tab.click("Close")
   expect tab.count(css(".flag")) == 0
+}
+
+test "tabbing to a note brings it out from behind the slice" {
+  set_time_limit(120s)
+  tab = open_tab("/")
+  plant(tab, [3, 8, 25, 28])
+  peel_back(tab)
+  for _ in 0..5 { tab.press("tab") }
+  expect tab.is_focused("Go to 28 m")
+  expect not tab.bounding_box("Go to 28 m").overlaps(tab.bounding_box(css(".cutaway")))
 }
