@@ -28,6 +28,7 @@ aside {
   gap: 12px;
   contain: size;
   overflow-y: auto;
+  scroll-padding-bottom: 16rem; /* This keeps the focus clear of what's pinned at the panel's foot. */
   padding: 18px;
   border-radius: 18px;
   background: white;
