@@ -23,6 +23,15 @@ test "a key that a focused control uses acts only once" {
   expect tab.is_visible("Play")
 }
 
+test "F still plants a flag after she has changed the pace" {
+  tab = open_tab("/")
+  tab.click("Play")
+  tab.type("Pace", "Brisk")
+  wait(1s)
+  tab.press("f")
+  expect tab.texts(css(".flags li")) == ["Flag 1 at 3 m"] and tab.is_visible("Play")
+}
+
 test "the keys do nothing behind the help" {
   tab = open_tab("/")
   tab.click("Help")
