@@ -32,6 +32,20 @@ test "F still plants a flag after she has changed the pace" {
   expect tab.texts(css(".flags li")) == ["Flag 1 at 3 m"] and tab.is_visible("Play")
 }
 
+test "F plants a flag from every control that she can tab to" {
+  set_time_limit(120s)
+  tab = open_tab("/")
+  plant(tab, [5])
+  tab.click("Skip to the end")
+  tab.focus("Marigold Lane")
+  for _ in 0..each(0..20) {
+    if not tab.is_focused("Peel back the street") { tab.press("tab") }
+  }
+
+  tab.press("f")
+  expect tab.texts(css(".flags li")) == ["Flag 1 at 5 m", "Flag 2 at 60 m"]
+}
+
 test "the keys do nothing behind the help" {
   tab = open_tab("/")
   tab.click("Help")
