@@ -5,9 +5,11 @@ import ./session
 
 pub type Action = play_or_pause | plant_flag | back | forward | to_start | to_end
 
+const flag_key = "f"
+
 pub const commands: List<Command<Action>> = [
   Command { id: Action.play_or_pause, label: "Play or pause", keys: "space" },
-  Command { id: Action.plant_flag, label: "Plant a flag", keys: "f" },
+  Command { id: Action.plant_flag, label: "Plant a flag", keys: flag_key },
   Command { id: Action.back, label: "Back 1 m", keys: "left" },
   Command { id: Action.forward, label: "Forward 1 m", keys: "right" },
   Command { id: Action.to_start, label: "Rewind to the start", keys: "home" },
@@ -26,4 +28,10 @@ pub fn press(event: KeyEvent) {
     :to_start => session.go_to(0)
     :to_end => session.go_to(street_length)
   }
+}
+
+// `press` leaves a menu all of its keys. It needs Space and the arrows, but has no use for this
+// one.
+pub fn press_in_menu(event: KeyEvent) {
+  if shortcuts.keys_of(event) == flag_key { session.plant_flag() }
 }

@@ -1,5 +1,6 @@
 // The slider and buttons that move the replay.
 import icons { Icon }
+import ../keys
 import ../rules/layout { street_length }
 import ../session { Pace }
 import ./logbook { Logbook }
@@ -30,7 +31,12 @@ pub view Controls() {
     <MoveButton label="Skip to the end" to={street_length}>
       <Icon name={icons.skip_forward}/>
     </MoveButton>
-    <select aria-label="Pace" value={session.pace} on.change={session.set_pace(value)}>
+    <select
+      aria-label="Pace"
+      value={session.pace}
+      on.change={session.set_pace(value)}
+      on.keydown={keys.press_in_menu(event)}
+    >
       for pace in Pace.all { <option value={pace.name}>{pace.label}</option> }
     </select>
     <Speaker class="icon"/>
