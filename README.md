@@ -64,7 +64,7 @@ The rules are in site/src/rules/, which has no vars or views. ground.stet hands 
 
 **A flag before a trap's last good dot catches it only if the trap's own line had begun to take current.** This is proved, for any flags on any street.
 
-**The same number gives the same street.** This is only tested. The layouts and readings of all 999 are pinned down, and the page is checked against three of them. An edit to the generator or the model that changes a street fails that test. So would a new version of Stet whose `between` or `chance` drew differently, which it doesn't rule out.
+**The same number gives the same street.** This is only tested. The layouts and readings of all 999 are pinned down, and the page is checked against three of them. An edit to the generator or the model that changes a street fails that test. The generator draws only by calls that Stet promises to keep the same from one release to the next.
 
 The sound's pitch is tested, but nobody has listened to it.
 

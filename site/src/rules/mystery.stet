@@ -19,6 +19,10 @@ type Feature = nothing | service | branch | shallow_main | bare_main
 data Site { meter: Meter, across: Across, depth: Depth, until: Meter }
 
 pub fn mystery_street(number: MysteryNumber) -> Survey {
+  // A number has to give the same street after an upgrade, which Stet doesn't promise of these two.
+  claim never uses Rng.between
+  claim never uses Rng.chance
+
   var rng = random.new(number)
   features = rng.sample(Feature.all, 2)
   for _ in 0..100 {
@@ -28,20 +32,22 @@ pub fn mystery_street(number: MysteryNumber) -> Survey {
   panic("no fair street was found")
 }
 
+fn between(edit rng: Rng, low: Int, high: Int) -> Int { low + rng.below(high - low + 1) }
+
 fn propose(edit rng: Rng, features: [Feature]) -> Layout {
-  var lanes: List<Across> = [rng.between(160, 230), rng.between(370, 440)]
+  var lanes: List<Across> = [between(edit rng, 160, 230), between(edit rng, 370, 440)]
   rng.shuffle(edit lanes)
   first = Site {
-    meter: rng.between(15, 21),
+    meter: between(edit rng, 15, 21),
     across: lanes[0],
-    depth: rng.between(74, 88),
-    until: rng.between(31, 35),
+    depth: between(edit rng, 74, 88),
+    until: between(edit rng, 31, 35),
   }
 
   second = Site {
-    meter: rng.between(45, 50),
+    meter: between(edit rng, 45, 50),
     across: lanes[1],
-    depth: rng.between(74, 96),
+    depth: between(edit rng, 74, 96),
     until: street_length,
   }
 
@@ -68,25 +74,25 @@ fn cable_through(first: Site, second: Site) -> Line {
 fn line_for(edit rng: Rng, feature: Feature, site: Site) -> Line? {
   match feature {
     :nothing => none
-    :service => spur(:service, site, waypoint(site.meter + 4, 0, 60), rng.between(14, 20))
+    :service => spur(:service, site, waypoint(site.meter + 4, 0, 60), between(edit rng, 14, 20))
     :branch =>
-      spur(:branch, site, waypoint(site.until, site.across, site.depth), rng.between(54, 66))
+      spur(:branch, site, waypoint(site.until, site.across, site.depth), between(edit rng, 54, 66))
     :shallow_main => {
-      kind: Kind = if rng.chance(0.5) { :gas } else { :telecom }
+      kind: Kind = if rng.float() < 0.5 { :gas } else { :telecom }
       passing_main(
         kind,
         site,
         site.meter,
-        rng.between(34, 46),
-        :joined(site.meter, rng.between(45, 70)),
+        between(edit rng, 34, 46),
+        :joined(site.meter, between(edit rng, 45, 70)),
       )
     }
     :bare_main => passing_main(
       :water,
       site,
       site.meter - 7,
-      site.depth + rng.between(32, 45),
-      :bare(rng.between(9, 12)),
+      site.depth + between(edit rng, 32, 45),
+      :bare(between(edit rng, 9, 12)),
     )
   }
 }

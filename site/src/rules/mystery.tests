@@ -25,7 +25,7 @@ test "every number gives a street whose traps matter, and whose clues last while
 
 // A trainer may have noted a number down, so it has to give the same street in a later version too.
 // These pin down what the numbers give today. If they fail, the cause may be an edit to the
-// generator, the model or the test of fairness, or a new version of Stet's `random`.
+// generator, the model or the test of fairness.
 fn plan_of(survey: Survey) -> List<Text> {
   survey.lines.map(line => {
     link = match line.link {
