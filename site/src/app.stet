@@ -10,6 +10,7 @@ import ./panel/debrief { Debrief }
 import ./panel/mystery_picker { MysteryPicker }
 import ./rules/streets { Street }
 import ./rules/survey { Survey }
+import ./rules/walk { Walk }
 import ./session
 import ./street/scene { Scene }
 
@@ -19,6 +20,9 @@ with Ground = RealGround {}
 claim never uses Ground except [street_walk, mystery_walk]
 claim never uses Street.lines except [street_walk]
 claim never uses Survey.of_layout except [street_walk, mystery_walk]
+
+// Nor can one take a copy of a walk to the end and peel that back, which would show it all too.
+claim never uses Walk.apply except [session.apply]
 
 view Page() {
   <div class="page light" on.keydown={keys.press(event)}>
