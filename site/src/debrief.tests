@@ -18,6 +18,7 @@ test "each flag and each missed trap gets a note, in order down the street" {
   expect tab.texts(css(".summary"))
     == ["0 of 2 traps caught in time, 1 flagged late. 1 false alarm."]
   expect tab.texts(css(".stars")) == ["★☆☆"] and tab.is_focused(css("#debrief"))
+  expect tab.texts(css(".tone-poor h3")) == ["Flag 1: False alarm", "Missed trap"]
   tab.click("Go to 45 m")
   expect tab.value("Position") == "45" and tab.texts(css(".here h3")) == ["Missed trap"]
 }
@@ -46,6 +47,14 @@ test "the trouble-free walk is best left without a flag" {
   peel_back(tab)
   expect tab.texts(css(".stars")) == ["★★★"] and tab.count(css(".note")) == 0
   expect tab.has_text(css(".summary"), "A trouble-free walk")
+}
+
+test "the praise goes with the stars" {
+  (flag, told) = each((27, "Spot on! ★★★"), (40, "Nearly there ★★☆"), (5, "Worth another walk ☆☆☆"))
+  tab = open_tab("/")
+  plant(tab, [flag])
+  peel_back(tab)
+  expect tab.texts(css("#debrief h2, .stars")).join(" ") == told
 }
 
 test "a double click on the reveal doesn't land on the button that clears her flags" {

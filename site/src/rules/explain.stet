@@ -43,12 +43,15 @@ spec fn explains_flag(note: Note, mark: Mark, number: Int) -> Bool {
     and note.meter == mark.meter
     and note.evidence == mark.evidence
     and note.title == name_of(mark.verdict)
+    and (note.tone == :good) == (mark.verdict is :caught(_))
+    and (note.tone == :poor) == (mark.verdict is :false_alarm)
 }
 
 // It shows the clue that she walked past.
 spec fn explains_miss(note: Note, survey: Survey, trap: Trap) -> Bool {
   note.flag is none
     and note.meter == trap.from
+    and note.tone == :poor
     and note.evidence.before == survey.readings[max(trap.from - 1, 0)]
     and note.evidence.after == survey.readings[trap.from]
 }

@@ -77,7 +77,7 @@ const words_for_good_paint = [
 
 test "on every street, a flag's words agree with its figures and with what was buried" {
   set_time_limit(120s)
-  survey = each_street()
+  survey = each(some(each_street()), each_crowded_street()) else return
   for flag in 1..=60 {
     note = note_for(survey, flag)
     (before, after) = (survey.readings[max(flag - 5, 0)], survey.readings[flag])
