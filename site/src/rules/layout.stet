@@ -43,6 +43,11 @@ pub fn Line.spot_at(self, meter: Meter) -> Spot? {
   claim (result is none)
     == (@route.all(point => point.meter > meter) or @route.all(point => point.meter < meter))
 
+  // The line passes through its waypoints, if they go down the street.
+  claim if is_in_order(@route) {
+    every point in @route { point.meter != meter or result == point.spot }
+  }
+
   from = try @route.last_where(point => point.meter <= meter)
   to = try @route.first_where(point => point.meter >= meter)
   if from.meter == to.meter { return from.spot }
@@ -51,6 +56,12 @@ pub fn Line.spot_at(self, meter: Meter) -> Spot? {
   Spot {
     across: ease(from.spot.across, to.spot.across, done, span),
     depth: ease(from.spot.depth, to.spot.depth, done, span),
+  }
+}
+
+spec fn is_in_order(route: [Waypoint]) -> Bool {
+  every later in 0..route.size {
+    every earlier in 0..later { route[earlier].meter < route[later].meter }
   }
 }
 

@@ -1,3 +1,5 @@
+import ./samples { each_street }
+
 const pipe = Line { kind: :gas, route: [waypoint(10, 100, 120), waypoint(14, 420, 56)] }
 
 expect pipe.spot_at(9) is none and pipe.spot_at(15) is none
@@ -12,4 +14,10 @@ test "a line stays within its waypoints, in whatever order they come" (line: Lin
   spot = line.spot_at(meter) else return
   expect line.route.any(point => point.spot.depth <= spot.depth)
   expect line.route.any(point => point.spot.depth >= spot.depth)
+}
+
+test "on every street, each line's waypoints go down the street" {
+  for line in each_street().lines {
+    for at in 1..line.route.size { expect line.route[at - 1].meter < line.route[at].meter }
+  }
 }
