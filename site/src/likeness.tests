@@ -8,7 +8,7 @@ const attribute_names = [
   "aria-hidden", "aria-pressed", "aria-selected", "aria-valuetext", "viewBox", "transform", "d",
   "points", "x", "y", "x1", "y1", "x2", "y2", "cx", "cy", "r", "rx", "ry", "width", "height",
   "fill", "fill-opacity", "opacity", "stroke", "stroke-width", "stroke-dasharray", "stroke-linecap",
-  "font-size", "font-weight",
+  "stroke-linejoin", "pathLength", "preserveAspectRatio", "text-anchor", "font-size", "font-weight",
 ]
 
 // `elements` has a selector for each one, which gives its place and its attributes.
