@@ -6,7 +6,7 @@ A strong signal can belong to the wrong pipe. This page replays a locator's walk
 2. **Plant a flag** wherever you stop trusting the paint. Skip and rewind as you like.
 3. At the end, **Peel back the street**. Each flag and each missed trap is explained, and you can replay the walk over the open ground, with a slice through it beside you.
 
-Six streets are laid out by hand, and one of them is trouble-free. There are also 999 mystery streets, and a crew that types the same number gets the same one. Each street keeps its own walk, and **Another** draws one that you haven't opened yet. Space plays and pauses, F plants a flag, and the arrow keys step. Nothing is saved, so a reload gives the next trainee covered streets.
+Six streets are laid out by hand, and one of them is trouble-free. There are also 999 mystery streets, and a crew that types the same number gets the same one. Each street keeps its own walk, and **Another** draws one that you haven't opened yet. Space plays and pauses, F plants a flag, and the arrow keys step, except where the focus has its own use for them: the arrows on the tabs, those and Space on the pace menu, and any key in the number's field. Nothing is saved, so a reload gives the next trainee covered streets.
 
 It's written in Stet, whose pages are experimental. It has been tried only in Chromium, and needs Node 22.15 or later to build.
 
@@ -14,6 +14,15 @@ It's written in Stet, whose pages are experimental. It has been tried only in Ch
     stet test           # runs the tests
     stet prove          # proves the claims
     stet release        # writes the site to site/dist
+
+## Questions for the owner
+
+The spec is silent on these. Each says what the page does today.
+
+1. **Should a reload keep the flags?** It clears every street, with no warning. Saving them would protect a trainee from a slip, but the next trainee would need a button that covers the streets again.
+2. **Should a flag on the first step of a sag be a false alarm?** At 26 m on Tangerine Terrace a water main begins to take current, and the dial falls 8%. That's under the 12% that counts as unsettled, so a flag there costs a star, though one at 27 m is a good call. 110 streets have such a meter. A single fall of 6% could count too.
+3. **Should an early flag's note show the clue that came after it?** A note uses only the readings up to its flag. So a trainee who sees a jolt, and steps back to flag the last good dot, usually reads "Good call" and that nothing changed sharply.
+4. **Should Space press the button that has the focus?** It plays and pauses instead, so on **Peel back the street** it replays the walk. Enter presses the button.
 
 ## The model
 
@@ -40,17 +49,18 @@ The rules are in site/src/rules/, which has no vars or views. ground.stet hands 
 
 **Nothing gives away the routes before the reveal.**
 - Proved: a walk withholds its layout until it's peeled back, which can happen only at the last meter, and then gives the street that was walked. Until then it tells the page the same about any two streets that have the same flags and have read the same so far. Starting over covers the same street again.
-- Checked by the compiler: the page can look up a layout, or survey one, only through the two functions that wrap it in a walk. It can move or peel back a walk only through the one function that does so to the walk on the screen. That wouldn't stop a leak that's written into those functions or into `Walk`, which is what the next test is for.
+- Checked by the compiler: the page can look up a layout, or survey one, only through the two functions that wrap it in a walk. It can advance or peel back a walk only through the one function that does so to the walk on the screen. That wouldn't stop a leak that's written into those functions or into `Walk`, which is what the next test is for.
 - Tested: with two different layouts under the same street, laid out or mystery, the page has the same text, elements and attributes, both just before a trap and at the end of the walk. That's two pairs of layouts, and the attributes that likeness.tests lists. It's also tested that the six streets and three mystery ones draw nothing buried, and are briefed alike.
 - Not checked: the sound, and a hint that's written by hand, such as a street's name. The layouts are in the page's script, so none of this will stop someone with a debugger.
 
 **A moment is the same however you reach it, and rewinding keeps your flags.**
 - Proved: any series of steps gives the same readings and paint at a given meter, and the page is handed your real position and all your flags. Moving changes no flag, planting or pulling one changes no other, and the reveal fixes them until you start over, which clears them.
-- Tested: the buttons and keys take those steps, the page draws the result, and each street keeps its own walk.
+- Tested: the buttons and keys take those steps, the page draws the result, and each street, laid out or mystery, keeps its own walk.
 
 **The readings follow from the layout.**
 - Proved: at each meter, every line that passes there is counted once, with the current that the model above gives it. The locator follows the loudest, and the signal is the sum of them all, up to the dial's 100. Her dot, depth and current are within 5 cm, 2 cm and 1% of that line's.
-- Tested: just where a route runs, at its waypoints and between them, against figures worked out by hand. The proofs take those places from the code.
+- Proved: a route passes through its waypoints, if they go down the street.
+- Tested: that they do so on all 1,005 streets, and a route's curve between them, against figures worked out by hand. The proofs take that curve from the code.
 
 **Every trap leaves a clue.**
 - Checked each time that a street is made: a layout is refused unless its readings jolt wherever the locator changes lines, and nowhere else.
@@ -60,13 +70,13 @@ The rules are in site/src/rules/, which has no vars or views. ground.stet hands 
 **Each flag is judged by the table, and explained by the readings that you had.**
 - Proved, for any flags on any street: each flag gets the table's verdict, as rubric.stet states it, and the stars follow the rule below the table. A flag on wrong paint is put down to the line that was really followed. No trap counts as caught twice, and flagging just the jolts always earns three stars.
 - Proved: each flag has a note with its verdict's name, and with real readings from the flag or before it. Each missed trap has a note with the readings of its jolt.
-- Tested: the notes' sentences and the summary. For a flag at each meter after the start, on all 1,005 streets, the note tells of the changes that the readings show, says rightly whether the paint was good, and names the line if it wasn't.
+- Tested: the notes' sentences and the summary. For a flag at each meter after the start, on all 1,005 streets, the note tells of the change over its last 5 m and of each jolt in them, says rightly whether the paint was good, and names the line if it wasn't. It puts a fading signal down to depth only where depth was most of the cause.
 
 **A flag before a trap's last good dot catches it only if the trap's own line had begun to take current.** This is proved, for any flags on any street.
 
 **The same number gives the same street.** This is only tested. The layouts and readings of all 999 are pinned down, and the page is checked against three of them. An edit to the generator or the model that changes a street fails that test. The generator draws only by calls that Stet promises to keep the same from one release to the next.
 
-The sound's pitch is tested, but nobody has listened to it.
+It's tested on all 1,005 streets that each line's name is beside it at the reveal, and on no line or other name. The sound's pitch is tested, but nobody has listened to it.
 
 ## Stet's parts
 
