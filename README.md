@@ -6,7 +6,7 @@ A strong signal can belong to the wrong pipe. This page replays a locator's walk
 2. **Plant a flag** wherever you stop trusting the paint. Skip and rewind as you like.
 3. At the end, **Peel back the street**. Each flag and each missed trap is explained, and you can replay the walk over the open ground, with a slice through it beside you.
 
-Six streets are laid out by hand, and one of them is trouble-free. There are also 999 mystery streets, and a crew that types the same number gets the same one. Each street keeps its own walk, and **Another** draws one that you haven't opened yet. Space plays and pauses, F plants a flag, and the arrow keys step, except where the focus has its own use for them: the arrows on the tabs, those and Space on the pace menu, and any key in the number's field. Nothing is saved, so a reload gives the next trainee covered streets.
+Six streets are laid out by hand, and one of them is trouble-free. There are also 999 mystery streets, and a crew that types the same number gets the same one. Each street keeps its own walk, and **Another** draws one that you haven't opened yet. Space plays and pauses, F plants a flag, and the arrow keys step, except where the focus has its own use for them: the arrows on the tabs, those and Space on the pace menu, and any key in the number's field. Enter presses a button. Nothing is saved, so a reload clears and covers every street for the next trainee.
 
 It's written in Stet, whose pages are experimental. It has been tried only in Chromium, and needs Node 22.15 or later to build.
 
@@ -14,15 +14,6 @@ It's written in Stet, whose pages are experimental. It has been tried only in Ch
     stet test           # runs the tests
     stet prove          # proves the claims
     stet release        # writes the site to site/dist
-
-## Questions for the owner
-
-The spec is silent on these. Each says what the page does today.
-
-1. **Should a reload keep the flags?** It clears every street, with no warning. Saving them would protect a trainee from a slip, but the next trainee would need a button that covers the streets again.
-2. **Should a flag on the first step of a sag be a false alarm?** At 26 m on Tangerine Terrace a water main begins to take current, and the dial falls 8%. That's under the 12% that counts as unsettled, so a flag there costs a star, though one at 27 m is a good call. 110 streets have such a meter. A single fall of 6% could count too.
-3. **Should an early flag's note show the clue that came after it?** A note uses only the readings up to its flag. So a trainee who sees a jolt, and steps back to flag the last good dot, usually reads "Good call" and that nothing changed sharply.
-4. **Should Space press the button that has the focus?** It plays and pauses instead, so on **Peel back the street** it replays the walk. Enter presses the button.
 
 ## The model
 

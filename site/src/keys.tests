@@ -23,6 +23,14 @@ test "a key that a focused control uses acts only once" {
   expect tab.is_visible("Play")
 }
 
+test "on a button, Space plays and Enter presses it" {
+  tab = open_tab("/")
+  tab.press_in("Plant a flag", "space")
+  expect tab.is_visible("Pause") and tab.count(css(".flag")) == 0
+  tab.press("enter")
+  expect tab.count(css(".flag")) == 1
+}
+
 test "F still plants a flag after she has changed the pace" {
   tab = open_tab("/")
   tab.click("Play")

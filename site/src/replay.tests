@@ -1,5 +1,5 @@
 import test_tabs { BrowserTab, css, open_tab, wait }
-import ./reading { attribute_of, plant }
+import ./reading { attribute_of, peel_back, plant }
 
 with test_tabs
 
@@ -90,6 +90,19 @@ test "each street keeps its own place and flags, and changing streets pauses" {
   expect tab.value("Position") == "0" and tab.count(css(".flag")) == 0
   tab.click("Marigold Lane")
   expect tab.value("Position") == "10" and tab.texts(css(".flags li")) == ["Flag 1 at 10 m"]
+}
+
+test "a reload clears and covers every street" {
+  tab = open_tab("/")
+  plant(tab, [10])
+  tab.click("Plum Parade")
+  plant(tab, [17])
+  peel_back(tab)
+  tab.reload()
+  for street in ["Marigold Lane", "Plum Parade"] {
+    tab.click(street)
+    expect tab.value("Position") == "0" and tab.count(css(".route, .flag")) == 0
+  }
 }
 
 test "the sound starts off, and the replay goes on as usual with it" {
