@@ -41,6 +41,21 @@ test "a note quotes the figures that were on the dials" {
   expect tab.texts(css(".summary")) == ["1 of 1 trap caught in time. No false alarms."]
 }
 
+test "a flag on the first step of a sag is a good call, and its note shows that step" {
+  tab = open_tab("/")
+  tab.click("Tangerine Terrace")
+  tab.type("Position", "25")
+  before = tab.texts(css(".figure"))
+  plant(tab, [26])
+  after = tab.texts(css(".figure"))
+  peel_back(tab)
+  expect tab.texts(css(".stars, .note h3")) == ["★★★", "Flag 1: Good call"]
+  expect tab.texts(css(".seen")) == ["From 25 to 26 m the current fell 8%."]
+  expect tab.texts(css(".note dd"))
+    == ["{before[0]} → {after[0]}", "78.6 mA → 72.6 mA", "{before[2]} → {after[2]}"]
+  expect tab.texts(css(".buried"))[0].starts_with("You stopped 11 m before the signal strayed.")
+}
+
 test "the trouble-free walk is best left without a flag" {
   tab = open_tab("/")
   tab.click("Bluebell Walk")

@@ -55,6 +55,8 @@ test "a flag where the current leaps after a sag is told of the leap" {
   expect note_for(mystery_street(12), 46).seen.starts_with("From 45 to 46 m the current rose 34%")
 }
 
+expect note_for(mystery_street(10), 7).seen == "From 6 to 7 m the current fell 9%."
+
 test "a steep dive is a fair doubt, and is put down to the cable itself" {
   diving = Line {
     kind: :cable,

@@ -38,6 +38,17 @@ fn outcome(survey: Survey, flags: [Meter]) -> (List<Verdict>, List<Meter>, Int) 
   (report.marks.map(mark => mark.verdict), report.missed().map(trap => trap.from), report.stars())
 }
 
+test "a flag on the first step of a sag catches its trap" {
+  street = mystery_street(10)
+  [first, second] = street.traps() else panic("there should be two traps")
+  expect outcome(street, [7, 16, 49]) == ([:caught(first), :again(first), :caught(second)], [], 3)
+}
+
+test "a flag on the meter before a sag is a false alarm" {
+  expect outcome(surveyed(:tangerine), [25, 37])
+    == ([:false_alarm, :caught(Trap { from: 37, to: 60, line: 1 })], [], 2)
+}
+
 test "a flag on the signal's return doesn't catch the next trap, though the readings never settle" {
   street = mystery_street(6)
   (gas, water) = (Trap { from: 15, to: 35, line: 1 }, Trap { from: 48, to: 60, line: 2 })
