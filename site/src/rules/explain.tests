@@ -77,15 +77,32 @@ const words_for_good_paint = [
   "before the signal strayed",
 ]
 
+// The current has just fallen 6%, though the last 5 m as a whole were calm.
+fn only_the_step_shows(survey: Survey, flag: Meter) -> Bool {
+  (earlier, now) = (survey.readings[max(flag - 5, 0)], survey.readings[flag])
+  now.current * 100 <= survey.readings[flag - 1].current * 94
+    and earlier.current * 88 < now.current * 100 < earlier.current * 115
+    and (now.depth - earlier.depth).abs() < 25
+}
+
 test "on every street, a flag's words agree with its figures and with what was buried" {
   set_time_limit(120s)
   survey = each(some(each_street()), each_crowded_street()) else return
   for flag in 1..=60 {
     note = note_for(survey, flag)
-    (before, after) = (survey.readings[max(flag - 5, 0)], survey.readings[flag])
-    (_, some(told)) = note.seen.cut_text("From {max(flag - 5, 0)} to {flag} m ")
-      else panic("the note is about other meters")
-    expect told.contains("the current fell") == (after.current * 100 <= before.current * 88)
+    (from, percent_left) = if only_the_step_shows(survey, flag) {
+      (flag - 1, 94)
+    } else {
+      (max(flag - 5, 0), 88)
+    }
+
+    (before, after) = (survey.readings[from], survey.readings[flag])
+    expect (note.evidence.before, note.evidence.after) == (before, after)
+    (_, some(told)) =
+      note.seen.cut_text("From {from} to {flag} m ") else panic("the note is about other meters")
+    expect not told.contains("From")
+    expect told.contains("the current fell")
+      == (after.current * 100 <= before.current * percent_left)
     expect told.contains("the current rose") == (after.current * 100 >= before.current * 115)
     expect told.contains("the depth jumped") == ((after.depth - before.depth).abs() >= 25)
     if told.contains("grew stronger") { expect after.signal > before.signal }

@@ -2,8 +2,8 @@
 import ./clues { Change, change_up_to, jolts_at, look_back }
 import ./layout { Meter, target }
 import ./rubric {
-  go_down_the_street, is_called, is_called_in_time, is_deserved, is_flawless, is_foretold,
-  is_groundless, is_unsettled_at, points_at,
+  fell_in_one_step, go_down_the_street, is_called, is_called_in_time, is_deserved, is_flawless, is_foretold,
+  is_groundless, is_unsettled_at, points_at, start_of_evidence,
 }
 import ./survey { Survey, Trap, are_in_order }
 
@@ -39,6 +39,14 @@ pub fn report_on(survey: Survey, flags: [Meter]) -> Report {
   // Every flag gets a mark, whose evidence is readings that she had when she stood there.
   claim every index, mark in result.marks {
     mark.meter == flags[index] and was_in_hand(mark.evidence, survey, mark.meter)
+  }
+
+  // The evidence is the last 5 m, or the last step if only that unsettles the readings.
+  claim every mark in result.marks { mark.evidence.from == start_of_evidence(survey, mark.meter) }
+
+  // She's never punished for stopping where the current has just fallen 6%.
+  claim every mark in result.marks {
+    if fell_in_one_step(survey, mark.meter) { mark.verdict is not :false_alarm }
   }
 
   // A flag on the signal's return to the cable is neither punished nor credited with a trap.

@@ -77,7 +77,23 @@ spec fn is_doubtful(survey: Survey, traps: [Trap], flag: Meter) -> Bool {
 }
 
 pub spec fn is_unsettled_at(survey: Survey, meter: Meter) -> Bool {
+  changed_over_5_m(survey, meter) or fell_in_one_step(survey, meter)
+}
+
+// The meter whose readings a flag's note compares with the flag's own.
+pub spec fn start_of_evidence(survey: Survey, flag: Meter) -> Int {
+  is_only_the_step = fell_in_one_step(survey, flag) and not changed_over_5_m(survey, flag)
+  if is_only_the_step { flag - 1 } else { max(flag - 5, 0) }
+}
+
+spec fn changed_over_5_m(survey: Survey, meter: Meter) -> Bool {
   is_worth_a_check(survey.readings[max(meter - 5, 0)], survey.readings[meter])
+}
+
+pub spec fn fell_in_one_step(survey: Survey, meter: Meter) -> Bool {
+  before = survey.readings[max(meter - 1, 0)].current
+  fall = before - survey.readings[meter].current
+  fall > 0 and fall * 100 >= 6 * before
 }
 
 // For a flag on good paint: the signal came back there, or up to 4 m before.
