@@ -29,7 +29,7 @@ It's made for teaching, and real ground is far messier.
 | right, but late | further into the trap |
 | already called | for a trap that an earlier flag marks |
 | a fair doubt | on a return, or on good paint in the 4 m after it. It catches no later trap, unless it's on that trap's last good dot, which makes it a good call |
-| a fair doubt, too | on other good paint where the readings are unsettled: over the last 5 m they've changed as much as in a jolt, or the current has fallen 12% |
+| a fair doubt, too | on other good paint where the readings are unsettled: over the last 5 m they've changed as much as in a jolt, or the current has fallen 12%, or it has fallen 6% in the last step alone |
 | a false alarm | anywhere else |
 
 Three stars need every trap caught in time, and no false alarm. Two allow late flags and one false alarm, and one is for flagging any trap.
@@ -59,9 +59,9 @@ The rules are in site/src/rules/, which has no vars or views. ground.stet hands 
 - Tested: the six streets pass the check, all 999 numbers give a street that does, and no reading runs off its chart.
 
 **Each flag is judged by the table, and explained by the readings that you had.**
-- Proved, for any flags on any street: each flag gets the table's verdict, as rubric.stet states it, and the stars follow the rule below the table. A flag on wrong paint is put down to the line that was really followed. No trap counts as caught twice, and flagging just the jolts always earns three stars.
-- Proved: each flag has a note with its verdict's name, and with real readings from the flag or before it. Each missed trap has a note with the readings of its jolt.
-- Tested: the notes' sentences and the summary. For a flag at each meter after the start, on all 1,005 streets, the note tells of the change over its last 5 m and of each jolt in them, says rightly whether the paint was good, and names the line if it wasn't. It puts a fading signal down to depth only where depth was most of the cause.
+- Proved, for any flags on any street: each flag gets the table's verdict, as rubric.stet states it, and the stars follow the rule below the table. A flag on wrong paint is put down to the line that was really followed. One where the current has just fallen 6% in a step is never a false alarm. No trap counts as caught twice, and flagging just the jolts always earns three stars.
+- Proved: each flag has a note with its verdict's name, and with the real readings from the flag and from 5 m before it, or from 1 m before where only that step unsettles them. Each missed trap has a note with the readings of its jolt.
+- Tested: the notes' sentences and the summary. For a flag at each meter after the start, on all 1,005 streets, the note tells of the change between those readings and of each jolt in its last 5 m, says rightly whether the paint was good, and names the line if it wasn't. It puts a fading signal down to depth only where depth was most of the cause.
 
 **A flag before a trap's last good dot catches it only if the trap's own line had begun to take current.** This is proved, for any flags on any street.
 

@@ -11,6 +11,9 @@ pub const jolt_depth = 25
 pub const look_back = 5
 pub const sag_percent = 12
 
+// So is a fall of this much in one step, which is how a sag begins.
+pub const dip_percent = 6
+
 // The readings at two meters of a walk.
 pub data Change { from: Meter, to: Meter, before: Reading, after: Reading }
 
@@ -55,6 +58,20 @@ pub fn jolts_at(readings: [Reading], meter: Meter) -> Bool {
   claim result == (meter > 0 and is_plain_to_see(readings[meter - 1], readings[meter]))
 
   change_up_to(readings, meter, 1).is_jolt()
+}
+
+pub fn are_unsettled_at(readings: [Reading], meter: Meter) -> Bool {
+  require meter < readings.size
+
+  change_up_to(readings, meter, look_back).is_unsettled() or only_dips_at(readings, meter)
+}
+
+// The last step is reason to check, though `look_back` as a whole isn't.
+pub fn only_dips_at(readings: [Reading], meter: Meter) -> Bool {
+  require meter < readings.size
+
+  change_up_to(readings, meter, 1).current_fell(dip_percent)
+    and not change_up_to(readings, meter, look_back).is_unsettled()
 }
 
 pub spec fn is_plain_to_see(before: Reading, after: Reading) -> Bool {

@@ -12,6 +12,13 @@ test "a jolt begins at a fall of 30%, a rise of 15% or a step of 25 cm" {
 expect change_to(Reading { ..usual, current: 8_800 }).is_unsettled()
 expect not change_to(Reading { ..usual, current: 8_801 }).is_unsettled()
 
+test "a fall of 6% unsettles the readings at that step alone, and isn't a jolt" {
+  readings = [10_000, 10_000, 9_400, 9_400].map(current => Reading { ..usual, current })
+  expect [0, 1, 2, 3].map(meter => are_unsettled_at(readings, meter)) == [false, false, true, false]
+  expect not jolts_at(readings, 2)
+  expect not are_unsettled_at([usual, Reading { ..usual, current: 9_401 }], 1)
+}
+
 test "neither a weak signal nor a bend in the paint is a clue" {
   expect not change_to(Reading { ..usual, signal: 5, paint: 500 }).is_unsettled()
 }

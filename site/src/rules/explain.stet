@@ -1,5 +1,7 @@
 // Puts a report into words: what the readings said at each flag, and what was really there.
-import ./clues { Change, change_up_to, jolt_fall_percent, sag_percent }
+import ./clues {
+  Change, change_up_to, dip_percent, jolt_fall_percent, look_back, only_dips_at, sag_percent,
+}
 import ./current { Conductor, share_taken }
 import ./layout { Meter, target }
 import ./marking { Mark, Report, Verdict, trap_just_left }
@@ -129,10 +131,11 @@ fn note_on_flag(survey: Survey, mark: Mark, flag: Int) -> Note {
 }
 
 fn seen_by(survey: Survey, mark: Mark) -> Text {
-  recent = describe(mark.evidence)
+  least_fall = if only_dips_at(survey.readings, mark.meter) { dip_percent } else { sag_percent }
+  recent = describe(mark.evidence, least_fall: least_fall)
   recalled = jolts_to_recall(survey, mark)
   if recalled.is_empty() { return recent }
-  "{recalled.map(describe).join(" ")} That was the clue. {recent}"
+  "{recalled.map(jolt => describe(jolt)).join(" ")} That was the clue. {recent}"
 }
 
 // A flag's evidence compares just two readings. They don't show a jolt that she had walked well
@@ -140,9 +143,10 @@ fn seen_by(survey: Survey, mark: Mark) -> Text {
 fn jolts_to_recall(survey: Survey, mark: Mark) -> List<Change> {
   var found = List<Change>()
   if mark.verdict is :late(trap) { found.push(change_up_to(survey.readings, trap.from, 1)) }
-  for meter in mark.evidence.from + 1..=mark.evidence.to {
+  whole = change_up_to(survey.readings, mark.meter, look_back)
+  for meter in whole.from + 1..=whole.to {
     step = change_up_to(survey.readings, meter, 1)
-    if hides_jolt(mark.evidence, step) { found.push(step) }
+    if hides_jolt(whole, step) and step != mark.evidence { found.push(step) }
   }
 
   found
@@ -154,10 +158,11 @@ fn hides_jolt(whole: Change, step: Change) -> Bool {
     or (step.depth_jumped() and not whole.depth_jumped())
 }
 
-fn describe(change: Change) -> Text {
+// A fall of less than `least_fall` percent goes unmentioned.
+fn describe(change: Change, least_fall: Int = sag_percent) -> Text {
   (before, after) = (change.before, change.after)
   var signs = List<Text>()
-  if change.current_fell(sag_percent) {
+  if change.current_fell(least_fall) {
     signs.push("the current fell {percent_change(before.current, after.current)}%")
   }
 

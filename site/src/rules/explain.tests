@@ -2,7 +2,7 @@ import ./layout { Line, waypoint }
 import ./marking { report_on }
 import ./mystery { mystery_street }
 import ./receiver { Reading }
-import ./samples { each_crowded_street, each_street, surveyed }
+import ./samples { each_crowded_street, each_street, survey_with, surveyed, tap }
 import ./streets { Street }
 
 const usual = Reading { signal: 60, current: 50_000, depth: 80, paint: 300 }
@@ -56,6 +56,22 @@ test "a flag where the current leaps after a sag is told of the leap" {
 }
 
 expect note_for(mystery_street(10), 7).seen == "From 6 to 7 m the current fell 9%."
+
+test "a small step that leads to no trap is a fair doubt, and is put down to what took the current" {
+  street = survey_with([tap(:service, 20, 30, 80, 8)])
+  note = note_for(street, 20)
+  expect note.title == "Fair doubt" and note.seen.starts_with("From 19 to 20 m the current fell")
+  expect note.buried.contains("A house service took some of the current")
+  expect note_for(street, 21).title == "False alarm"
+}
+
+// The current leaps at the return and falls back at the branch, so the 5 m as a whole look calm.
+test "a note that tells of one step still recalls an earlier jolt, and tells of neither twice" {
+  street = survey_with([tap(:gas, 20, 30, 60, 45), tap(:branch, 33, 60, 50, 85)])
+  expect note_for(street, 33).seen
+    == "From 30 to 31 m the current rose 21%. That was the clue. From 32 to 33 m the current fell 14% "
+      + "and the depth jumped by 29 cm, while the signal grew stronger."
+}
 
 test "a steep dive is a fair doubt, and is put down to the cable itself" {
   diving = Line {

@@ -1,9 +1,9 @@
 // How each flag is judged once the street is open.
-import ./clues { Change, change_up_to, jolts_at, look_back }
+import ./clues { Change, are_unsettled_at, change_up_to, jolts_at, look_back, only_dips_at }
 import ./layout { Meter, target }
 import ./rubric {
-  fell_in_one_step, go_down_the_street, is_called, is_called_in_time, is_deserved, is_flawless, is_foretold,
-  is_groundless, is_unsettled_at, points_at, start_of_evidence,
+  fell_in_one_step, go_down_the_street, is_called, is_called_in_time, is_deserved, is_flawless,
+  is_foretold, is_groundless, is_unsettled_at, points_at, start_of_evidence,
 }
 import ./survey { Survey, Trap, are_in_order }
 
@@ -124,12 +124,14 @@ fn mark_flag(survey: Survey, traps: [Trap], earlier: [Mark], flag: Meter) -> Mar
   claim if traps.any(trap => trap.covers(flag)) { result.verdict.trap() is not none }
   claim if traps.is_empty() { result.verdict.trap() is none }
 
-  evidence = change_up_to(survey.readings, flag, look_back)
+  span: Meter = if only_dips_at(survey.readings, flag) { 1 } else { look_back }
+  evidence = change_up_to(survey.readings, flag, span)
   verdict: Verdict = match trap_meant(survey, traps, flag) {
     some(trap) if is_flagged(trap, earlier) => :again(trap)
     some(trap) if flag <= trap.from + grace => :caught(trap)
     some(trap) => :late(trap)
-    none if evidence.is_unsettled() or trap_just_left(traps, flag) is not none => :fair_doubt
+    none if are_unsettled_at(survey.readings, flag) => :fair_doubt
+    none if trap_just_left(traps, flag) is not none => :fair_doubt
     none => :false_alarm
   }
 
@@ -163,7 +165,7 @@ fn foresees(survey: Survey, flag: Meter, trap: Trap) -> Bool {
   claim result == is_foretold(survey, flag, trap)
 
   for meter in flag..trap.from {
-    if not change_up_to(survey.readings, meter, look_back).is_unsettled() { return false }
+    if not are_unsettled_at(survey.readings, meter) { return false }
   }
 
   survey.sections[flag].any(found => found.line == trap.line and found.current > 0)

@@ -22,7 +22,8 @@ test "a flag is in time from the last good dot to four meters into the trap" {
 
 test "a flag in the sag that leads up to a trap catches it" {
   trap = Trap { from: 37, to: 60, line: 1 }
-  expect verdicts(:tangerine, [26, 29]) == [:false_alarm, :caught(trap)]
+  expect verdicts(:tangerine, [25, 29]) == [:false_alarm, :caught(trap)]
+  expect verdicts(:tangerine, [26, 29]) == [:caught(trap), :again(trap)]
   expect verdicts(:tangerine, [27]) == [:caught(trap)] and stars(:tangerine, [27]) == 3
 }
 

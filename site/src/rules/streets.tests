@@ -1,4 +1,4 @@
-import ./clues { change_up_to }
+import ./clues { are_unsettled_at, change_up_to }
 import ./explain { widest_miss }
 import ./samples { surveyed }
 
@@ -37,5 +37,5 @@ test "on Peppermint Row the wrong line has the stronger signal" {
 test "on Bluebell Walk the signal halves, but the readings are never unsettled" {
   readings = surveyed(:bluebell).readings
   expect readings[34].signal * 2 < readings[0].signal
-  for meter in 0..=60 { expect not change_up_to(readings, meter, 5).is_unsettled() }
+  for meter in 0..=60 { expect not are_unsettled_at(readings, meter) }
 }
