@@ -56,6 +56,39 @@ test "a flag on the first step of a sag is a good call, and its note shows that 
   expect tab.texts(css(".buried"))[0].starts_with("You stopped 11 m before the signal strayed.")
 }
 
+test "a good call on the last good dot opens with the jolt, and keeps its own figures" {
+  tab = open_tab("/")
+  plant(tab, [26])
+  peel_back(tab)
+  expect tab.texts(css(".note h3")) == ["Flag 1: Good call"]
+  expect tab.texts(css(".note dd"))[1] == "81.4 mA → 78.9 mA"
+  expect tab.texts(css(".seen")) == [
+    "From 26 to 27 m the current fell 44%. That was the clue, and you flagged the last good dot. "
+      + "From 21 to 26 m neither the current nor the depth changed sharply.",
+  ]
+}
+
+test "each last good dot is told of its own trap's jolt" {
+  tab = open_tab("/")
+  tab.click("Carnival Street")
+  plant(tab, [15, 44])
+  peel_back(tab)
+  expect tab.texts(css(".stars")) == ["★★★"]
+  [first, second] = tab.texts(css(".seen")) else panic("there should be two notes")
+  expect first.starts_with("From 15 to 16 m the current fell 37%.")
+  expect second.starts_with("From 44 to 45 m the depth jumped by 35 cm.")
+}
+
+test "neither an earlier good call nor a second flag on the last good dot is told of the jolt" {
+  tab = open_tab("/")
+  tab.click("Tangerine Terrace")
+  plant(tab, [27, 36])
+  peel_back(tab)
+  expect tab.texts(css(".note h3")) == ["Flag 1: Good call", "Flag 2: Already called"]
+  expect tab.texts(css(".seen"))
+    == ["From 22 to 27 m the current fell 18%.", "From 31 to 36 m the current fell 36%."]
+}
+
 test "the trouble-free walk is best left without a flag" {
   tab = open_tab("/")
   tab.click("Bluebell Walk")
