@@ -130,13 +130,20 @@ test "on every street, a flag's words agree with its figures and with what was b
   }
 }
 
+// A sentence that compares the readings at two meters.
+data Comparison { from: Int, to: Int, text: Text }
+
+fn comparisons_in(seen: Str) -> List<Comparison> {
+  seen.split('.').list().filter_map(sentence => {
+    ["From", from, "to", to, ..] = sentence.words().list() else return none
+    Comparison { from: try from.to_int(), to: try to.to_int(), text: sentence }
+  })
+}
+
 // Whether one of a note's sentences has these words, and is about meters that include this step.
 fn tells_of(note: Note, step: Meter, words: Str) -> Bool {
-  note.seen.split('.').list().any(sentence => {
-    ["From", from, "to", to, ..] = sentence.words().list() else return false
-    (some(first), some(last)) = (from.to_int(), to.to_int()) else return false
-    first < step <= last <= note.meter and sentence.contains(words)
-  })
+  comparisons_in(note.seen)
+    .any(told => told.from < step <= told.to <= note.meter and told.text.contains(words))
 }
 
 test "on every street, a flag is told of each sharp step in the 5 m that led up to it" {
@@ -150,6 +157,48 @@ test "on every street, a flag is told of each sharp step in the 5 m that led up 
       if after.current * 100 >= before.current * 115 { expect tells_of(note, step, "current rose") }
       if (after.depth - before.depth).abs() >= 25 { expect tells_of(note, step, "depth jumped") }
     }
+  }
+}
+
+// It gives the true size of a change that's too large to be the soil's or the receiver's wobble.
+fn is_real_change(told: Comparison, survey: Survey) -> Bool {
+  (before, after) = (survey.readings[told.from], survey.readings[told.to])
+  rise = F64(after.current - before.current) * 100.0 / F64(before.current)
+  jump = (after.depth - before.depth).abs()
+  (rise <= -6.0 and told.text.contains("the current fell {(-rise).to_fixed(0)}%"))
+    or (rise >= 15.0 and told.text.contains("the current rose {rise.to_fixed(0)}%"))
+    or (jump >= 25 and told.text.contains("the depth jumped by {jump} cm"))
+}
+
+test "on every street, each good call is told of a real change in the current or the depth" {
+  set_time_limit(120s)
+  survey = each(some(each_street()), each_crowded_street()) else return
+  for flag in 0..=60 {
+    note = note_for(survey, flag)
+    if note.title != "Good call" { continue }
+    expect comparisons_in(note.seen).any(told => is_real_change(told, survey))
+  }
+}
+
+test "on every street, only a good call on a last good dot is told of what came after it" {
+  set_time_limit(120s)
+  survey = each(some(each_street()), each_crowded_street()) else return
+  misses = notes_on(survey, report_on(survey, []))
+  everywhere = List<Meter>.filled_by(61, meter => meter)
+
+  // Each flag is tried alone, and then among the rest, where its trap may be called already.
+  alone = everywhere.map(flag => note_for(survey, flag))
+  for note in alone + notes_on(survey, report_on(survey, everywhere)) {
+    opening = match misses.first_where(miss => miss.meter == note.meter + 1) {
+      some(miss) if note.title == "Good call" and survey.followed[note.meter].line == target =>
+        "{miss.seen} That was the clue, and you flagged the last good dot. "
+      else => ""
+    }
+
+    expect note.seen.starts_with(opening)
+    rest = note.seen[opening.size..]
+    expect comparisons_in(rest).all(told => told.to <= note.meter)
+    expect not rest.contains("last good dot")
   }
 }
 
