@@ -62,6 +62,7 @@ The rules are in site/src/rules/, which has no vars or views. ground.stet hands 
 - Proved, for any flags on any street: each flag gets the table's verdict, as rubric.stet states it, and the stars follow the rule below the table. A flag on wrong paint is put down to the line that was really followed. One where the current has just fallen 6% in a step is never a false alarm. No trap counts as caught twice, and flagging just the jolts always earns three stars.
 - Proved: each flag has a note with its verdict's name, and with the real readings from the flag and from 5 m before it, or from 1 m before where only that step unsettles them. Each missed trap has a note with the readings of its jolt.
 - Tested: the notes' sentences and the summary. For a flag at each meter after the start, on all 1,005 streets, the note tells of the change between those readings and of each jolt in its last 5 m, says rightly whether the paint was good, and names the line if it wasn't. It puts a fading signal down to depth only where depth was most of the cause.
+- Tested, on the same flags: every good call's note tells of a real change in the current or the depth. A good call on a last good dot opens with its trap's jolt, worded as for a missed trap, and no other flag's note tells of a reading from after the flag.
 
 **A flag before a trap's last good dot catches it only if the trap's own line had begun to take current.** This is proved, for any flags on any street.
 

@@ -125,9 +125,18 @@ fn note_on_flag(survey: Survey, mark: Mark, flag: Int) -> Note {
     title,
     tone,
     evidence: mark.evidence,
-    seen: seen_by(survey, mark),
+    seen: clue_ahead(survey, mark) + seen_by(survey, mark),
     buried,
   }
+}
+
+// She may have seen the jolt and stepped back to the last good dot, where the readings can be calm.
+// No other note looks past its flag.
+fn clue_ahead(survey: Survey, mark: Mark) -> Text {
+  :caught(trap) = mark.verdict else return ""
+  if mark.meter + 1 != trap.from { return "" }
+  jolt = describe(change_up_to(survey.readings, trap.from, 1))
+  "{jolt} That was the clue, and you flagged the last good dot. "
 }
 
 fn seen_by(survey: Survey, mark: Mark) -> Text {
