@@ -5,5 +5,10 @@ limits site
   may connect to self
   // These two know what's buried, so the rest of the page has to go through ground.stet.
   only site/src/ground may use site/src/rules/streets.stet, site/src/rules/mystery.stet
+  // Every sound goes through the one port that the tests listen to.
+  only site/src/audio/ may use Media
+
+// This stops the folder from importing the rest of the page.
+folder site/src/audio trusted
 
 ui site/

@@ -1,5 +1,6 @@
 import widgets/tabs
 import widgets/tooltips
+import ./audio/beeper { Beeper, RealBeeper }
 import ./dashboard/controls { Controls }
 import ./dashboard/instruments { Instruments }
 import ./ground { Ground, RealGround, mystery_walk, street_walk }
@@ -14,7 +15,7 @@ import ./rules/walk { Walk }
 import ./session
 import ./street/scene { Scene }
 
-with Ground = RealGround {}
+with Ground = RealGround {}, Beeper = RealBeeper {}
 
 // No view, handler or task can look up a street's layout or survey one for itself.
 claim never uses Ground except [street_walk, mystery_walk]

@@ -1,6 +1,7 @@
 // Each test buries two different layouts under the same street. For as long as they read alike, the
-// whole page has to be the same.
-import test_tabs { BrowserTab, css, open_tab }
+// whole page has to look and sound the same.
+import test_tabs { BrowserTab, css, open_tab, wait }
+import ./audio/beeper { Beeper }
 import ./ground { Ground }
 import ./likeness { expect_likeness, likeness_of }
 import ./reading { peel_back, plant }
@@ -9,7 +10,7 @@ import ./rules/mystery { MysteryNumber }
 import ./rules/samples { plain_cable, straight, tap }
 import ./rules/streets { Street }
 
-with test_tabs, Ground = FakeGround {}
+with test_tabs, Ground = FakeGround {}, Beeper = SilentBeeper {}
 
 const no_trap: Layout = [plain_cable]
 const one_trap: Layout = [plain_cable, tap(:gas, 20, 30, 40, 50)]
@@ -103,4 +104,52 @@ test "the logbook and the help say the same, whatever lies ahead" {
   })
 
   expect screens[0] == screens[1] and screens[0].contains("[Close]")
+}
+
+type SilentBeeper {}
+
+SilentBeeper is Beeper {
+  fn switch_on(self) {}
+  fn beep(self, _pitch: F64) {}
+}
+
+// The pitch of each tone that these steps bring.
+fn tones_during(steps: fn()) -> List<F64> {
+  earlier = Beeper.beep.calls.size
+  steps()
+  Beeper.beep.calls[earlier..].map(call => call.args.pitch)
+}
+
+// The tones at each meter, as she turns the sound on and plays the whole walk.
+fn tones_along(lines: Layout, choice: Choice) -> List<List<F64>> {
+  tab = walk_over(lines, choice, 0)
+  var tones: List<List<F64>> = [tones_during(() => tab.click("Sound"))]
+  tab.click("Play")
+  for _ in 1..=60 { tones.push(tones_during(() => wait(600ms))) }
+
+  tones
+}
+
+test "as they play, two streets sound alike for as long as they read alike" {
+  set_time_limit(120s)
+  choice = each(Choice.all)
+  tones = tones_along(two_traps, choice)
+  expect tones_along(one_trap, choice) == tones
+  trouble_free = tones_along(no_trap, choice)
+  expect trouble_free[..20] == tones[..20] and trouble_free[20] != tones[20]
+
+  // There's one tone a meter, and at 20 m the signal is at the top of its dial.
+  expect tones.all(heard => heard.size == 1) and tones[20] == [880.0]
+}
+
+test "a skip to the end sounds the same on two streets that read alike" {
+  set_time_limit(120s)
+  choice = each(Choice.all)
+  tones = [one_trap, two_traps].map(lines => {
+    tab = walk_over(lines, choice, 0)
+    tab.click("Sound")
+    tones_during(() => tab.click("Skip to the end"))
+  })
+
+  expect tones[0] == tones[1] and tones[0].size == 1
 }

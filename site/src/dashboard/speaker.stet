@@ -1,16 +1,13 @@
 // A real receiver sings higher as the signal grows, which is just what makes a wrong line tempting.
-import browser
 import icons { Icon }
+import ../audio/beeper { Beeper }
 import ../rules/receiver { Signal }
 import ../session
 
 var is_on = false
 
-// A browser allows sound only after a click, so this is made when the sound is first turned on.
-var audio: AudioContext? = none
-
 fn toggle() {
-  if @audio is none and window.supports("AudioContext") { @audio = AudioContext() }
+  Beeper.switch_on()
   @is_on = not @is_on
 }
 
@@ -23,17 +20,7 @@ task chirp_at_each_reading {
   run while @is_on
   restart on session.sight.position
 
-  context = @audio else return
-  now = context.current_time
-  tone =
-    OscillatorNode(context, frequency: pitch_of(session.sight.latest().signal), type: :triangle)
-  volume = GainNode(context)
-  volume.gain.set_value_at_time(0.15, now)
-  volume.gain.exponential_ramp_to_value_at_time(0.001, now + 0.4)
-  tone.connect(volume)
-  volume.connect(context.destination)
-  tone.start(now)
-  tone.stop(now + 0.4)
+  Beeper.beep(pitch_of(session.sight.latest().signal))
 }
 
 pub view Speaker(...button) {
