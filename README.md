@@ -41,9 +41,9 @@ The rules are in site/src/rules/, which has no vars or views. ground.stet hands 
 **Nothing gives away the routes before the reveal.**
 - Proved: a walk withholds its layout until it's peeled back, which can happen only at the last meter, and then gives the street that was walked. Until then it tells the page the same about any two streets that have the same flags and have read the same so far. Starting over covers the same street again.
 - Checked by the compiler: the page can look up a layout, or survey one, only through the two functions that wrap it in a walk. It can advance or peel back a walk only through the one function that does so to the walk on the screen. That wouldn't stop a leak that's written into those functions or into `Walk`, which is what the next tests are for.
-- Tested: with two different layouts under the same street, laid out or mystery, the page has the same text, elements and attributes, both just before a trap and at the end of the walk. That's two pairs of layouts, and the attributes that likeness.tests lists. It's also tested that the six streets and three mystery ones draw nothing buried, and are briefed alike.
+- Tested: with two different layouts under the same street, laid out or mystery, the page has the same HTML at each meter for as long as they read alike, and at the last of those with the logbook or the help open. That's two pairs of layouts. The page hands the test its whole HTML through onlooker.stet, so any attribute that it comes to use is compared. Only the random part of the logbook table's ids is left out. It's also tested that the six streets and three mystery ones draw nothing buried, and are briefed alike.
 - Tested: the same layouts give the same tones at each meter for as long as they read alike, and on a skip to the end. The test listens at the port in audio/, and the compiler checks that only that folder uses the browser's sound, and that it can't import the rest of the page.
-- Not checked: a hint that's written by hand, such as a street's name. The layouts are in the page's script, so none of this will stop someone with a debugger.
+- Not checked: what's in neither the HTML nor a field, such as the focus, the scroll or a canvas's pixels, and a hint that's written by hand, such as a street's name. The layouts are in the page's script, so none of this will stop someone with a debugger.
 
 **A moment is the same however you reach it, and rewinding keeps your flags.**
 - Proved: any series of steps gives the same readings and paint at a given meter, and the page is handed your real position and all your flags. Moving changes no flag, planting or pulling one changes no other, and the reveal fixes them until you start over, which clears them.

@@ -6,6 +6,7 @@ import ./dashboard/instruments { Instruments }
 import ./ground { Ground, RealGround, mystery_walk, street_walk }
 import ./help { Help }
 import ./keys
+import ./onlooker { NoOnlooker, Onlooker }
 import ./panel/briefing { Briefing }
 import ./panel/debrief { Debrief }
 import ./panel/mystery_picker { MysteryPicker }
@@ -15,7 +16,7 @@ import ./rules/walk { Walk }
 import ./session
 import ./street/scene { Scene }
 
-with Ground = RealGround {}, Beeper = RealBeeper {}
+with Ground = RealGround {}, Beeper = RealBeeper {}, Onlooker = NoOnlooker {}
 
 // No view, handler or task can look up a street's layout or survey one for itself.
 claim never uses Ground except [street_walk, mystery_walk]
@@ -26,7 +27,7 @@ claim never uses Survey.of_layout except [street_walk, mystery_walk]
 claim never uses Walk.apply except [session.apply]
 
 view Page() {
-  <div class="page light" on.keydown={keys.press(event)}>
+  <div class="page light" on.keydown={keys.press(event)} on.mount={onlooker.show_each_change()}>
     <main>
       <Header/>
       <tabs.Panel id="streets" class="outing">

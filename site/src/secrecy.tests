@@ -3,7 +3,8 @@
 import test_tabs { BrowserTab, css, open_tab, wait }
 import ./audio/beeper { Beeper }
 import ./ground { Ground }
-import ./likeness { expect_likeness, likeness_of }
+import ./likeness { Likeness, Watcher, expect_likeness, likeness_of }
+import ./onlooker { Onlooker }
 import ./reading { peel_back, plant }
 import ./rules/layout { Layout, Line, waypoint }
 import ./rules/mystery { MysteryNumber }
@@ -55,13 +56,22 @@ fn open_street(choice: Choice) -> BrowserTab {
   tab
 }
 
-// She walks to the end, planting flags on good paint and bad, and then goes to `meter`.
-fn walk_over(lines: Layout, choice: Choice, meter: Int) -> BrowserTab {
+// She walks to the end, planting flags on good paint and bad, and then goes back to the start.
+fn walk_over(lines: Layout, choice: Choice) -> BrowserTab {
   Buried.lines.answer_next(lines)
   tab = open_street(choice)
   plant(tab, [5, 19, 22, 40, 60])
-  tab.type("Position", "{meter}")
+  tab.type("Position", "0")
   tab
+}
+
+fn likeness_at(tab: BrowserTab, meter: Int) -> Likeness {
+  tab.type("Position", "{meter}")
+  likeness = likeness_of(tab)
+
+  // It's up to date, and reaches into the picture.
+  expect likeness.tags.count(tag => tag.contains(`class="paint"`)) == meter + 1
+  likeness
 }
 
 fn summary_at_reveal(tab: BrowserTab) -> List<Text> {
@@ -69,41 +79,47 @@ fn summary_at_reveal(tab: BrowserTab) -> List<Text> {
   tab.texts(css(".summary"))
 }
 
-fn expect_alike(a: Layout, b: Layout, meter: Int) {
+fn expect_alike(a: Layout, b: Layout, as_far_as: Int) {
   choice = each(Choice.all)
-  first = walk_over(a, choice, meter)
-  likeness = likeness_of(first)
+  first = walk_over(a, choice)
+  likenesses = List.filled_by(as_far_as + 1, meter => likeness_at(first, meter))
   summary = summary_at_reveal(first)
-  second = walk_over(b, choice, meter)
-  expect_likeness(second, likeness)
+  first.close()
+  second = walk_over(b, choice)
+  for meter, likeness in likenesses { expect_likeness(likeness_at(second, meter), likeness) }
 
-  // The comparison reached into the picture, and the ground really did differ.
-  expect likeness.elements.count(element => element.contains(`[class="paint"]`)) == meter + 1
+  // The ground really did differ.
   expect summary_at_reveal(second) != summary
 }
 
-test "up to its first trap, a street looks just like a trouble-free one" {
+test "up to its first trap, a street looks just like a trouble-free one"
+    with Onlooker = Watcher {} {
   set_time_limit(240s)
   expect_alike(no_trap, two_traps, 19)
 }
 
-test "at the end of the walk, two streets that read alike look alike" {
+test "to the end of the walk, two streets that read alike look alike" with Onlooker = Watcher {} {
   set_time_limit(240s)
   expect_alike(one_trap, two_traps, 60)
 }
 
-test "the logbook and the help say the same, whatever lies ahead" {
+test "the logbook and the help look the same, whatever is buried" with Onlooker = Watcher {} {
   set_time_limit(120s)
   (choice, dialog) = (each(Choice.all), each("Logbook", "Help"))
-  screens = [no_trap, two_traps].map(lines => {
+  (other, meter) = each((no_trap, 19), (one_trap, 60))
+  likenesses = [other, two_traps].map(lines => {
     Buried.lines.answer_next(lines)
     tab = open_street(choice)
-    tab.type("Position", "19")
+    tab.type("Position", "{meter}")
     tab.click(dialog)
-    tab.screen()
+    likeness = likeness_of(tab)
+    tab.close()
+    likeness
   })
 
-  expect screens[0] == screens[1] and screens[0].contains("[Close]")
+  expect_likeness(likenesses[0], likenesses[1])
+  expect likenesses[0].screen.contains("[Close]")
+  expect likenesses[0].tags.any(tag => tag.ends_with(">Close"))
 }
 
 type SilentBeeper {}
@@ -122,7 +138,7 @@ fn tones_during(steps: fn()) -> List<F64> {
 
 // The tones at each meter, as she turns the sound on and plays the whole walk.
 fn tones_along(lines: Layout, choice: Choice) -> List<List<F64>> {
-  tab = walk_over(lines, choice, 0)
+  tab = walk_over(lines, choice)
   var tones: List<List<F64>> = [tones_during(() => tab.click("Sound"))]
   tab.click("Play")
   for _ in 1..=60 { tones.push(tones_during(() => wait(600ms))) }
@@ -146,7 +162,7 @@ test "a skip to the end sounds the same on two streets that read alike" {
   set_time_limit(120s)
   choice = each(Choice.all)
   tones = [one_trap, two_traps].map(lines => {
-    tab = walk_over(lines, choice, 0)
+    tab = walk_over(lines, choice)
     tab.click("Sound")
     tones_during(() => tab.click("Skip to the end"))
   })
