@@ -22,6 +22,7 @@ It's made for teaching, and real ground is far messier.
 - A transmitter sends 90 mA down the cable, and the soil takes 0.5% each meter. A joint passes a share to another line, and a bare main takes a share at each meter that it's within 70 cm.
 - A line's loudness is `current × depth / (depth² + distance to the side²)`. At each meter the locator moves over the loudest line, paints it, and reads its current and depth, with a small fixed wobble. The signal is the sum of all the lines.
 - A **trap** is a stretch of paint on a wrong line, and a **return** is the meter where the signal comes back to the cable. A **jolt** is a step in which the current falls at least 30% or rises at least 15%, or the depth changes by at least 25 cm.
+- The readings are **unsettled** where the current has fallen at least 6% in the last step, or at least 12% over the last 5 m, or where they've changed over those 5 m as much as in a jolt.
 
 | A flag is | if it's |
 |-|-|
@@ -29,7 +30,7 @@ It's made for teaching, and real ground is far messier.
 | right, but late | further into the trap |
 | already called | for a trap that an earlier flag marks |
 | a fair doubt | on a return, or on good paint in the 4 m after it. It catches no later trap, unless it's on that trap's last good dot, which makes it a good call |
-| a fair doubt, too | on other good paint where the readings are unsettled: over the last 5 m they've changed as much as in a jolt, or the current has fallen 12%, or it has fallen 6% in the last step alone |
+| a fair doubt, too | on other good paint where the readings are unsettled |
 | a false alarm | anywhere else |
 
 Three stars need every trap caught in time, and no false alarm. Two allow late flags and one false alarm, and one is for flagging any trap.

@@ -148,7 +148,8 @@ fn seen_by(survey: Survey, mark: Mark) -> Text {
 }
 
 // A flag's evidence compares just two readings. They don't show a jolt that she had walked well
-// past, or one that was canceled out between them, as a leap in the current is by a sag.
+// past, or one that was canceled out between them, as a leap in the current is by a sag. It's
+// always the last 5 m that are searched, though the evidence may be only their last step.
 fn jolts_to_recall(survey: Survey, mark: Mark) -> List<Change> {
   var found = List<Change>()
   if mark.verdict is :late(trap) { found.push(change_up_to(survey.readings, trap.from, 1)) }
