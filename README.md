@@ -4,9 +4,10 @@ A strong signal can belong to the wrong pipe. This page replays a locator's walk
 
 1. Pick a street and press **Play**. Watch the paint, the dials and the charts.
 2. **Plant a flag** wherever you stop trusting the paint. Skip and rewind as you like.
-3. At the end, **Peel back the street**. Each flag and each missed trap is explained, and you can replay the walk over the open ground, with a slice through it beside you.
+3. **Sweep** across the pavement, look for a second peak, and **Peg the cable** where you think it really is.
+4. At the end, **Peel back the street**. Each flag, each peg and each missed trap is explained, and you can replay the walk over the open ground, with a slice through it beside you.
 
-Six streets are laid out by hand, and one of them is trouble-free. There are also 999 mystery streets, and a crew that types the same number gets the same one. Each street keeps its own walk, and **Another** draws one that you haven't opened yet. Space plays and pauses, F plants a flag, and the arrow keys step, except where the focus has its own use for them: the arrows on the tabs, those and Space on the pace menu, and any key in the number's field. Enter presses a button. Nothing is saved, so a reload clears and covers every street for the next trainee.
+Six streets are laid out by hand, and one of them is trouble-free. There are also 999 mystery streets, and a crew that types the same number gets the same one. Each street keeps its own walk, and **Another** draws one that you haven't opened yet. Space plays and pauses, F plants a flag, S sweeps, and the arrow keys step, except where the focus has its own use for them: the arrows on the tabs and on a sweep's pointer, those and Space on the pace menu, and any key in the number's field. Enter presses a button. Nothing is saved, so a reload clears and covers every street for the next trainee.
 
 It's written in Stet, whose pages are experimental. It has been tried only in Chromium, and needs Node 22.15 or later to build.
 
@@ -34,6 +35,25 @@ It's made for teaching, and real ground is far messier.
 | a false alarm | anywhere else |
 
 Three stars need every trap caught in time, and no false alarm. Two allow late flags and one false alarm, and one is for flagging any trap.
+
+## Sweeps and pegs
+
+- A walk has three **sweeps**, and asking again at a swept meter is free. Only **Walk it again** or a reload gives them back, with no pegs.
+- A sweep has 61 places, 10 cm apart, from the house fronts to the curb. Each reads the signal there, and the current and depth of the line that's loudest from there, with no wobble. It never draws, names or counts the lines.
+- Its curve shows only while you're at its meter. The pointer starts on your peg, or else on the place nearest the dot, a tie going toward the houses. Sweeping, or going back to a sweep from the list, gives the pointer the focus.
+- A sweep has one **peg**, which you can move or pull. The reveal fixes the sweeps and the pegs, and you can still read them.
+
+A peg gets the first verdict that fits. Distances are across the pavement, and "within" includes the limit.
+
+| A peg is | if it's |
+|-|-|
+| Confirmed | within 50 cm of the cable, at a meter of good paint |
+| Too close to tell | within 50 cm of the cable, in a trap, where the dot is within 100 cm of the cable |
+| Found it | within 50 cm of the cable, elsewhere in a trap |
+| Wrong line | within 50 cm of another line that carries current. Its note names the one of those that's loudest from the peg |
+| Wide | anywhere else |
+
+A trap is **findable** if, at some meter of it, the dot is over 100 cm from the cable, and the cable is the loudest line from right above it. The summary counts the findable traps, and those of them that have a Found it. For one that you didn't find, you're told the first such meter, and any other trap is said to be drowned out, whatever you pegged there. Pegs don't change the stars.
 
 ## The rules, and how they're kept
 
