@@ -32,6 +32,10 @@ pub type Survey {
   claim every meter in 1..=street_length {
     (@followed[meter].line != @followed[meter - 1].line) == jolts_at(@readings, meter)
   }
+  // The cable runs the whole street, so a peg can be measured from it at any meter.
+  claim every section in @sections { begins_with_cable(section) }
+
+fn begins_with_cable(section: Section) -> Bool { section.first()?.line == target }
 
 // This is none for a layout that would be unfair to a trainee, such as one whose trap has no clue.
 pub fn Survey.of_layout(lines: Layout) -> Survey? {
@@ -59,13 +63,20 @@ pub fn Survey.of_layout(lines: Layout) -> Survey? {
     readings.push(read_over(found, sections[meter], meter))
   }
 
-  if followed[0].line != target { return none }
+  if followed[0].line != target or not sections.all(begins_with_cable) { return none }
   for meter in 1..=street_length {
     changes_line = followed[meter].line != followed[meter - 1].line
     if changes_line != jolts_at(readings, meter) { return none }
   }
 
   Survey { lines, sections, followed, readings }
+}
+
+pub fn Survey.cable_at(self, meter: Meter) -> Conductor {
+  claim result.line == target and @sections[meter].has(result)
+  claim @lines[target].spot_at(meter) == result.spot
+
+  @sections[meter][0]
 }
 
 // A stretch of paint that follows one wrong line. Both ends are part of it.

@@ -36,6 +36,12 @@ test "a walk that would start on the wrong line, or run out of lines, is refused
   expect Survey.of_layout([tap(:cable, 0, 59, 80, 0)]) is none
 }
 
+test "a cable that stops short is refused, though there's another line to follow" {
+  short = Line { kind: :cable, route: [waypoint(0, 300, 80), waypoint(59, 300, 80)] }
+  expect Survey.of_layout([plain_cable, tap(:gas, 20, 60, 40, 50)]) is not none
+  expect Survey.of_layout([short, tap(:gas, 20, 60, 40, 50)]) is none
+}
+
 test "the traps cover just the paint that's off the cable" (others: List<Line>) {
   survey = Survey.of_layout([plain_cable, tap(:gas, 20, 30, 40, 50)] + others) else return
   traps = survey.traps()

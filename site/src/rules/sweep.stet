@@ -1,0 +1,63 @@
+// What the receiver reads as she carries it across the pavement, from the house fronts to the curb.
+import ./current { Section }
+import ./layout { Across, Meter, pavement_width, target }
+import ./receiver { Reading, is_loudest, loudest, signal_at, signal_of_all }
+import ./survey { Survey }
+
+// A sweep's places are this many centimeters apart, and are numbered from the house fronts.
+const spacing = 10
+pub const last_place = pavement_width / spacing
+pub type Place = Int where 0 <= it <= last_place
+
+pub fn across_of(place: Place) -> Across { place * spacing }
+
+// A tie goes toward the houses. A dot can wobble off the edge of the pavement.
+pub fn place_nearest(paint: Int) -> Place {
+  claim every other: Place {
+    (gap, other_gap) = ((result * 10 - paint).abs(), (other * 10 - paint).abs())
+    gap < other_gap or (gap == other_gap and result <= other)
+  }
+
+  (paint - spacing / 2).ceil_div(spacing).clamp(0, last_place)
+}
+
+// A reading for each place.
+pub fn sweep_at(survey: Survey, meter: Meter) -> List<Reading> {
+  claim result.size == 61
+  claim every place: Place {
+    is_true_at(result[place], survey.sections[meter], place * 10)
+  }
+
+  List.filled_by(last_place + 1, place => read_place(survey, meter, place))
+}
+
+// A sweep paints nothing, so here `paint` is just where the reading was taken.
+pub fn read_place(survey: Survey, meter: Meter, place: Place) -> Reading {
+  claim is_true_at(result, survey.sections[meter], place * 10)
+
+  // A line with no current, such as a plastic drain, never gives itself away.
+  claim any line in survey.sections[meter] {
+    (line.line == target or line.current > 0)
+      and result.current == line.current
+      and result.depth == line.spot.depth
+  }
+
+  (section, across) = (survey.sections[meter], across_of(place))
+  heard = loudest(section, across) else panic("a survey has a line at every meter")
+  Reading {
+    signal: signal_at(section, across),
+    current: heard.current,
+    depth: heard.spot.depth,
+    paint: across,
+  }
+}
+
+pub spec fn is_true_at(reading: Reading, section: Section, across: Across) -> Bool {
+  reading.paint == across
+    and reading.signal == signal_of_all(section, across)
+    and any line in section {
+      is_loudest(line, section, across)
+        and reading.current == line.current
+        and reading.depth == line.spot.depth
+    }
+}
