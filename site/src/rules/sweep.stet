@@ -9,6 +9,11 @@ const spacing = 10
 pub const last_place = pavement_width / spacing
 pub type Place = Int where 0 <= it <= last_place
 
+pub const sweeps_per_walk = 3
+
+// One that she has taken. Its readings aren't kept, since they follow from the meter.
+pub data Sweep { key meter: Meter, peg: Place? = none }
+
 pub fn across_of(place: Place) -> Across { place * spacing }
 
 // A tie goes toward the houses. A dot can wobble off the edge of the pavement.

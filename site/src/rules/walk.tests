@@ -28,3 +28,30 @@ test "the reveal fixes the flags, until she starts over" {
   walk.start_over()
   expect walk == start
 }
+
+const three_sweeps: List<Step> = [
+  :go_to(50), :sweep, :peg(11), :sweep, :go_to(17), :sweep, :go_to(55), :sweep,
+]
+
+test "a walk has three sweeps, and asking again at a swept meter is free" {
+  walk = arrive(start, three_sweeps + [:go_to(30), :sweep, :peg(5)], 30)
+  expect walk.sweeps == [Sweep { meter: 17 }, Sweep { meter: 50, peg: 11 }, Sweep { meter: 55 }]
+  expect walk.sight().sweeps_left() == 0 and walk.sight().curve is none
+  expect not walk.can_sweep() and arrive(walk, [], 50).can_sweep()
+}
+
+test "the pointer starts on her peg, wherever she has moved it, or else by the dot" {
+  walk = arrive(start, three_sweeps, 50)
+  expect walk.sight().pointer_start() == 11
+  expect arrive(walk, [:peg(0)], 50).sight().pointer_start() == 0
+  expect arrive(walk, [:pull_peg], 50).sight().pointer_start() == 30
+  expect arrive(walk, [:go_to(55), :peg(7), :pull_peg], 50).sweeps == walk.sweeps
+}
+
+test "the reveal fixes the sweeps and their pegs, until she starts over" {
+  var walk = arrive(start, [:sweep, :peg(4), :go_to(60), :peel_back, :sweep], 0)
+  walk.apply(each(Step.pull_peg, Step.peg(9)))
+  expect walk.sweeps == [Sweep { meter: 0, peg: 4 }] and walk.sight().curve is not none
+  walk.start_over()
+  expect walk == start
+}
