@@ -7,6 +7,7 @@
   --ink: #2b2350;
   --paint: #e5173f;
   --flag: #d4148a;
+  --peg: #1668e3;
   --font-heading: ui-rounded, "Trebuchet MS", system-ui, sans-serif;
 
   /* Meter 0 and the last meter are this far from the street picture's edges, as in plan.stet. */
@@ -17,6 +18,10 @@
 @media (max-width: 640px) {
   :root { --track-start: 25%; --track-end: 8% }
 }
+
+.gauge-signal { --trace: #ffd84d }
+.gauge-current { --trace: #4fe3c1 }
+.gauge-depth { --trace: #c3a6ff }
 
 /* Where the trade has a color for a kind of line, these follow it. */
 .kind-cable { --line: #ff5468 }

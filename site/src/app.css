@@ -19,7 +19,14 @@ header :global([role="tab"]) {
 
 header :global([role="tab"][aria-selected="true"]) { background: var(--ink); color: white }
 
-.dashboard { overflow: hidden; border-radius: 18px; background: var(--ink); box-shadow: 0 6px 24px #2b235033 }
+.dashboard {
+  display: grid;
+  grid-template: "street" / minmax(0, 1fr);
+  overflow: hidden;
+  border-radius: 18px;
+  background: var(--ink);
+  box-shadow: 0 6px 24px #2b235033;
+}
 
 /* The dashboard alone sets the height, and the panel scrolls beside it. */
 aside {

@@ -3,6 +3,7 @@ import widgets/tooltips
 import ./audio/beeper { Beeper, RealBeeper }
 import ./dashboard/controls { Controls }
 import ./dashboard/instruments { Instruments }
+import ./dashboard/sweep_card { SweepCard }
 import ./ground { Ground, RealGround, mystery_walk, street_walk }
 import ./help { Help }
 import ./keys
@@ -62,6 +63,14 @@ view Dashboard() {
   <section class="dashboard dark" aria-label="Dashboard">
     <Scene sight={session.sight} answer={session.answer} seed={session.scenery_seed}/>
     <Controls/>
+    if session.sight.curve is some(curve) {
+      // The key starts the pointer afresh at each sweep of each street.
+      <SweepCard
+        key={(session.titles[session.chosen], session.sight.position)}
+        sight={session.sight}
+        curve={curve}
+      />
+    }
     <Instruments sight={session.sight} traps={session.answer?.traps() else []}/>
   </section>
 }

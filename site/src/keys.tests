@@ -1,5 +1,5 @@
 import test_tabs { css, open_tab, wait }
-import ./reading { peel_back, plant }
+import ./reading { peel_back, plant, sweep_at }
 
 with test_tabs
 
@@ -54,13 +54,43 @@ test "F plants a flag from every control that she can tab to" {
   expect tab.texts(css(".flags li")) == ["Flag 1 at 5 m", "Flag 2 at 60 m"]
 }
 
+test "S sweeps from every control that she can tab to, and leaves the pace alone" {
+  set_time_limit(120s)
+  tab = open_tab("/")
+  plant(tab, [5])
+  sweep_at(tab, 5)
+  tab.click("Skip to the end")
+  tab.focus("Marigold Lane")
+  for _ in 0..each(0..20) {
+    if not tab.is_focused("Peel back the street") { tab.press("tab") }
+  }
+
+  tab.press("s")
+  expect tab.texts(css(".sweeps button")) == ["Sweep 1 at 5 m", "Sweep 2 at 60 m"]
+  expect tab.value("Pace") == "steady"
+}
+
+test "after S the arrows move the pointer, and F and Space work as ever" {
+  tab = open_tab("/")
+  tab.type("Position", "40")
+  for key in ["s", "right", "right", "left", "f"] { tab.press(key) }
+  expect tab.value("Pointer") == "24" and tab.texts(css(".flags li")) == ["Flag 1 at 40 m"]
+  tab.press("end")
+  expect tab.value("Pointer") == "60"
+  tab.press("space")
+  wait(700ms)
+  tab.press("right")
+  expect tab.value("Position") == "42"
+}
+
 test "the keys do nothing behind the help" {
   tab = open_tab("/")
   tab.click("Help")
   expect tab.is_visible("Play or pause")
   tab.press("f")
+  tab.press("s")
   tab.click("Close")
-  expect tab.count(css(".flag")) == 0
+  expect tab.count(css(".flag, .sweep")) == 0
 }
 
 test "tabbing to a note brings it out from behind the slice" {

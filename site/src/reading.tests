@@ -27,6 +27,16 @@ pub fn plant(tab: BrowserTab, meters: [Int]) {
   }
 }
 
+pub fn sweep_at(tab: BrowserTab, meter: Int) {
+  tab.type("Position", "{meter}")
+  tab.click("Sweep")
+}
+
+pub fn sweeps_left(tab: BrowserTab) -> Text { tab.texts(css("#sweeps-left"))[0] }
+
+// The pointer's place, and the signal, current and depth there. It's empty if no sweep is shown.
+pub fn under_pointer(tab: BrowserTab) -> List<Text> { tab.texts(css(".sweep .place, .sweep dd")) }
+
 pub fn peel_back(tab: BrowserTab) {
   tab.click("Skip to the end")
   tab.click("Peel back the street")

@@ -31,6 +31,7 @@ pub live scenery_seed: Int = if @is_mystery { @mystery_number } else { @chosen }
 pub live sight = @outings[@chosen].walk.sight()
 pub live answer = @outings[@chosen].walk.answer()
 pub live is_revealed = @answer is not none
+pub live can_sweep = @outings[@chosen].walk.can_sweep()
 pub live is_at_end = @sight.position == street_length
 
 fn outing_on(street: Street) -> Outing { Outing { title: street.title, walk: street_walk(street) } }
@@ -102,6 +103,24 @@ pub fn plant_flag() {
 }
 
 pub fn pull_flag(meter: Meter) { apply(:pull_flag(meter)) }
+
+pub fn sweep() {
+  pause()
+  apply(:sweep)
+  turn_to_sweep()
+}
+
+pub fn go_to_sweep(meter: Meter) {
+  go_to(meter)
+  turn_to_sweep()
+}
+
+// The arrow keys can then move the pointer. On a phone, the sweep may be off the screen.
+fn turn_to_sweep() {
+  if @sight.curve is none { return }
+  Window.focus("pointer")
+  Window.scroll_into_view("sweep")
+}
 
 pub fn peel_back() {
   apply(:peel_back)

@@ -17,12 +17,14 @@ button:hover, select:hover { filter: brightness(1.15) }
 button:focus-visible, select:focus-visible { outline: 2px solid white; outline-offset: 1px }
 button.icon { width: 40px }
 select { width: auto }
-button.play { width: 7rem; background: #ffd84d; color: var(--ink); font-weight: 700 }
-button.plant { margin-left: auto; padding-inline: 20px; background: var(--flag); font-weight: 700 }
+button.play { width: 6rem; background: #ffd84d; color: var(--ink); font-weight: 700 }
+button.take-sweep { gap: 5px; margin-left: auto; padding-inline: 10px; background: var(--peg); font-weight: 700 }
+.take-sweep small { color: inherit; font-size: 0.75rem; font-weight: 400; font-variant-numeric: tabular-nums }
+button.plant { padding-inline: 10px; background: var(--flag); font-weight: 700 }
 
 @media (max-width: 640px) {
   .position { font-size: 0.8rem }
   .buttons { gap: 6px 4px }
-  button.play, button.plant { order: -1; flex: 1 0 48%; margin: 0 }
+  button.play, button.take-sweep, button.plant { order: -1; flex: 1 0 30%; margin: 0 }
   button.icon { flex: 1; width: auto; min-width: 28px; padding: 0 }
 }

@@ -41,6 +41,7 @@ pub view Controls() {
     </select>
     <Speaker class="icon"/>
     <Logbook class="icon" sight={session.sight}/>
+    <SweepButton/>
     <button class="plant" disabled={session.is_revealed} on.click={session.plant_flag()}>
       <Icon name={icons.flag}/>"Plant a flag"
     </button>
@@ -51,6 +52,18 @@ view PlayButton() {
   <button class="play" on.click={session.play_or_pause()}>
     <Icon name={if session.is_playing { icons.pause } else { icons.play }}/>
     if session.is_playing { "Pause" } else if session.is_at_end { "Replay" } else { "Play" }
+  </button>
+}
+
+view SweepButton() {
+  <button
+    class="take-sweep"
+    aria-label="Sweep"
+    aria-describedby="sweeps-left"
+    disabled={not session.can_sweep}
+    on.click={session.sweep()}
+  >
+    "Sweep" <small id="sweeps-left">"{session.sight.sweeps_left()} left"</small>
   </button>
 }
 

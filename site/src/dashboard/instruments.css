@@ -6,10 +6,6 @@
   min-height: 88px;
 }
 
-.gauge-signal { --trace: #ffd84d }
-.gauge-current { --trace: #4fe3c1 }
-.gauge-depth { --trace: #c3a6ff }
-
 .dial { display: grid; justify-items: center; align-content: center }
 .dial svg { width: min(112px, 90%) }
 .dial p { font-size: 0.85rem; color: #cfc8ee; text-align: center }

@@ -2,6 +2,7 @@
 import icons { Icon }
 import ../rules/clues { jolt_depth, jolt_fall_percent }
 import ../session
+import ./sweep_list { SweepList }
 
 pub view Briefing() {
   <h2>"Can you trust the paint?"</h2>
@@ -19,6 +20,7 @@ pub view Briefing() {
     </li>
     <li class="signal"><b>"Signal"</b> " proves nothing. The wrong pipe can be the strong one."</li>
   </ul>
+  <SweepList/>
   <FlagList/>
   <footer>
     <small role="status">

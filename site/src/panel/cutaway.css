@@ -4,7 +4,7 @@
   bottom: -18px;
   display: grid;
   gap: 4px;
-  margin: 0 -18px -18px;
+  margin: auto -18px -18px;
   padding: 8px 18px;
   border-top: 1px solid #2b235022;
   background: white;

@@ -3,7 +3,7 @@ h2 { font-size: 1.1rem; font-weight: 800 }
 h3 { font-size: 0.9rem; color: var(--tone) }
 .stars { font-size: 1.5rem; color: #e89b00; text-align: right }
 
-ol { display: grid; align-content: start; flex: 1; gap: 10px; margin: 0; padding: 0; list-style: none }
+ol { display: grid; gap: 10px; margin: 0; padding: 0; list-style: none }
 
 .tone-good { --tone: #12733a }
 .tone-fair { --tone: #8a5a00 }

@@ -5,6 +5,7 @@ import ../rules/marking { report_on }
 import ../rules/survey { Survey }
 import ../session
 import ./cutaway { Cutaway }
+import ./sweep_list { SweepList }
 
 table praise(stars: Int) -> Str {
   3    => "Spot on!"
@@ -32,6 +33,7 @@ pub view Debrief(survey: Survey) {
   <ol>
     for index, note in notes_on(survey, @report) key index { <NoteCard note={note}/> }
   </ol>
+  <SweepList/>
   <Cutaway survey={survey} meter={session.sight.position}/>
 }
 

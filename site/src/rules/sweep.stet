@@ -15,6 +15,7 @@ pub const sweeps_per_walk = 3
 pub data Sweep { key meter: Meter, peg: Place? = none }
 
 pub fn across_of(place: Place) -> Across { place * spacing }
+pub fn in_meters(place: Place) -> Text { "{(F64(across_of(place)) / 100.0).to_fixed(1)} m" }
 
 // A tie goes toward the houses. A dot can wobble off the edge of the pavement.
 pub fn place_nearest(paint: Int) -> Place {

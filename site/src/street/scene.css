@@ -1,4 +1,4 @@
-.scene { display: block; width: 100%; user-select: none }
+.scene { grid-area: street; display: block; width: 100%; user-select: none }
 
 .paint { fill: var(--paint); stroke: white; stroke-width: 1.5; animation: spray 350ms ease-out }
 @keyframes spray { from { r: 0 } 70% { r: 6.5px } }

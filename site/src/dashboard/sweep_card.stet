@@ -1,0 +1,79 @@
+// The sweep where she stands, with a pointer that reads any place. It's handed readings alone, so
+// it can't draw, name or count the lines.
+import ../keys
+import ../rules/gauges { Gauge }
+import ../rules/layout { pavement_width }
+import ../rules/receiver { Reading }
+import ../rules/sweep { Place, across_of, in_meters, last_place }
+import ../rules/walk { Sight }
+
+// The card lies over the far end of the street, until she passes this meter and would be under it.
+const last_clear_meter = 26
+
+pub view SweepCard(sight: Sight, curve: List<Reading>) {
+  var pointer: Place = sight.pointer_start()
+
+  <section
+    id="sweep"
+    class="sweep"
+    class.behind={sight.position > last_clear_meter}
+    aria-label="The sweep at {sight.position} m"
+  >
+    <header>
+      <h2>"Sweep at {sight.position} m"</h2>
+      <p><b class="place">{in_meters(@pointer)}</b> " across"</p>
+    </header>
+    <div class="plot">
+      <Curve sight={sight} curve={curve} pointer={@pointer}/>
+      <input
+        id="pointer"
+        type="range"
+        aria-label="Pointer"
+        aria-valuetext="{in_meters(@pointer)} across, {spoken(curve[@pointer])}"
+        min="0"
+        max={last_place}
+        value={edit @pointer}
+        on.keydown={keys.press_on_pointer(event)}
+      />
+      <small class="top">{Gauge.signal.top_label}</small>
+      <small class="bottom">{Gauge.signal.bottom_label}</small>
+    </div>
+    <p class="axis">
+      <span>"houses"</span>
+      <span class="dot-name" style.left="{sight.latest().paint * 100 / pavement_width}%">
+        "paint dot"
+      </span>
+      <span>"curb"</span>
+    </p>
+    <dl>
+      for gauge in Gauge.all {
+        <div class="gauge-{gauge.name}">
+          <dt>{gauge.label}</dt>
+          <dd>{gauge.figure(curve[@pointer])}</dd>
+        </div>
+      }
+    </dl>
+  </section>
+}
+
+fn spoken(reading: Reading) -> Text {
+  Gauge.all.map(gauge => "{gauge.label} {gauge.figure(reading)}").join(", ")
+}
+
+// It's drawn in centimeters across, and marks of the signal's dial up.
+view Curve(sight: Sight, curve: List<Reading>, pointer: Place) {
+  points = curve.map(point_of).join(" ")
+
+  <svg viewBox="0 0 {pavement_width} 100" preserveAspectRatio="none" aria-hidden="true">
+    for across in 0..=pavement_width by 100 { <path class="rule" d="M{across} 0v100"/> }
+    for y in [25, 50, 75] { <path class="rule" d="M0 {y}h{pavement_width}"/> }
+    <polygon class="area" points="0,100 {points} {pavement_width},100"/>
+    <polyline class="curve" points={points}/>
+    <path class="pointer" d="M{across_of(pointer)} 0v100"/>
+    <path class="knob" d="M{point_of(curve[pointer])}h0.001"/>
+    <path class="dot-rim" d="M{sight.latest().paint} 100h0.001"/>
+    <path class="dot" d="M{sight.latest().paint} 100h0.001"/>
+  </svg>
+}
+
+fn point_of(reading: Reading) -> Text { "{reading.paint},{100 - reading.signal}" }
