@@ -32,6 +32,15 @@ pub fn sweep_at(tab: BrowserTab, meter: Int) {
   tab.click("Sweep")
 }
 
+// Each peg is a meter to sweep at, and a place in that sweep.
+pub fn peg(tab: BrowserTab, pegs: [(Int, Int)]) {
+  for (meter, place) in pegs {
+    sweep_at(tab, meter)
+    tab.type("Pointer", "{place}")
+    tab.click("Peg the cable")
+  }
+}
+
 pub fn sweeps_left(tab: BrowserTab) -> Text { tab.texts(css("#sweeps-left"))[0] }
 
 // The pointer's place, and the signal, current and depth there. It's empty if no sweep is shown.

@@ -3,6 +3,7 @@ import ./ground { mystery_walk, street_walk }
 import ./rules/layout { Meter, street_length }
 import ./rules/mystery { MysteryNumber, mystery_count }
 import ./rules/streets { Street }
+import ./rules/sweep { Place }
 import ./rules/walk { Step, Walk }
 
 pub table Pace | label: Str | step_time: Duration {
@@ -112,6 +113,14 @@ pub fn sweep() {
 
 pub fn go_to_sweep(meter: Meter) {
   go_to(meter)
+  turn_to_sweep()
+}
+
+pub fn peg(place: Place) { apply(:peg(place)) }
+
+// This disables the button that had the focus.
+pub fn pull_peg() {
+  apply(:pull_peg)
   turn_to_sweep()
 }
 

@@ -32,6 +32,7 @@ header p { font-size: 0.8rem; color: #cfc8ee }
 .rule { stroke: #ffffff18 }
 .area { fill: #ffd84d; opacity: 0.14 }
 .curve { fill: none; stroke: #ffd84d; stroke-width: 2.5; stroke-linejoin: round }
+.peg-line { stroke: #4d9bff; stroke-width: 7 }
 .pointer { stroke: white; stroke-width: 2 }
 .knob, .dot-rim { stroke: white; stroke-width: 12; stroke-linecap: round }
 .dot { stroke: var(--paint); stroke-width: 9; stroke-linecap: round }
@@ -61,8 +62,15 @@ dl div { display: block }
 dt { font-size: 0.72rem; color: #cfc8ee }
 dd { margin: 0; font-size: 0.95rem; font-weight: 700; color: var(--trace); font-variant-numeric: tabular-nums; white-space: nowrap }
 
+.actions { display: flex; gap: 6px }
+button { flex: 1; height: 32px; min-height: 0; padding: 0 8px; border: 0; background-color: #463c7a; color: white; white-space: nowrap }
+button:hover { filter: brightness(1.15) }
+button:focus-visible { outline: 2px solid white; outline-offset: 1px }
+button.put { background: var(--peg); font-weight: 700 }
+
 /* A phone has no street to spare, so there it goes under the buttons. */
 @media (max-width: 640px) {
   .sweep, .sweep.behind { grid-area: auto; justify-self: stretch; width: auto; margin: 0 3% 14px }
   .plot { flex: none; height: 110px }
+  button { height: 40px }
 }

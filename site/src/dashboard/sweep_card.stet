@@ -6,6 +6,7 @@ import ../rules/layout { pavement_width }
 import ../rules/receiver { Reading }
 import ../rules/sweep { Place, across_of, in_meters, last_place }
 import ../rules/walk { Sight }
+import ../session
 
 // The card lies over the far end of the street, until she passes this meter and would be under it.
 const last_clear_meter = 26
@@ -53,6 +54,14 @@ pub view SweepCard(sight: Sight, curve: List<Reading>) {
         </div>
       }
     </dl>
+    if not session.is_revealed {
+      <div class="actions">
+        <button class="put" on.click={session.peg(@pointer)}>"Peg the cable"</button>
+        <button disabled={sight.peg_here() is none} on.click={session.pull_peg()}>
+          "Pull the peg"
+        </button>
+      </div>
+    }
   </section>
 }
 
@@ -69,6 +78,7 @@ view Curve(sight: Sight, curve: List<Reading>, pointer: Place) {
     for y in [25, 50, 75] { <path class="rule" d="M0 {y}h{pavement_width}"/> }
     <polygon class="area" points="0,100 {points} {pavement_width},100"/>
     <polyline class="curve" points={points}/>
+    if sight.peg_here() is some(peg) { <path class="peg-line" d="M{across_of(peg)} 0v100"/> }
     <path class="pointer" d="M{across_of(pointer)} 0v100"/>
     <path class="knob" d="M{point_of(curve[pointer])}h0.001"/>
     <path class="dot-rim" d="M{sight.latest().paint} 100h0.001"/>

@@ -1,4 +1,5 @@
 // Her sweeps, each with a way back to its meter.
+import ../rules/sweep { in_meters }
 import ../session
 
 pub view SweepList() {
@@ -12,6 +13,9 @@ pub view SweepList() {
           <button class="ghost" on.click={session.go_to_sweep(taken.meter)}>
             "Sweep {index + 1} at {taken.meter} m"
           </button>
+          <small>
+            if taken.peg is some(peg) { "peg {in_meters(peg)} across" } else { "no peg" }
+          </small>
         </li>
       }
     </ul>

@@ -1,6 +1,7 @@
 // The street, with the locator and her paint.
 import ../rules/layout { street_length }
 import ../rules/survey { Survey }
+import ../rules/sweep { Place, across_of }
 import ../rules/walk { Sight }
 import ./plan { x_of, y_of }
 import ./scenery { Road, Scenery }
@@ -29,7 +30,23 @@ pub view Scene(sight: Sight, answer: Survey?, seed: Int) {
     <g class="locator" style.translate="{x_of(sight.position)}px {y_of(sight.latest().paint)}px">
       <Locator is_striding={sight.position % 2 == 1}/>
     </g>
+    for taken in sight.sweeps {
+      if taken.peg is some(place) { <Peg meter={taken.meter} place={place}/> }
+    }
   </svg>
+}
+
+// A stake with a blue top, whose point is on the place that she pegged.
+view Peg(meter: Int, place: Place) {
+  <g
+    class="peg"
+    transform="translate({x_of(meter)} {y_of(across_of(place))})"
+    stroke-width="1.5"
+    stroke-linejoin="round"
+  >
+    <path d="M0 0l-4 -8v-10h8v10z" fill="#f3c98b" stroke="#2b2350"/>
+    <rect x="-6" y="-29" width="12" height="12" rx="2" fill="var(--peg)" stroke="white"/>
+  </g>
 }
 
 // A flag stands on the curb, so that it has a place even when rewinding has taken back its paint.
