@@ -1,0 +1,34 @@
+// README.md's rules for pegs, for claims only. Like rubric.stet, it has its figures written out and
+// calls none of the code that it judges.
+import ./current { Conductor }
+import ./layout { Across, Meter, target }
+import ./pegging { PegVerdict }
+import ./receiver { field_of }
+import ./survey { Survey }
+
+pub spec fn is_deserved(verdict: PegVerdict, survey: Survey, meter: Meter, peg: Across) -> Bool {
+  is_on_cable = is_near_cable(survey, meter, peg, 50)
+  is_in_trap = any trap in survey.traps() { trap.from <= meter <= trap.to }
+  is_dot_close = is_near_cable(survey, meter, survey.readings[meter].paint, 100)
+  section = survey.sections[meter]
+  match verdict {
+    :confirmed => is_on_cable and not is_in_trap
+    :too_close => is_on_cable and is_in_trap and is_dot_close
+    :found => is_on_cable and is_in_trap and not is_dot_close
+    :wrong_line(named) => not is_on_cable
+      and section.has(named)
+      and is_decoy(named, peg)
+      and every line in section {
+        not is_decoy(line, peg) or field_of(line, peg) <= field_of(named, peg)
+      }
+    :wide => not is_on_cable and every line in section { not is_decoy(line, peg) }
+  }
+}
+
+spec fn is_near_cable(survey: Survey, meter: Meter, across: Int, limit: Int) -> Bool {
+  survey.lines[target].spot_at(meter) is some(cable) and (across - cable.across).abs() <= limit
+}
+
+spec fn is_decoy(line: Conductor, peg: Across) -> Bool {
+  line.line != target and line.current > 0 and (peg - line.spot.across).abs() <= 50
+}
