@@ -3,8 +3,10 @@
 import ./current { Conductor }
 import ./layout { Across, Meter, target }
 import ./pegging { PegVerdict }
-import ./receiver { field_of }
-import ./survey { Survey }
+import ./receiver { field_of, is_loudest }
+import ./survey { Survey, Trap }
+import ./sweep { Sweep }
+import ./tally { Outcome }
 
 pub spec fn is_deserved(verdict: PegVerdict, survey: Survey, meter: Meter, peg: Across) -> Bool {
   is_on_cable = is_near_cable(survey, meter, peg, 50)
@@ -31,4 +33,29 @@ spec fn is_near_cable(survey: Survey, meter: Meter, across: Int, limit: Int) -> 
 
 spec fn is_decoy(line: Conductor, peg: Across) -> Bool {
   line.line != target and line.current > 0 and (peg - line.spot.across).abs() <= 50
+}
+
+pub spec fn is_outcome(outcome: Outcome, survey: Survey, sweeps: [Sweep], trap: Trap) -> Bool {
+  is_findable = any meter in trap.from..=trap.to { is_findable_at(survey, meter) }
+  has_found_it = any taken in sweeps {
+    trap.from <= taken.meter <= trap.to
+      and taken.peg is some(place)
+      and is_deserved(:found, survey, taken.meter, place * 10)
+  }
+
+  match outcome {
+    :found => is_findable and has_found_it
+    :not_found(first) => not has_found_it
+      and trap.from <= first <= trap.to
+      and is_findable_at(survey, first)
+      and every meter in trap.from..first { not is_findable_at(survey, meter) }
+    :drowned_out => not is_findable
+  }
+}
+
+pub spec fn is_findable_at(survey: Survey, meter: Meter) -> Bool {
+  section = survey.sections[meter]
+  not is_near_cable(survey, meter, survey.readings[meter].paint, 100) and any line in section {
+    line.line == target and is_loudest(line, section, line.spot.across)
+  }
 }

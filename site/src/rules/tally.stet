@@ -1,0 +1,70 @@
+// In which traps a sweep could find the cable, and in which of those she did.
+import ./layout { Meter, target }
+import ./peg_rubric { is_findable_at, is_outcome }
+import ./pegging { clear_gap, dot_gap, judge_peg }
+import ./receiver { loudness }
+import ./survey { Survey, Trap }
+import ./sweep { Sweep, place_nearest }
+
+// `not_found` has the first meter at which a sweep could have found the cable.
+pub type Outcome = found | not_found(Meter) | drowned_out
+
+pub fn outcome_of(survey: Survey, sweeps: [Sweep], trap: Trap) -> Outcome {
+  claim is_outcome(result, survey, sweeps, trap)
+
+  first = first_chance(survey, trap) else return :drowned_out
+  is_found = sweeps.any(taken => {
+    trap.covers(taken.meter)
+      and taken.peg is some(place)
+      and judge_peg(survey, taken.meter, place) is :found
+  })
+
+  if is_found { :found } else { :not_found(first) }
+}
+
+fn first_chance(survey: Survey, trap: Trap) -> Meter? {
+  for meter in trap.from..=trap.to {
+    if stands_out(survey, meter) { return meter }
+  }
+
+  none
+}
+
+fn stands_out(survey: Survey, meter: Meter) -> Bool {
+  claim result == is_findable_at(survey, meter)
+
+  cable = survey.cable_at(meter)
+  above = cable.spot.across
+  dot_gap(survey, meter) > clear_gap
+    and survey.sections[meter].all(line => loudness(line, above) <= loudness(cable, above))
+}
+
+pub data Tally { found: Int, findable: Int }
+
+pub fn tally_of(survey: Survey, sweeps: [Sweep]) -> Tally {
+  spec traps = survey.traps()
+  claim result.found == traps.count(trap => is_outcome(:found, survey, sweeps, trap))
+  claim result.findable == traps.count(trap => not is_outcome(:drowned_out, survey, sweeps, trap))
+
+  // Neither two pegs in one trap nor a lucky one in a drowned trap can make it 2 of 1.
+  claim result.found <= result.findable
+
+  outcomes = survey.traps().map(trap => outcome_of(survey, sweeps, trap))
+  Tally {
+    found: outcomes.count(outcome => outcome is :found),
+    findable: outcomes.count(outcome => outcome is not :drowned_out),
+  }
+}
+
+// She's never sent to a meter where a peg over the cable wouldn't have counted.
+pub proof fn the_advice_would_have_worked(
+  survey: Survey,
+  sweeps: [Sweep],
+  trap: Trap,
+  meter: Meter,
+) {
+  require outcome_of(survey, sweeps, trap) == :not_found(meter)
+
+  spec over_cable = place_nearest(survey.cable_at(meter).spot.across)
+  claim outcome_of(survey, [Sweep { meter, peg: over_cable }], trap) is :found
+}
