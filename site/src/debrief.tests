@@ -15,12 +15,13 @@ test "each flag and each missed trap gets a note, in order down the street" {
     "Flag 4: Already called",
     "Missed trap",
   ]
-  expect tab.texts(css(".summary"))
-    == ["0 of 2 traps caught in time, 1 flagged late. 1 false alarm."]
+  expect tab.texts(css(".summary")) == [
+    "0 of 2 traps caught in time, 1 flagged late. 1 false alarm. You found the cable in 0 of 1 trap.",
+  ]
   expect tab.texts(css(".stars")) == ["★☆☆"] and tab.is_focused(css("#debrief"))
   expect tab.texts(css(".tone-poor h3")) == ["Flag 1: False alarm", "Missed trap"]
-  tab.click("Go to 45 m")
-  expect tab.value("Position") == "45" and tab.texts(css(".here h3")) == ["Missed trap"]
+  tab.click(css(".note button", text: "Go to 45 m"))
+  expect tab.value("Position") == "45" and tab.texts(css(".note.here h3")) == ["Missed trap"]
 }
 
 test "a note quotes the figures that were on the dials" {
@@ -38,7 +39,8 @@ test "a note quotes the figures that were on the dials" {
       + "A joint at 27 m passed 56% of the cable's current to a branch cable. "
       + "The paint followed that from 27 to 60 m, and was up to 2.8 m off.",
   ]
-  expect tab.texts(css(".summary")) == ["1 of 1 trap caught in time. No false alarms."]
+  expect tab.texts(css(".summary"))
+    == ["1 of 1 trap caught in time. No false alarms. You found the cable in 0 of 1 trap."]
 }
 
 test "a flag on the first step of a sag is a good call, and its note shows that step" {

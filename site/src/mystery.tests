@@ -76,6 +76,7 @@ test "a flag where the signal comes back is explained by that, and the next trap
   expect tab.texts(css(".note button")) == ["Go to 15 m", "Go to 36 m", "Go to 48 m"]
   expect tab.texts(css(".buried"))[1]
     .ends_with("The signal came back to the cable from a gas main at 36 m.")
-  expect tab.texts(css(".summary")) == ["1 of 2 traps caught in time. No false alarms."]
+  expect tab.texts(css(".summary"))
+    == ["1 of 2 traps caught in time. No false alarms. You found the cable in 0 of 1 trap."]
   expect tab.texts(css(".stars")) == ["★☆☆"]
 }

@@ -9,7 +9,7 @@ ol { display: grid; gap: 10px; margin: 0; padding: 0; list-style: none }
 .tone-fair { --tone: #8a5a00 }
 .tone-poor { --tone: #b81f3d }
 
-.note {
+.note, .finding {
   display: grid;
   gap: 6px;
   margin: 0;
@@ -19,7 +19,7 @@ ol { display: grid; gap: 10px; margin: 0; padding: 0; list-style: none }
   font-size: 0.82rem;
 }
 
-.note.here { box-shadow: inset 0 0 0 2px var(--tone) }
+.here { box-shadow: inset 0 0 0 2px var(--tone) }
 .heading { display: flex; align-items: center; justify-content: space-between; gap: 6px }
 .heading button { background: white; white-space: nowrap }
 

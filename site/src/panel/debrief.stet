@@ -1,5 +1,6 @@
 // The side panel after the reveal.
 import ../rules/explain { Note, notes_on, summary }
+import ../rules/findings { Finding, findings_on, tally_sentence }
 import ../rules/gauges { Gauge }
 import ../rules/marking { report_on }
 import ../rules/survey { Survey }
@@ -22,7 +23,10 @@ pub view Debrief(survey: Survey) {
     <span class="stars" role="img" aria-label="{@stars} of 3 stars">
       {"★".repeat(@stars)}{"☆".repeat(3 - @stars)}
     </span>
-    <p class="summary">{summary(@report)}</p>
+    <p class="summary">
+      {summary(@report)}
+      if tally_sentence(survey, session.sight.sweeps) is some(sentence) { " {sentence}" }
+    </p>
     <button class="small" on.click={session.start_over()}>"Walk it again"</button>
   </header>
   if @report.traps.is_empty() {
@@ -32,6 +36,9 @@ pub view Debrief(survey: Survey) {
   }
   <ol>
     for index, note in notes_on(survey, @report) key index { <NoteCard note={note}/> }
+    for index, finding in findings_on(survey, session.sight.sweeps) key index {
+      <FindingCard finding={finding}/>
+    }
   </ol>
   <SweepList/>
   <Cutaway survey={survey} meter={session.sight.position}/>
@@ -57,5 +64,24 @@ view NoteCard(note: Note) {
       }
     </dl>
     <p class="buried">{note.buried}</p>
+  </li>
+}
+
+view FindingCard(finding: Finding) {
+  <li class="finding tone-{finding.tone.name}" class.here={session.sight.position == finding.meter}>
+    <div class="heading">
+      <h3>{finding.title}</h3>
+      <button class="small" on.click={session.go_to_sweep(finding.meter)}>
+        "Go to {finding.meter} m"
+      </button>
+    </div>
+    <p>{finding.text}</p>
+    if finding.reading is some(reading) {
+      <dl>
+        for gauge in Gauge.all {
+          <div><dt>{gauge.label}</dt><dd><b>{gauge.figure(reading)}</b></dd></div>
+        }
+      </dl>
+    }
   </li>
 }

@@ -27,6 +27,16 @@ pub spec fn is_deserved(verdict: PegVerdict, survey: Survey, meter: Meter, peg: 
   }
 }
 
+pub spec fn title_of(verdict: PegVerdict) -> Str {
+  match verdict {
+    :confirmed => "Peg: Confirmed"
+    :too_close => "Peg: Too close to tell"
+    :found => "Peg: Found it"
+    :wrong_line(_) => "Peg: Wrong line"
+    :wide => "Peg: Wide"
+  }
+}
+
 spec fn is_near_cable(survey: Survey, meter: Meter, across: Int, limit: Int) -> Bool {
   survey.lines[target].spot_at(meter) is some(cable) and (across - cable.across).abs() <= limit
 }

@@ -1,0 +1,78 @@
+import test_tabs { BrowserTab, css, open_tab }
+import ./reading { peel_back, peg, plant, sweep_at, under_pointer }
+
+with test_tabs
+
+fn reveal_after(street: Str, flags: [Int], pegs: [(Int, Int)]) -> BrowserTab {
+  tab = open_tab("/")
+  tab.click(street)
+  plant(tab, flags)
+  peg(tab, pegs)
+  peel_back(tab)
+  tab
+}
+
+test "each peg's note has its verdict, its distance from the cable and its readings" {
+  tab = reveal_after("Marigold Lane", [27], [(50, 22), (40, 44), (45, 43)])
+  expect tab.texts(css(".finding h3")) == ["Peg: Found it", "Peg: Wide", "Peg: Wrong line"]
+  expect tab.texts(css(".finding p")) == [
+    "Your peg, 4.4 m across, is 50 cm from the cable. The paint was 257 cm off.",
+    "Your peg, 4.3 m across, is 60 cm from the cable. No line within 50 cm of it carries any current.",
+    "Your peg, 2.2 m across, is 270 cm from the cable. You pegged the branch cable.",
+  ]
+  expect tab.texts(css(".finding.tone-good dd")) == ["23", "32.4 mA", "85 cm"]
+  expect tab.texts(css(".stars, .summary"))
+    == ["★★★", "1 of 1 trap caught in time. No false alarms. You found the cable in 1 of 1 trap."]
+  tab.click("Go to 50 m")
+  expect under_pointer(tab) == ["2.2 m"] + tab.texts(css(".here dd"))
+}
+
+test "where she didn't find the cable, she's told where she first could have" {
+  tab = reveal_after("Marigold Lane", [], [(10, 24), (31, 31)])
+  expect tab.texts(css(".finding h3"))
+    == ["Peg: Confirmed", "Peg: Too close to tell", "The trap at 27 m"]
+  [confirmed, too_close, advice] = tab.texts(css(".finding p")) else panic("there should be three")
+  expect confirmed == "Your peg, 2.4 m across, is 0 cm from the cable. The paint was good here."
+  expect too_close.starts_with(
+    "Your peg, 3.1 m across, is 5 cm from the cable. The paint had strayed"
+  )
+  expect advice == "A sweep could first have found the cable at 32 m."
+  expect tab.texts(css(".summary"))[0].ends_with(" You found the cable in 0 of 1 trap.")
+  tab.click("Go to 32 m")
+  expect tab.value("Position") == "32"
+}
+
+test "a drowned trap is left out of the tally, and pegs earn no stars" {
+  tab = reveal_after("Carnival Street", [], [(23, 39), (24, 38), (55, 11)])
+  expect tab.texts(css(".finding h3"))
+    == ["Peg: Found it", "Peg: Found it", "Peg: Found it", "The trap at 45 m"]
+  told = tab.texts(css(".finding p"))
+  for index, off in [2, 1, 0] { expect told[index].contains("is {off} cm from the cable") }
+  expect tab.texts(css(".finding dd"))[6..] == ["3", "20.2 mA", "108 cm"]
+  expect told[2].ends_with("The water main was louder there, so these are its current and depth.")
+  expect told[3]
+    == "The cable was drowned out here. Move the transmitter, and trace it from the other end."
+  expect tab.texts(css(".stars, .summary"))
+    == ["☆☆☆", "0 of 2 traps caught in time. No false alarms. You found the cable in 1 of 1 trap."]
+}
+
+test "a trouble-free walk has no tally, and a peg over its drain is wide but costs no star" {
+  tab = reveal_after("Bluebell Walk", [], [(10, 54), (34, 44)])
+  expect tab.texts(css(".finding h3")) == ["Peg: Wide", "Peg: Confirmed"]
+  told = tab.texts(css(".finding p"))
+  expect told[0].contains("is 349 cm from the cable") and told[1].contains("is 0 cm from the cable")
+  expect tab.texts(css(".stars, .summary"))
+    == ["★★★", "A trouble-free walk: the paint never left the cable. No false alarms."]
+}
+
+test "each trap is tallied by itself, and a sweep with no peg gets no note" {
+  tab = open_tab("/")
+  tab.click(css("[role=tab]", showing: "Mystery"))
+  tab.type("No.", "8")
+  tab.click("Open")
+  peg(tab, [(30, 20)])
+  sweep_at(tab, 60)
+  peel_back(tab)
+  expect tab.texts(css(".finding h3")) == ["Peg: Found it", "The trap at 50 m"]
+  expect tab.texts(css(".summary"))[0].ends_with(" You found the cable in 1 of 2 traps.")
+}

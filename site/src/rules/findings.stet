@@ -1,0 +1,81 @@
+// Puts her pegs and the tally into words.
+import ./explain { Tone }
+import ./layout { Meter, target }
+import ./peg_rubric { title_of }
+import ./pegging { dot_gap, gap_to, judge_peg, peg_reach }
+import ./receiver { Reading, loudest }
+import ./survey { Survey, Trap }
+import ./sweep { Place, Sweep, across_of, in_meters, read_place }
+import ./tally { outcome_of, tally_of }
+
+// A note on a peg, which has the reading there, or on a trap that the tally has something to say
+// of.
+pub data Finding { meter: Meter, title: Text, tone: Tone, reading: Reading?, text: Text }
+
+// The pegs come first, and then the traps.
+pub fn findings_on(survey: Survey, sweeps: [Sweep]) -> List<Finding> {
+  claim every taken in sweeps {
+    if taken.peg is some(place) {
+      any finding in result {
+        finding.meter == taken.meter
+          and finding.title == title_of(judge_peg(survey, taken.meter, place))
+          and finding.reading == read_place(survey, taken.meter, place)
+      }
+    }
+  }
+
+  sweeps.filter_map(taken => taken.peg.map(place => note_on_peg(survey, taken.meter, place)))
+    + survey.traps().filter_map(trap => note_on_trap(survey, sweeps, trap))
+}
+
+pub fn tally_sentence(survey: Survey, sweeps: [Sweep]) -> Text? {
+  counts = tally_of(survey, sweeps)
+  if counts.findable == 0 { return none }
+  "You found the cable in {counts.found} of {counts.findable.with_noun("trap", "traps")}."
+}
+
+fn note_on_peg(survey: Survey, meter: Meter, place: Place) -> Finding {
+  (title, tone, reason) = match judge_peg(survey, meter, place) {
+    :confirmed => ("Peg: Confirmed", Tone.good, Text("The paint was good here."))
+    :too_close => (
+      "Peg: Too close to tell",
+      Tone.fair,
+      "The paint had strayed, but was only {dot_gap(survey, meter)} cm off.",
+    )
+    :found => ("Peg: Found it", Tone.good, "The paint was {dot_gap(survey, meter)} cm off.")
+    :wrong_line(line) => ("Peg: Wrong line", Tone.poor, "You pegged the {line.kind.label}.")
+    :wide => ("Peg: Wide", Tone.poor, "No line within {peg_reach} cm of it carries any current.")
+  }
+
+  off = gap_to(survey.cable_at(meter), across_of(place))
+  caution = if off <= peg_reach { louder_line(survey, meter, place) } else { "" }
+  Finding {
+    meter,
+    title,
+    tone,
+    reading: read_place(survey, meter, place),
+    text: "Your peg, {in_meters(place)} across, is {off} cm from the cable. {reason}{caution}",
+  }
+}
+
+// A peg can be right over the cable, and still read another line.
+fn louder_line(survey: Survey, meter: Meter, place: Place) -> Text {
+  match loudest(survey.sections[meter], across_of(place)) {
+    some(heard) if heard.line != target =>
+      " The {heard.kind.label} was louder there, so these are its current and depth."
+    else => ""
+  }
+}
+
+fn note_on_trap(survey: Survey, sweeps: [Sweep], trap: Trap) -> Finding? {
+  (meter, text) = match outcome_of(survey, sweeps, trap) {
+    :found => return none
+    :not_found(first) => (first, "A sweep could first have found the cable at {first} m.")
+    :drowned_out => (
+      trap.from,
+      "The cable was drowned out here. Move the transmitter, and trace it from the other end.",
+    )
+  }
+
+  Finding { meter, title: "The trap at {trap.from} m", tone: :fair, reading: none, text }
+}
