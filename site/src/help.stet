@@ -4,6 +4,8 @@ import widgets/dialog
 import widgets/shortcuts
 import ./keys
 import ./rules/marking { grace }
+import ./rules/pegging { clear_gap, peg_reach }
+import ./rules/sweep { sweeps_per_walk }
 import ./session
 
 pub view Help() {
@@ -16,9 +18,10 @@ pub view Help() {
 
   <button class="ghost" on.click={open()}><Icon name={icons.info}/>"Help"</button>
   if @is_open {
-    <dialog.Dialog aria-label="How it works" on.close={@is_open = false}>
+    <dialog.Dialog aria-label="How it works" style.width="40rem" on.close={@is_open = false}>
       <div class="stack">
-        <h2>"How it works"</h2>
+        // With the focus on Close, a small window would open this scrolled to its end.
+        <h2 tabindex="-1" autofocus style.outline="none">"How it works"</h2>
         <p>
           "A transmitter sends current down the cable. The soil takes a little, and a joint or a nearby metal pipe can take a lot. "
           "A shallow line sounds louder than a deep one, and the receiver reads whichever is loudest. "
@@ -27,6 +30,11 @@ pub view Help() {
         <p>
           "For three stars, flag each trap no more than {grace} m after it begins, and plant no flag on good paint whose readings were calm. "
           "You can rewind as often as you like."
+        </p>
+        <p>
+          "A sweep reads right across the pavement, and a walk has {sweeps_per_walk}. "
+          "Move the pointer to a second peak, by dragging or with the arrow keys, and compare its depth and current with your last good dot. "
+          "Then peg the cable. A peg within {peg_reach} cm finds it, once the paint is over {clear_gap} cm astray. Pegs don't change your stars."
         </p>
         <shortcuts.Sheet commands={keys.commands}/>
         <button on.click={@is_open = false}>"Close"</button>

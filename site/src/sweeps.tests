@@ -98,3 +98,12 @@ test "after the reveal she can read a sweep but can't take one, until she walks 
   tab.type("Position", "40")
   expect sweeps_left(tab) == "3 left" and tab.count(css(".curve, .sweeps li")) == 0
 }
+
+test "the briefing and the help teach the sweep" {
+  tab = open_tab("/")
+  expect tab.has_text(css(".tips"), "look for a second peak")
+  tab.click("Help")
+  expect tab.has_text(css("dialog"), "a walk has 3.")
+  expect tab.has_text(css("dialog"), "within 50 cm finds it, once the paint is over 100 cm astray")
+  expect tab.is_visible("Sweep across the pavement")
+}

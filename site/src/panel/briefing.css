@@ -7,6 +7,7 @@ li { margin: 0 }
 .current { background: #d3f8ef }
 .depth { background: #ebe1ff }
 .signal { background: #fff3c2 }
+.in-doubt { background: #dcebff }
 
 .flags { flex: 1; outline: none }
 .flags li { display: flex; justify-content: space-between; border-radius: 10px; background: #ffe3f3 }

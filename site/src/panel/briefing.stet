@@ -19,6 +19,10 @@ pub view Briefing() {
       <b>"Depth"</b> " should change gently. A jump of {jolt_depth} cm is another line."
     </li>
     <li class="signal"><b>"Signal"</b> " proves nothing. The wrong pipe can be the strong one."</li>
+    <li class="in-doubt">
+      <b>"Sweep"</b>
+      " when in doubt, and look for a second peak. Compare its depth and current with your last good dot, and peg the cable."
+    </li>
   </ul>
   <SweepList/>
   <FlagList/>
