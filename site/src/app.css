@@ -1,8 +1,8 @@
 .page { min-height: 100dvh; background: #fff3dc; color: var(--ink) }
 
 /* The street grows taller as it grows wider, so a short window limits the width too. */
-main { max-width: clamp(1120px, 263dvh - 780px, 1800px); margin: auto; padding: 10px 16px }
-.outing { display: grid; grid-template-columns: minmax(0, 1fr) 330px; gap: 12px; margin: 8px 0 0; padding: 0 }
+main { --panel: 330px; max-width: calc(clamp(790px, 263dvh - 1110px, 1470px) + var(--panel)); margin: auto; padding: 10px 16px }
+.outing { display: grid; grid-template-columns: minmax(0, 1fr) var(--panel); gap: 12px; margin: 8px 0 0; padding: 0 }
 
 header { display: flex; align-items: center; gap: 4px 20px }
 h1 { font-size: 1.35rem; font-weight: 800; white-space: nowrap }
@@ -40,6 +40,11 @@ aside {
   border-radius: 18px;
   background: white;
   box-shadow: 0 6px 24px #2b23501a;
+}
+
+/* A short window has width to spare, and a wider panel needs less scrolling. */
+@media (min-width: 1280px) and (max-height: 740px) {
+  main { --panel: 470px }
 }
 
 @media (max-width: 1000px) {

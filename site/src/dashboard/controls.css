@@ -15,7 +15,7 @@ input { width: calc(100% + 16px); max-width: none; margin-inline: -8px; accent-c
 button, select { height: 40px; border: 0; background-color: #463c7a; color: white }
 button:hover, select:hover { filter: brightness(1.15) }
 button:focus-visible, select:focus-visible { outline: 2px solid white; outline-offset: 1px }
-button.icon { width: 40px }
+button.icon { flex: 1 0 24px; min-width: 0; max-width: 40px; padding: 0 }
 select { width: auto }
 button.play { width: 6rem; background: #ffd84d; color: var(--ink); font-weight: 700 }
 button.take-sweep { gap: 5px; margin-left: auto; padding-inline: 10px; background: var(--peg); font-weight: 700 }
@@ -26,5 +26,5 @@ button.plant { padding-inline: 10px; background: var(--flag); font-weight: 700 }
   .position { font-size: 0.8rem }
   .buttons { gap: 6px 4px }
   button.play, button.take-sweep, button.plant { order: -1; flex: 1 0 30%; margin: 0 }
-  button.icon { flex: 1; width: auto; min-width: 28px; padding: 0 }
+  button.icon { flex: 1; min-width: 28px; max-width: none }
 }

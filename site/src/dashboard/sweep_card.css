@@ -9,6 +9,7 @@
   gap: 5px;
   width: 42%;
   margin: 8px;
+  scroll-margin: 8px;
   padding: 8px 12px 10px;
   border-radius: 12px;
   background: var(--ink);

@@ -9,7 +9,9 @@ li { margin: 0 }
 .signal { background: #fff3c2 }
 .in-doubt { background: #dcebff }
 
-.flags { flex: 1; outline: none }
+.lists { display: flex; flex: 1; flex-wrap: wrap; align-content: start; gap: 12px }
+.lists :global(.sweeps) { flex: 1 1 245px }
+.flags { flex: 1 1 160px; outline: none }
 .flags li { display: flex; justify-content: space-between; border-radius: 10px; background: #ffe3f3 }
 
 footer { position: sticky; bottom: -18px; display: grid; gap: 6px; margin-bottom: -18px; padding: 8px 0 18px; background: white; text-align: center }

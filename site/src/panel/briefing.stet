@@ -24,8 +24,10 @@ pub view Briefing() {
       " when in doubt, and look for a second peak. Compare its depth and current with your last good dot, and peg the cable."
     </li>
   </ul>
-  <SweepList/>
-  <FlagList/>
+  <div class="lists">
+    <FlagList/>
+    <SweepList/>
+  </div>
   <footer>
     <small role="status">
       if session.is_at_end {

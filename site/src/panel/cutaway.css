@@ -21,3 +21,9 @@ circle.followed { stroke: white }
 ul { display: flex; flex-wrap: wrap; align-content: start; gap: 0 10px; min-height: 2lh; margin: 0; padding: 0; font-size: 0.72rem; list-style: none }
 li { margin: 0 }
 li::before { content: ""; display: inline-block; width: 9px; height: 9px; margin-right: 4px; border-radius: 50%; background: var(--line) }
+
+/* The panel is wider here, as in app.css, so the list goes beside the picture. */
+@media (min-width: 1280px) and (max-height: 740px) {
+  .cutaway { grid-template-columns: 280px 1fr; column-gap: 10px }
+  figcaption { grid-column: 1 / -1 }
+}

@@ -21,7 +21,9 @@ ol { display: grid; gap: 10px; margin: 0; padding: 0; list-style: none }
 
 .here { box-shadow: inset 0 0 0 2px var(--tone) }
 .heading { display: flex; align-items: center; justify-content: space-between; gap: 6px }
-.heading button { background: white; white-space: nowrap }
+
+/* Tabbing to the button brings the rest of its note into view too. */
+.heading button { scroll-margin-bottom: 13rem; background: white; white-space: nowrap }
 
 dl { display: grid; grid-template-columns: auto auto auto; gap: 4px; margin: 0; font-size: 0.75rem }
 dl div { display: block; padding: 4px 8px; border-radius: 8px; background: white }

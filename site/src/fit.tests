@@ -1,0 +1,67 @@
+// These need layout, so they run in Chromium.
+import test_tabs { BrowserTab, css, open_blank_tab, open_tab, wait }
+import ./reading { peel_back, peg, plant, sweep_at }
+
+with test_tabs
+
+fn is_between(tab: BrowserTab, selector: Str, top: F64, bottom: F64) -> Bool {
+  box = tab.bounding_box(css(selector))
+  top <= box.y and box.y + box.height <= bottom
+}
+
+fn open_short_window() -> BrowserTab {
+  tab = open_tab("/")
+  tab.resize(1366, 650)
+  tab
+}
+
+test "in a short window a sweep moves nothing, and hides neither her nor her peg" {
+  set_time_limit(120s)
+  tab = open_short_window()
+  instruments = tab.bounding_box(css(".instruments"))
+  peg(tab, [(each(0, 26, 27, 60), 50)])
+  wait(1s)
+  expect tab.bounding_box(css(".instruments")) == instruments
+  expect is_between(tab, ".sweep", 0.0, instruments.y)
+  expect is_between(tab, ".instrument:last-child", 0.0, 650.0)
+  for part in [".locator", ".peg"] {
+    expect not tab.bounding_box(css(".sweep")).overlaps(tab.bounding_box(css(part)))
+  }
+}
+
+test "in a short window each note is whole when she tabs to it, even beside a sweep" {
+  set_time_limit(120s)
+  tab = open_short_window()
+  tab.click("Carnival Street")
+  plant(tab, [15, 55])
+  peg(tab, [(8, 0), (23, 23), (60, 11)])
+  peel_back(tab)
+  tab.focus("Walk it again")
+  (top, bottom) = (tab.bounding_box(css("aside")).y, tab.bounding_box(css(".cutaway")).y)
+  expect tab.count(css("ol li")) == 7 and top >= 0.0
+  expect is_between(tab, "ol li:first-child", top, bottom)
+  for _ in 0..7 {
+    tab.press("tab")
+    expect is_between(tab, "ol li:focus-within", top, bottom)
+  }
+}
+
+test "on a phone a sweep comes into view, and a finger moves its pointer" {
+  set_time_limit(120s)
+  tab = open_blank_tab()
+  tab.add_touch_screen()
+  tab.resize(360, 640)
+  tab.visit("/")
+  sweep_at(tab, 40)
+  expect is_between(tab, ".sweep", 0.0, 640.0)
+  plot = tab.bounding_box(css(".plot"))
+  tab.finger_down(css(".plot"), plot.width * 23.0 / 60.0, 50.0)
+  tab.finger_move(css(".plot"), plot.width * 49.0 / 60.0, 50.0)
+  tab.finger_up()
+  tab.tap("Peg the cable")
+  expect tab.texts(css(".sweeps small")) == ["peg 4.9 m across"]
+  expect not tab.overflows_horizontally(css("html"))
+  peel_back(tab)
+  tab.tap("Go to 40 m")
+  expect is_between(tab, ".sweep", 0.0, 640.0) and not tab.overflows_horizontally(css("html"))
+}
