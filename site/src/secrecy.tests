@@ -5,7 +5,7 @@ import ./audio/beeper { Beeper }
 import ./ground { Ground }
 import ./likeness { Likeness, Watcher, expect_likeness, likeness_of }
 import ./onlooker { Onlooker }
-import ./reading { peel_back, plant }
+import ./reading { peel_back, peg, plant }
 import ./rules/layout { Layout, Line, waypoint }
 import ./rules/mystery { MysteryNumber }
 import ./rules/samples { plain_cable, straight, tap }
@@ -32,6 +32,8 @@ const two_traps: Layout = [
   },
   straight(:drain, 100, 50),
 ]
+
+const one_trap_and_a_drain: Layout = one_trap + [straight(:drain, 100, 30)]
 
 // What a test has buried under every street.
 port Buried {
@@ -122,6 +124,53 @@ test "the logbook and the help look the same, whatever is buried" with Onlooker 
   expect likenesses[0].tags.any(tag => tag.ends_with(">Close"))
 }
 
+// The first peg is right over the drain, and the last is on the cable in `one_trap`, but on the
+// branch in `two_traps`.
+fn sweep_over(lines: Layout, choice: Choice) -> BrowserTab {
+  tab = walk_over(lines, choice)
+  peg(tab, [(10, 10), (22, 31), (50, 30)])
+  tab
+}
+
+test "with the same sweeps and pegs, two streets that read alike look alike at each meter"
+    with Onlooker = Watcher {} {
+  set_time_limit(240s)
+  (other, choice) = each((one_trap_and_a_drain, Choice.laid_out), (two_traps, Choice.mystery))
+  first = sweep_over(one_trap, choice)
+  likenesses = List.filled_by(61, meter => likeness_at(first, meter))
+  first.close()
+  second = sweep_over(other, choice)
+  for meter, likeness in likenesses { expect_likeness(likeness_at(second, meter), likeness) }
+
+  // The ground really did differ.
+  peel_back(second)
+  expect second.count(css(".route.kind-drain")) == 1
+}
+
+fn likeness_with_pointer(tab: BrowserTab, place: Int) -> Likeness {
+  tab.type("Pointer", "{place}")
+  likeness = likeness_of(tab)
+  expect likeness.tags.any(
+    tag => tag.contains(`class="pointer"`) and tag.contains("M{place * 10} ")
+  )
+  likeness
+}
+
+test "two sweeps that read alike look alike at each place of the pointer"
+    with Onlooker = Watcher {} {
+  set_time_limit(240s)
+  (other, meter) = each((one_trap_and_a_drain, each(10, 22, 50)), (two_traps, 50))
+  first = sweep_over(one_trap, :laid_out)
+  first.type("Position", "{meter}")
+  likenesses = List.filled_by(61, place => likeness_with_pointer(first, place))
+  first.close()
+  second = sweep_over(other, :laid_out)
+  second.type("Position", "{meter}")
+  for place, likeness in likenesses {
+    expect_likeness(likeness_with_pointer(second, place), likeness)
+  }
+}
+
 type SilentBeeper {}
 
 SilentBeeper is Beeper {
@@ -168,4 +217,22 @@ test "a skip to the end sounds the same on two streets that read alike" {
   })
 
   expect tones[0] == tones[1] and tones[0].size == 1
+}
+
+test "sweeping and pegging add no sound to the step's own tone" {
+  set_time_limit(120s)
+  tab = walk_over(each(one_trap, one_trap_and_a_drain, two_traps), :laid_out)
+  tab.click("Sound")
+  expect tones_during(() => tab.type("Position", "50")).size == 1
+  tones = tones_during(() => {
+    tab.click("Sweep")
+    for place in 0..=60 {
+      tab.type("Pointer", "{place}")
+      tab.click("Peg the cable")
+    }
+
+    tab.click("Pull the peg")
+  })
+
+  expect tones == []
 }

@@ -194,6 +194,7 @@ pub proof fn gives_nothing_away(a: Walk, b: Walk) {
   }
 
   claim a.sight() == b.sight() and a.answer() is none and b.answer() is none
+  claim a.can_sweep() == b.can_sweep()
 }
 
 // A moment has the same readings and paint, whatever steps led to it.
