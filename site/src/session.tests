@@ -17,6 +17,9 @@ type Move =
   | forward
   | plant
   | pull_first
+  | sweep
+  | peg(Place)
+  | pull_peg
   | finish
 
 type Moves = List<Move> where it.size <= 12
@@ -25,8 +28,12 @@ data Model {
   readings: List<Reading>,
   position: Int = 0,
   flags: List<Int> = [],
+  // Each swept meter, with the place of its peg.
+  sweeps: Map<Int, Int?> = Map(),
   is_open: Bool = false,
 }
+
+fn Model.is_swept(self) -> Bool { @sweeps.has(@position) }
 
 const mystery_tab = css("[role=tab]", showing: "Mystery")
 
@@ -72,6 +79,21 @@ fn make_move(tab: BrowserTab, showing: Choice, edit model: Model, move: Move) {
     :pull_first => if not model.is_open and not model.flags.is_empty() {
       tab.click("Pull the flag at {model.flags.remove(0)} m")
     }
+    :sweep => {
+      tab.press("s")
+      if not model.is_open and not model.is_swept() and model.sweeps.size < 3 {
+        model.sweeps[model.position] = none
+      }
+    }
+    :peg(place) => if not model.is_open and model.is_swept() {
+      tab.type("Pointer", "{place}")
+      tab.click("Peg the cable")
+      model.sweeps[model.position] = place
+    }
+    :pull_peg => if not model.is_open and model.sweeps.get(model.position) is some(some(_)) {
+      tab.click("Pull the peg")
+      model.sweeps[model.position] = none
+    }
     :finish => if model.is_open {
       tab.click("Walk it again")
       model = Model { readings: model.readings }
@@ -91,6 +113,14 @@ fn expect_to_show(tab: BrowserTab, model: Model) {
   expect (tab.count(css(".route")) > 0) == model.is_open
   expect tab.count(css(".flag")) == model.flags.size
   expect model.flags.all(flag => tab.count(css(".flag-line[d='M{flag} 0v100']")) == 3)
+  expect tab.texts(css("#sweeps-left")) == ["{3 - model.sweeps.size} left"]
+  expect tab.count(css(".curve")) == Int(model.is_swept())
+  expect tab.count(css(".peg")) == model.sweeps.count((_, place) => place is not none)
+  for meter, pegged in model.sweeps {
+    place = pegged else continue
+    (x, y) = (190 + 13 * meter, 112 + place * 36 / 10)
+    expect tab.count(css(".peg[transform='translate({x} {y})']")) == 1
+  }
 }
 
 fn follow(moves: [Move]) {
@@ -108,7 +138,7 @@ fn follow(moves: [Move]) {
   }
 }
 
-test "after any moves, each street shows its own place, readings and flags" (moves: Moves) {
+test "after any moves, each street shows its own place, readings, flags and sweeps" (moves: Moves) {
   set_time_limit(240s)
   follow(moves)
 }
@@ -124,6 +154,15 @@ test "a mystery street that was peeled back stays open, and the others stay cove
   follow([
     :slide(15), :plant, :finish, :choose(:other_mystery), :slide(9), :plant, :glance_at_another,
     :choose(:mystery), :finish, :choose(:other_mystery), :choose(:mystery),
+  ])
+}
+
+test "no trip to another street gets her a fourth sweep" {
+  set_time_limit(120s)
+  follow([
+    :sweep, :peg(60), :forward, :sweep, :peg(3), :pull_peg, :slide(60), :sweep, :peg(0),
+    :glance_at_another, :back, :sweep, :choose(:other_mystery), :slide(9), :sweep, :finish, :finish,
+    :choose(:marigold), :choose(:mystery), :slide(30), :sweep, :finish, :finish, :sweep,
   ])
 }
 

@@ -56,6 +56,7 @@ test "there are three sweeps, which are listed, and asking again at one is free"
   expect tab.is_disabled("Sweep") and sweeps_left(tab) == "0 left" and under_pointer(tab) == []
   expect tab.texts(css(".sweeps button"))
     == ["Sweep 1 at 17 m", "Sweep 2 at 50 m", "Sweep 3 at 55 m"]
+  expect not tab.is_visible("Walk it again")
   tab.click("Sweep 2 at 50 m")
   expect tab.value("Position") == "50" and tab.is_focused("Pointer")
 }
