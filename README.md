@@ -40,7 +40,7 @@ Three stars need every trap caught in time, and no false alarm. Two allow late f
 
 - A walk has three **sweeps**, and asking again at a swept meter is free. Only **Walk it again** or a reload gives them back, with no pegs.
 - A sweep has 61 places, 10 cm apart, from the house fronts to the curb. Each reads the signal there, and the current and depth of the line that's loudest from there, with no wobble. It never draws, names or counts the lines.
-- Its curve shows only while you're at its meter. The pointer starts on your peg, or else on the place nearest the dot, a tie going toward the houses. Sweeping, or going back to a sweep from the list, gives the pointer the focus.
+- Its curve shows only while you're at its meter, on a card over the other end of the street, or under the buttons on a phone. The pointer starts on your peg, or else on the place nearest the dot, a tie going toward the houses. Sweeping, or going back to a sweep from the list or a note, gives the pointer the focus, so that the arrows, Home and End move it.
 - A sweep has one **peg**, which you can move or pull. The reveal fixes the sweeps and the pegs, and you can still read them.
 
 A peg gets the first verdict that fits. Distances are across the pavement, and "within" includes the limit.
@@ -57,13 +57,14 @@ A trap is **findable** if, at some meter of it, the dot is over 100 cm from the 
 
 ## The rules, and how they're kept
 
-The rules are in site/src/rules/, which has no vars or views. ground.stet hands the page its streets, and session.stet has the state of the replay. No proof says what the page draws. A proof is about calls that return, and that making, marking and explaining a street never panics is only tested, on all 1,005 streets.
+The rules are in site/src/rules/, which has no vars or views. ground.stet hands the page its streets, and session.stet has the state of the replay. No proof says what the page draws. A proof is about calls that return, and that making, sweeping, marking and explaining a street never panics is only tested, on all 1,005 streets.
 
 **Nothing gives away the routes before the reveal.**
-- Proved: a walk withholds its layout until it's peeled back, which can happen only at the last meter, and then gives the street that was walked. Until then it tells the page the same about any two streets that have the same flags and have read the same so far. Starting over covers the same street again.
+- Proved: a walk withholds its layout until it's peeled back, which can happen only at the last meter, and then gives the street that was walked. Until then it tells the page the same about any two streets that have the same flags, sweeps and pegs, and have read the same so far, those sweeps included. Starting over covers the same street again.
 - Checked by the compiler: the page can look up a layout, or survey one, only through the two functions that wrap it in a walk. It can advance or peel back a walk only through the one function that does so to the walk on the screen. That wouldn't stop a leak that's written into those functions or into `Walk`, which is what the next tests are for.
 - Tested: with two different layouts under the same street, laid out or mystery, the page has the same HTML at each meter for as long as they read alike, and at the last of those with the logbook or the help open. That's two pairs of layouts. The page hands the test its whole HTML through onlooker.stet, so any attribute that it comes to use is compared. Only the random part of the logbook table's ids is left out. It's also tested that the six streets and three mystery ones draw nothing buried, and are briefed alike.
-- Tested: the same layouts give the same tones at each meter for as long as they read alike, and on a skip to the end. The test listens at the port in audio/, and the compiler checks that only that folder uses the browser's sound, and that it can't import the rest of the page.
+- Tested: with the same three sweeps and pegs, two layouts that differ only by a plastic drain have the same HTML at each meter, and at each place of each sweep's pointer. So do two on which a peg will get different verdicts, at each meter and in that peg's sweep.
+- Tested: the first two pairs give the same tones at each meter for as long as they read alike, and on a skip to the end. Sweeping and pegging make no sound. The test listens at the port in audio/, and the compiler checks that only that folder uses the browser's sound, and that it can't import the rest of the page.
 - Not checked: what's in neither the HTML nor a field, such as the focus, the scroll or a canvas's pixels, and a hint that's written by hand, such as a street's name. The layouts are in the page's script, so none of this will stop someone with a debugger.
 
 **A moment is the same however you reach it, and rewinding keeps your flags.**
@@ -76,7 +77,7 @@ The rules are in site/src/rules/, which has no vars or views. ground.stet hands 
 - Tested: that they do so on all 1,005 streets, and a route's curve between them, against figures worked out by hand. The proofs take that curve from the code.
 
 **Every trap leaves a clue.**
-- Checked each time that a street is made: a layout is refused unless its readings jolt wherever the locator changes lines, and nowhere else.
+- Checked each time that a street is made: a layout is refused unless its readings jolt wherever the locator changes lines, and nowhere else. Its cable has to run the whole street, too.
 - Proved: no street can skip that check, and a jolt is what the model says it is. The traps are exactly the stretches of paint on a wrong line, and each begins with a jolt. The paint is within 5 cm of the cable until the first jolt.
 - Tested: the six streets pass the check, all 999 numbers give a street that does, and no reading runs off its chart.
 
@@ -88,10 +89,21 @@ The rules are in site/src/rules/, which has no vars or views. ground.stet hands 
 
 **A flag before a trap's last good dot catches it only if the trap's own line had begun to take current.** This is proved, for any flags on any street.
 
+**You see at most three sweeps of a street, and each follows from the layout.**
+- Proved: until you start over, no series of steps hands the page a curve at a fourth meter. It's handed one just when you're at a swept meter, and the same one whenever you return. Asking for a sweep takes one, unless the meter is swept, you've had three, or the street is open.
+- Proved: each of the 61 places reads the signal of all the lines, and the exact current and depth of the loudest. No place reads a line that has no current, other than the cable.
+- Proved: moving and flagging change no sweep or peg, a peg is put or pulled only in the sweep where you stand, and the reveal fixes them all. Starting over clears them. The place nearest the dot is picked as above.
+- Tested: the buttons and keys take those steps, the page draws the curve and reads the pointer's place, and the pointer starts where it should. Each street keeps its sweeps while you're away, and **Walk it again** isn't offered before the reveal.
+
+**Each peg is judged by its table, and the tally counts the findable traps.**
+- Proved, for any pegs on any street: each gets the table's verdict, as peg_rubric.stet states it, and has a note with that verdict's name and the readings at its place. A peg within 50 cm of the dot is never a Found it, and paint is Confirmed only where it's within 5 cm of the cable.
+- Proved: which traps are findable and found, the tally's two numbers, and the first meter where a sweep could have found the cable. A peg over the cable at that meter would have found it.
+- Tested: the sentences, on the ticket's cases. The distance and the wrong line's name are also tested for a peg on the dot and one on the cable, at each meter of all 1,005 streets. Nine of their traps aren't findable.
+
 **The same number gives the same street.** This is only tested. The layouts and readings of all 999 are pinned down, and the page is checked against three of them. An edit to the generator or the model that changes a street fails that test. The generator draws only by calls that Stet promises to keep the same from one release to the next.
 
-It's tested on all 1,005 streets that each line's name is beside it at the reveal, and on no line or other name. The sound's pitch is tested, but nobody has listened to it.
+It's tested on all 1,005 streets that each line's name is beside it at the reveal, and on no line or other name. It's tested in Chromium that a sweep works by keyboard and by touch, and that in a 1366 by 650 window it moves nothing and each of seven notes is whole when you tab to it. The sound's pitch is tested, but nobody has listened to it.
 
 ## Stet's parts
 
-The page uses the look, icons, tabs, dialog, tooltips, shortcuts and data_table. It leaves out zoomable, since the street has to stay lined up with the charts (on a phone it follows the locator instead), and toasts, since a flag is seen where it's planted. There's no part for charts, so those are plain SVG.
+The page uses the look, icons, tabs, dialog, tooltips, shortcuts and data_table. It leaves out zoomable, since the street has to stay lined up with the charts (on a phone it follows the locator instead), and toasts, since a flag is seen where it's planted. There's no part for charts, so those are plain SVG, and a sweep's pointer is the browser's own slider.
