@@ -7,7 +7,7 @@ A strong signal can belong to the wrong pipe. This page replays a locator's walk
 3. **Sweep** across the pavement, look for a second peak, and **Peg the cable** where you think it really is.
 4. At the end, **Peel back the street**. Each flag, each peg and each missed trap is explained, and you can replay the walk over the open ground, with a slice through it beside you.
 
-Six streets are laid out by hand, and one of them is trouble-free. There are also 999 mystery streets, and a crew that types the same number gets the same one. Each street keeps its own walk, and **Another** draws one that you haven't opened yet. Space plays and pauses, F plants a flag, S sweeps, and the arrow keys step, except where the focus has its own use for them: the arrows on the tabs and on a sweep's pointer, those and Space on the pace menu, and any key in the number's field. Enter presses a button. Nothing is saved, so a reload clears and covers every street for the next trainee.
+Six streets are laid out by hand, and one of them is trouble-free. There are also 999 mystery streets, and a crew that types the same number gets the same one. Each street keeps its own walk, and **Another** draws one that you haven't opened yet. Space plays and pauses, F plants a flag, S sweeps, Ctrl+Z or Cmd+Z undoes, and the arrow keys step, except where the focus has its own use for them: the arrows on the tabs and on a sweep's pointer, those and Space on the pace menu, and any key in the number's field. Enter presses a button. Nothing is saved, so a reload clears and covers every street for the next trainee.
 
 It's written in Stet, whose pages are experimental. It has been tried only in Chromium, and needs Node 22.15 or later to build.
 
@@ -54,6 +54,20 @@ A peg gets the first verdict that fits. Distances are across the pavement, and "
 | Wide | anywhere else |
 
 A trap is **findable** if, at some meter of it, the dot is over 100 cm from the cable, and the cable is the loudest line from right above it. The summary counts the findable traps, and those of them that have a Found it. For one that you didn't find, you're told the first such meter, and any other trap is said to be drowned out, whatever you pegged there. Pegs don't change the stars.
+
+## Undo
+
+**Undo** takes back your last change: planting or pulling a flag, or putting, moving or pulling a peg. Each press goes back one more, and holding Ctrl+Z down counts as one press. There's no redo.
+
+- It pauses the replay. You stay at your meter, and an open sweep's pointer stays where it is.
+- Moving isn't a change, and nor is a press that changed nothing.
+- Each street remembers its own changes, until **Walk it again** or a reload.
+- With nothing to undo, the button is disabled and the keys do nothing, not even pause.
+
+The ticket for Undo asks for any change to **Your flags** or **Your sweeps** to be taken back. Two older rules outrank that, until the owner says otherwise:
+
+- **A sweep is never taken back.** You've seen its curve, and would otherwise get to see a fourth. It stays in the list, and Undo goes on to the change before it.
+- **There's nothing to undo after the reveal,** which fixes the flags and pegs. You could otherwise take back a false alarm once you'd seen the answer.
 
 ## The rules, and how they're kept
 
