@@ -11,32 +11,46 @@ pub type Walk {
   pub readonly flags: List<Meter>,
   pub readonly sweeps: List<Sweep>,
   pub readonly is_revealed: Bool,
+  // Her marks before each change that she hasn't taken back, with the latest last.
+  history: List<Marks>,
 }
   // The flags are in order down the street, with at most one to a meter.
-  claim every later in 0..@flags.size {
-    every earlier in 0..later { @flags[earlier] < @flags[later] }
-  }
+  claim are_in_order(@flags)
   // So are the sweeps, and there are never more than three.
   claim every later in 0..@sweeps.size {
     every earlier in 0..later { @sweeps[earlier].meter < @sweeps[later].meter }
   }
   claim @sweeps.size <= 3
+  // Whatever Undo brings back is in order too, and each of its pegs still has a sweep to go in.
+  claim every marks in @history {
+    are_in_order(marks.flags) and every taken in marks.sweeps { is_swept(@sweeps, taken.meter) }
+  }
   // Nothing that she does changes what's under the street.
   claim every method { identical(@survey, old @survey) }
+
+// Her flags and pegs at one moment.
+data Marks { flags: List<Meter>, sweeps: List<Sweep> }
+
+spec fn are_in_order(flags: [Meter]) -> Bool {
+  every later in 0..flags.size {
+    every earlier in 0..later { flags[earlier] < flags[later] }
+  }
+}
 
 pub fn Walk.new(take survey: Survey) -> Walk {
   claim is_fresh(result, survey)
 
-  Walk { survey, position: 0, flags: [], sweeps: [], is_revealed: false }
+  Walk { survey, position: 0, flags: [], sweeps: [], is_revealed: false, history: [] }
 }
 
-// She's at the start of this street, which is covered and has no flags or sweeps.
+// She's at the start of this street, which is covered and has no flags, sweeps or changes to undo.
 pub spec fn is_fresh(walk: Walk, survey: Survey) -> Bool {
   identical(walk.survey, survey)
     and walk.position == 0
     and walk.flags.is_empty()
     and walk.sweeps.is_empty()
     and not walk.is_revealed
+    and walk.history.is_empty()
 }
 
 // Playing, skipping and rewinding are all `go_to`. A peg's steps are for the sweep where she
@@ -48,6 +62,7 @@ pub type Step =
   | sweep
   | peg(Place)
   | pull_peg
+  | undo
   | peel_back
 
 pub fn Walk.apply(edit self, step: Step) {
@@ -56,7 +71,9 @@ pub fn Walk.apply(edit self, step: Step) {
     == if step is :go_to(meter) { meter.clamp(0, street_length) } else { old @position }
 
   // Moving and sweeping keep her flags, and nothing changes them once she has seen the answer.
-  claim if step is not :plant_flag | :pull_flag(_) or old @is_revealed { @flags == old @flags }
+  claim if step is not :plant_flag | :pull_flag(_) | :undo or old @is_revealed {
+    @flags == old @flags
+  }
 
   // Planting or pulling a flag touches no other.
   claim if step is :plant_flag and not @is_revealed {
@@ -72,7 +89,9 @@ pub fn Walk.apply(edit self, step: Step) {
   }
 
   // Likewise, moving and flagging keep her sweeps and their pegs, and the reveal fixes them.
-  claim if step is not :sweep | :peg(_) | :pull_peg or old @is_revealed { @sweeps == old @sweeps }
+  claim if step is not :sweep | :peg(_) | :pull_peg | :undo or old @is_revealed {
+    @sweeps == old @sweeps
+  }
 
   // Asking for a sweep adds one where she stands, unless it's swept already or she has had three.
   claim if step is :sweep and not @is_revealed {
@@ -93,15 +112,42 @@ pub fn Walk.apply(edit self, step: Step) {
     is_repegged(@sweeps, old @sweeps, @position, none)
   }
 
+  // A step is remembered just when it changes a flag or a peg.
+  claim if step is not :undo {
+    if has_marks(self, old @marks()) {
+      @history == old @history
+    } else {
+      @history == old @history + [old @marks()]
+    }
+  }
+
+  // Undo puts every flag and peg where it was before the last such step, and forgets that step.
+  claim if step is :undo {
+    if old @is_revealed or old @history.is_empty() {
+      identical(self, old self)
+    } else {
+      spec last = old @history.size - 1
+      has_marks(self, (old @history)[last]) and @history == (old @history)[..last]
+    }
+  }
+
+  // It never takes a sweep or gives one back.
+  claim if step is :undo {
+    @sweeps.size == old @sweeps.size
+      and every index, was in old @sweeps { @sweeps[index].meter == was.meter }
+  }
+
   // The street opens only when she asks, at the end of the walk.
   claim @is_revealed == (old @is_revealed or (step is :peel_back and @position == street_length))
 
   match step {
     :go_to(meter) => @position = meter.clamp(0, street_length)
     :plant_flag => if not @is_revealed and not @flags.has(@position) {
+      @remember()
       @flags.insert(@flags.find_where(flag => flag > @position) else @flags.size, @position)
     }
     :pull_flag(meter) => if not @is_revealed and @flags.find(meter) is some(index) {
+      @remember()
       _ = @flags.remove(index)
     }
     :sweep => if @can_sweep() and not is_swept(@sweeps, @position) {
@@ -110,6 +156,7 @@ pub fn Walk.apply(edit self, step: Step) {
     }
     :peg(place) => @set_peg(place)
     :pull_peg => @set_peg(none)
+    :undo => if @can_undo() { @take_back() }
     :peel_back => if @position == street_length { @is_revealed = true }
   }
 }
@@ -122,6 +169,8 @@ fn is_swept(sweeps: [Sweep], meter: Meter) -> Bool { sweeps.any(taken => taken.m
 
 fn Walk.set_peg(edit self, peg: Place?) {
   if not @is_revealed and @sweeps.find_where(taken => taken.meter == @position) is some(index) {
+    if @sweeps[index].peg == peg { return }
+    @remember()
     @sweeps[index].peg = peg
   }
 }
@@ -131,6 +180,29 @@ spec fn is_repegged(after: [Sweep], before: [Sweep], meter: Meter, peg: Place?) 
   after.size == before.size and every index, was in before {
     after[index] == if was.meter == meter { Sweep { meter, peg } } else { was }
   }
+}
+
+pub fn Walk.can_undo(self) -> Bool { not @is_revealed and not @history.is_empty() }
+
+fn Walk.marks(self) -> Marks { Marks { flags: @flags, sweeps: @sweeps } }
+fn Walk.remember(edit self) { @history.push(@marks()) }
+
+// She has seen the curve of any sweep that she has taken since, so that stays, and stays spent.
+fn Walk.take_back(edit self) {
+  before = @history.pop() else panic("there's nothing to undo")
+  @flags = before.flags
+  @sweeps = @sweeps.map(taken => Sweep { ..taken, peg: peg_at(before.sweeps, taken.meter) })
+}
+
+fn peg_at(sweeps: [Sweep], meter: Meter) -> Place? {
+  (try sweeps.first_where(taken => taken.meter == meter)).peg
+}
+
+// The walk has these flags and pegs, and no others. A sweep with no peg makes no difference.
+spec fn has_marks(walk: Walk, marks: Marks) -> Bool {
+  walk.flags == marks.flags
+    and every taken in walk.sweeps { taken.peg is none or marks.sweeps.has(taken) }
+    and every taken in marks.sweeps { taken.peg is none or walk.sweeps.has(taken) }
 }
 
 pub fn Walk.start_over(edit self) {
@@ -167,11 +239,7 @@ pub fn Walk.sight(self) -> Sight {
 
 pub fn Sight.latest(self) -> Reading { @readings[@position] }
 pub fn Sight.sweeps_left(self) -> Int { sweeps_per_walk - @sweeps.size }
-
-pub fn Sight.peg_here(self) -> Place? {
-  (try @sweeps.first_where(taken => taken.meter == @position)).peg
-}
-
+pub fn Sight.peg_here(self) -> Place? { peg_at(@sweeps, @position) }
 pub fn Sight.pointer_start(self) -> Place { @peg_here() else place_nearest(@latest().paint) }
 
 pub fn Walk.answer(self) -> Survey? {
@@ -195,6 +263,7 @@ pub proof fn gives_nothing_away(a: Walk, b: Walk) {
 
   claim a.sight() == b.sight() and a.answer() is none and b.answer() is none
   claim a.can_sweep() == b.can_sweep()
+  claim if a.history == b.history { a.can_undo() == b.can_undo() }
 }
 
 // A moment has the same readings and paint, whatever steps led to it.
@@ -202,9 +271,10 @@ pub proof fn any_way_there_looks_the_same(start: Walk, steps: [Step], meter: Met
   claim arrive(start, steps, meter).sight().readings == start.survey.readings[..meter + 1]
 }
 
-// However she moves, and whatever else she plants or pulls, she sees a flag until she pulls it.
+// However she moves, and whatever else she plants or pulls, she sees a flag until she pulls it
+// or presses Undo.
 pub proof fn a_flag_stays_until_pulled(start: Walk, steps: [Step], meter: Meter, flag: Meter) {
-  require start.sight().flags.has(flag) and not steps.has(:pull_flag(flag))
+  require start.sight().flags.has(flag) and not steps.has(:pull_flag(flag)) and not steps.has(:undo)
   claim arrive(start, steps, meter).sight().flags.has(flag)
 }
 
@@ -234,7 +304,10 @@ pub proof fn no_fourth_sweep_is_seen(first: Walk, legs: [List<Step>], stops: [Me
 
 fn arrive(start: Walk, steps: [Step], meter: Meter) -> Walk {
   claim identical(result.survey, start.survey) and result.position == meter
-  claim every flag in start.flags { result.flags.has(flag) or steps.has(:pull_flag(flag)) }
+  claim every flag in start.flags {
+    result.flags.has(flag) or steps.has(:pull_flag(flag)) or steps.has(:undo)
+  }
+
   claim every taken in start.sweeps { is_swept(result.sweeps, taken.meter) }
 
   var walk = start

@@ -55,3 +55,38 @@ test "the reveal fixes the sweeps and their pegs, until she starts over" {
   walk.start_over()
   expect walk == start
 }
+
+test "Undo takes back one change at a time, and leaves her where she is" {
+  var walk = arrive(start, [:plant_flag, :sweep, :peg(4), :peg(9), :pull_flag(0), :pull_peg], 33)
+  retraced: List<(List<Meter>, Place?)> = [([], 9), ([0], 9), ([0], 4), ([0], none), ([], none)]
+  for (flags, peg) in retraced {
+    expect walk.can_undo()
+    walk.apply(:undo)
+    expect walk.flags == flags and walk.sweeps == [Sweep { meter: 0, peg }] and walk.position == 33
+  }
+
+  expect not walk.can_undo() and arrive(walk, [:undo], 33) == walk
+}
+
+test "a press that changed nothing isn't remembered" {
+  walk = arrive(start, [:sweep, :go_to(9), :sweep, :peg(4), :plant_flag], 9)
+  idle: List<Step> = [
+    :plant_flag, :pull_flag(8), :sweep, :peg(4), :peel_back, :go_to(0), :pull_peg, :go_to(5),
+    :peg(7), :pull_peg,
+  ]
+  expect arrive(walk, idle, 9) == walk
+}
+
+test "Undo gives back no sweep, and goes on to the changes before one" {
+  walk =
+    arrive(start, [Step.plant_flag] + three_sweeps + [:undo, :undo, :undo, :go_to(30), :sweep], 30)
+  expect walk.sweeps == [Sweep { meter: 17 }, Sweep { meter: 50 }, Sweep { meter: 55 }]
+  expect walk.flags == [] and walk.sight().curve is none and not walk.can_undo()
+}
+
+test "there's nothing to undo after the reveal, or once she starts over" {
+  var walk = arrive(start, [:plant_flag, :sweep, :peg(4), :go_to(60), :peel_back], 0)
+  expect not walk.can_undo() and arrive(walk, [:undo], 0) == walk
+  walk.start_over()
+  expect not walk.can_undo()
+}
