@@ -36,6 +36,10 @@ pub view Help() {
           "Move the pointer to a second peak, by dragging or with the arrow keys, and compare its depth and current with your last good dot. "
           "Then peg the cable. A peg within {peg_reach} cm finds it, once the paint is over {clear_gap} cm astray. Pegs don't change your stars."
         </p>
+        <p>
+          "Undo takes back your last change to a flag or a peg, until the street is peeled back. "
+          "It can't give back a sweep, so it goes on to the change before that."
+        </p>
         <shortcuts.Sheet commands={keys.commands}/>
         <button on.click={@is_open = false}>"Close"</button>
       </div>

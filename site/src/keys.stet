@@ -3,7 +3,7 @@ import widgets/shortcuts { Command, Listener }
 import ./rules/layout { street_length }
 import ./session
 
-pub type Action = play_or_pause | plant_flag | sweep | back | forward | to_start | to_end
+pub type Action = play_or_pause | plant_flag | sweep | undo | back | forward | to_start | to_end
 
 const flag_key = "f"
 const sweep_key = "s"
@@ -12,6 +12,7 @@ pub const commands: List<Command<Action>> = [
   Command { id: Action.play_or_pause, label: "Play or pause", keys: "space" },
   Command { id: Action.plant_flag, label: "Plant a flag", keys: flag_key },
   Command { id: Action.sweep, label: "Sweep across the pavement", keys: sweep_key },
+  Command { id: Action.undo, label: "Undo", keys: "mod+z" },
   Command { id: Action.back, label: "Back 1 m", keys: "left" },
   Command { id: Action.forward, label: "Forward 1 m", keys: "right" },
   Command { id: Action.to_start, label: "Rewind to the start", keys: "home" },
@@ -26,6 +27,8 @@ pub fn press(event: KeyEvent) {
     :play_or_pause => if not event.repeat { session.play_or_pause() }
     :plant_flag => session.plant_flag()
     :sweep => session.sweep()
+    // There's no redo, so a key that's held too long mustn't take back all her work.
+    :undo => if not event.repeat { session.undo() }
     :back => session.go_to(session.sight.position - 1)
     :forward => session.go_to(session.sight.position + 1)
     :to_start => session.go_to(0)

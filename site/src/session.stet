@@ -33,6 +33,7 @@ pub live sight = @outings[@chosen].walk.sight()
 pub live answer = @outings[@chosen].walk.answer()
 pub live is_revealed = @answer is not none
 pub live can_sweep = @outings[@chosen].walk.can_sweep()
+pub live can_undo = @outings[@chosen].walk.can_undo()
 pub live is_at_end = @sight.position == street_length
 
 fn outing_on(street: Street) -> Outing { Outing { title: street.title, walk: street_walk(street) } }
@@ -129,6 +130,12 @@ fn turn_to_sweep() {
   if @sight.curve is none { return }
   Window.focus("pointer")
   Window.scroll_into_view("sweep")
+}
+
+pub fn undo() {
+  if not @can_undo { return }
+  pause()
+  apply(:undo)
 }
 
 pub fn peel_back() {

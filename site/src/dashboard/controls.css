@@ -21,10 +21,12 @@ button.play { width: 6rem; background: #ffd84d; color: var(--ink); font-weight: 
 button.take-sweep { gap: 5px; margin-left: auto; padding-inline: 10px; background: var(--peg); font-weight: 700 }
 .take-sweep small { color: inherit; font-size: 0.75rem; font-weight: 400; font-variant-numeric: tabular-nums }
 button.plant { padding-inline: 10px; background: var(--flag); font-weight: 700 }
+button.undo { padding-inline: 10px }
 
 @media (max-width: 640px) {
   .position { font-size: 0.8rem }
   .buttons { gap: 6px 4px }
   button.play, button.take-sweep, button.plant { order: -1; flex: 1 0 30%; margin: 0 }
   button.icon { flex: 1; min-width: 28px; max-width: none }
+  button.undo { flex-basis: 100% }
 }

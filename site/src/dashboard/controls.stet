@@ -45,6 +45,7 @@ pub view Controls() {
     <button class="plant" disabled={session.is_revealed} on.click={session.plant_flag()}>
       <Icon name={icons.flag}/>"Plant a flag"
     </button>
+    <button class="undo" disabled={not session.can_undo} on.click={session.undo()}>"Undo"</button>
   </div>
 }
 
