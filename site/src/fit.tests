@@ -65,3 +65,43 @@ test "on a phone a sweep comes into view, and a finger moves its pointer" {
   tab.tap("Go to 40 m")
   expect is_between(tab, ".sweep", 0.0, 640.0) and not tab.overflows_horizontally(css("html"))
 }
+
+test "Undo is in view beside a sweep, in a short window and on a phone" {
+  set_time_limit(120s)
+  (width, height) = each((1366, 650), (360, 640))
+  tab = open_blank_tab()
+  tab.add_touch_screen()
+  tab.resize(width, height)
+  tab.visit("/")
+  peg(tab, [(40, 49), (40, 23)])
+  expect is_between(tab, ".undo", 0.0, F64(height)) and is_between(tab, ".sweep", 0.0, F64(height))
+  expect not tab.overflows_horizontally(css("html"))
+  tab.tap("Undo")
+  expect tab.texts(css(".sweeps small")) == ["peg 4.9 m across"]
+}
+
+test "Undo works by keyboard alone, and the keys go on working once it's disabled" {
+  set_time_limit(120s)
+  tab = open_short_window()
+  tab.press_in("Plant a flag", "enter")
+  tab.press("tab")
+  expect tab.is_focused("Undo") and is_between(tab, ".undo", 0.0, 650.0)
+  tab.press("enter")
+  expect tab.count(css(".flag")) == 0 and tab.is_disabled("Undo")
+  for key in ["right", "f"] { tab.press(key) }
+  expect tab.texts(css(".flags li")) == ["Flag 1 at 1 m"]
+}
+
+test "the keys go on working when Ctrl+Z disables or removes the button that has the focus" {
+  set_time_limit(120s)
+  tab = open_short_window()
+  plant(tab, [5, 9])
+  peg(tab, [(9, 30)])
+  expect is_between(tab, ".undo", 0.0, 650.0)
+  tab.press_in("Pull the peg", "ctrl+z")
+  tab.press("ctrl+z")
+  expect tab.count(css(".peg")) == 0 and tab.texts(css(".flags li")) == ["Flag 1 at 5 m"]
+  tab.press_in("Pull the flag at 5 m", "ctrl+z")
+  tab.press("f")
+  expect tab.texts(css(".flags li")) == ["Flag 1 at 9 m"]
+}

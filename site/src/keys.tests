@@ -1,5 +1,5 @@
 import test_tabs { css, open_tab, wait }
-import ./reading { peel_back, plant, sweep_at }
+import ./reading { peel_back, peg, plant, sweep_at }
 
 with test_tabs
 
@@ -68,6 +68,41 @@ test "S sweeps from every control that she can tab to, and leaves the pace alone
   tab.press("s")
   expect tab.texts(css(".sweeps button")) == ["Sweep 1 at 5 m", "Sweep 2 at 60 m"]
   expect tab.value("Pace") == "steady"
+}
+
+test "Ctrl+Z takes back one change from every control that she can tab to" {
+  set_time_limit(120s)
+  tab = open_tab("/")
+  plant(tab, [5])
+  peg(tab, [(60, 30)])
+  tab.focus("Marigold Lane")
+  for _ in 0..24 {
+    tab.press("f")
+    expect tab.count(css(".flag")) == 2
+    tab.press("ctrl+z")
+    expect tab.texts(css(".flags li")) == ["Flag 1 at 5 m"] and tab.count(css(".peg")) == 1
+    if tab.is_focused("Peel back the street") { return }
+    tab.press("tab")
+  }
+
+  panic("she never reached the last control")
+}
+
+test "Ctrl+Z in the number's field is left to the field" {
+  tab = open_tab("/")
+  tab.click(css("[role=tab]", showing: "Mystery"))
+  plant(tab, [5])
+  tab.press_in("No.", "ctrl+z")
+  expect tab.count(css(".flag")) == 1
+}
+
+test "holding Ctrl+Z down takes back just one change" {
+  tab = open_tab("/")
+  plant(tab, [5, 9])
+  tab.key_down("ctrl")
+  tab.key_down("z")
+  tab.key_repeat("z")
+  expect tab.texts(css(".flags li")) == ["Flag 1 at 5 m"]
 }
 
 test "after S the arrows move the pointer, and F and Space work as ever" {
