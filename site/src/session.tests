@@ -20,9 +20,13 @@ type Move =
   | sweep
   | peg(Place)
   | pull_peg
+  | undo
   | finish
 
 type Moves = List<Move> where it.size <= 12
+
+// What Undo would have to put right.
+type Change = planted(Int) | pulled(Int) | repegged(meter: Int, was: Int?)
 
 data Model {
   readings: List<Reading>,
@@ -31,9 +35,16 @@ data Model {
   // Each swept meter, with the place of its peg.
   sweeps: Map<Int, Int?> = Map(),
   is_open: Bool = false,
+  changes: List<Change> = [],
 }
 
 fn Model.is_swept(self) -> Bool { @sweeps.has(@position) }
+
+fn Model.repeg(edit self, place: Int?) {
+  was = @sweeps.get(@position) else panic("there's no sweep here")
+  if was != place { @changes.push(:repegged(meter: @position, was: was)) }
+  @sweeps[@position] = place
+}
 
 const mystery_tab = css("[role=tab]", showing: "Mystery")
 
@@ -74,9 +85,11 @@ fn make_move(tab: BrowserTab, showing: Choice, edit model: Model, move: Move) {
       tab.press("f")
       if not model.is_open and not model.flags.has(model.position) {
         model.flags = (model.flags + [model.position]).sorted()
+        model.changes.push(:planted(model.position))
       }
     }
     :pull_first => if not model.is_open and not model.flags.is_empty() {
+      model.changes.push(:pulled(model.flags[0]))
       tab.click("Pull the flag at {model.flags.remove(0)} m")
     }
     :sweep => {
@@ -88,11 +101,21 @@ fn make_move(tab: BrowserTab, showing: Choice, edit model: Model, move: Move) {
     :peg(place) => if not model.is_open and model.is_swept() {
       tab.type("Pointer", "{place}")
       tab.click("Peg the cable")
-      model.sweeps[model.position] = place
+      model.repeg(place)
     }
     :pull_peg => if not model.is_open and model.sweeps.get(model.position) is some(some(_)) {
       tab.click("Pull the peg")
-      model.sweeps[model.position] = none
+      model.repeg(none)
+    }
+    :undo => {
+      tab.press("ctrl+z")
+      if not model.is_open and model.changes.pop() is some(change) {
+        match change {
+          :planted(meter) => model.flags.retain(flag => flag != meter)
+          :pulled(meter) => model.flags = (model.flags + [meter]).sorted()
+          :repegged(meter, was) => model.sweeps[meter] = was
+        }
+      }
     }
     :finish => if model.is_open {
       tab.click("Walk it again")
@@ -113,6 +136,7 @@ fn expect_to_show(tab: BrowserTab, model: Model) {
   expect (tab.count(css(".route")) > 0) == model.is_open
   expect tab.count(css(".flag")) == model.flags.size
   expect model.flags.all(flag => tab.count(css(".flag-line[d='M{flag} 0v100']")) == 3)
+  expect tab.is_disabled("Undo") == (model.is_open or model.changes.is_empty())
   expect tab.texts(css("#sweeps-left")) == ["{3 - model.sweeps.size} left"]
   expect tab.count(css(".curve")) == Int(model.is_swept())
   expect tab.count(css(".peg")) == model.sweeps.count((_, place) => place is not none)
@@ -163,6 +187,16 @@ test "no trip to another street gets her a fourth sweep" {
     :sweep, :peg(60), :forward, :sweep, :peg(3), :pull_peg, :slide(60), :sweep, :peg(0),
     :glance_at_another, :back, :sweep, :choose(:other_mystery), :slide(9), :sweep, :finish, :finish,
     :choose(:marigold), :choose(:mystery), :slide(30), :sweep, :finish, :finish, :sweep,
+  ])
+}
+
+test "Undo retraces each street's own changes, past sweeps and trips to other streets" {
+  set_time_limit(120s)
+  follow([
+    :plant, :sweep, :peg(7), :slide(20), :sweep, :peg(9), :peg(9), :pull_first, :choose(:marigold),
+    :undo, :plant, :choose(:other_mystery), :plant, :finish, :undo, :choose(:mystery), :undo,
+    :peg(3), :slide(0), :pull_peg, :glance_at_another, :undo, :undo, :undo, :undo, :undo, :undo,
+    :choose(:marigold), :undo,
   ])
 }
 
