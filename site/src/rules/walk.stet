@@ -21,15 +21,17 @@ pub type Walk {
     every earlier in 0..later { @sweeps[earlier].meter < @sweeps[later].meter }
   }
   claim @sweeps.size <= 3
-  // Whatever Undo brings back is in order too, and each of its pegs still has a sweep to go in.
+  // Each peg that Undo could bring back still has a sweep to go in.
   claim every marks in @history {
-    are_in_order(marks.flags) and every taken in marks.sweeps { is_swept(@sweeps, taken.meter) }
+    every taken in marks.sweeps { is_swept(@sweeps, taken.meter) }
   }
   // Nothing that she does changes what's under the street.
   claim every method { identical(@survey, old @survey) }
 
 // Her flags and pegs at one moment.
-data Marks { flags: List<Meter>, sweeps: List<Sweep> }
+type Marks { flags: List<Meter>, sweeps: List<Sweep> }
+  claim are_in_order(@flags)
+  claim every taken in @sweeps { peg_at(@sweeps, taken.meter) == taken.peg }
 
 spec fn are_in_order(flags: [Meter]) -> Bool {
   every later in 0..flags.size {
@@ -302,6 +304,29 @@ pub proof fn no_fourth_sweep_is_seen(first: Walk, legs: [List<Step>], stops: [Me
     or stops[1] == stops[2]
 }
 
+// A slip costs her nothing. Wherever she goes and whatever she sweeps before she notices it, one
+// Undo has her flags and pegs as they were, and leaves her earlier changes still to be undone.
+pub proof fn a_slip_can_be_undone(start: Walk, slip: Step, steps: [Step], meter: Meter) {
+  require slip is not :undo and only_looks(steps)
+
+  spec slipped = after(start, slip)
+  spec mended = after(arrive(slipped, steps, meter), :undo)
+
+  require not has_marks(slipped, start.marks())
+
+  claim has_marks(mended, start.marks()) and mended.history == start.history
+}
+
+spec fn only_looks(steps: [Step]) -> Bool {
+  every step in steps { step is :go_to(_) | :sweep }
+}
+
+fn after(start: Walk, step: Step) -> Walk {
+  var walk = start
+  walk.apply(step)
+  walk
+}
+
 fn arrive(start: Walk, steps: [Step], meter: Meter) -> Walk {
   claim identical(result.survey, start.survey) and result.position == meter
   claim every flag in start.flags {
@@ -309,6 +334,9 @@ fn arrive(start: Walk, steps: [Step], meter: Meter) -> Walk {
   }
 
   claim every taken in start.sweeps { is_swept(result.sweeps, taken.meter) }
+  claim if only_looks(steps) {
+    result.history == start.history and result.is_revealed == start.is_revealed
+  }
 
   var walk = start
   for step in steps { walk.apply(step) }
