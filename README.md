@@ -74,7 +74,7 @@ The ticket for Undo asks for any change to **Your flags** or **Your sweeps** to 
 The rules are in site/src/rules/, which has no vars or views. ground.stet hands the page its streets, and session.stet has the state of the replay. No proof says what the page draws. A proof is about calls that return, and that making, sweeping, marking and explaining a street never panics is only tested, on all 1,005 streets.
 
 **Nothing gives away the routes before the reveal.**
-- Proved: a walk withholds its layout until it's peeled back, which can happen only at the last meter, and then gives the street that was walked. Until then it tells the page the same about any two streets that have the same flags, sweeps and pegs, and have read the same so far, those sweeps included. Starting over covers the same street again.
+- Proved: a walk withholds its layout until it's peeled back, which can happen only at the last meter, and then gives the street that was walked. Until then it tells the page the same about any two streets that have the same flags, sweeps, pegs and changes to undo, and have read the same so far, those sweeps included. Starting over covers the same street again.
 - Checked by the compiler: the page can look up a layout, or survey one, only through the two functions that wrap it in a walk. It can advance or peel back a walk only through the one function that does so to the walk on the screen. That wouldn't stop a leak that's written into those functions or into `Walk`, which is what the next tests are for.
 - Tested: with two different layouts under the same street, laid out or mystery, the page has the same HTML at each meter for as long as they read alike, and at the last of those with the logbook or the help open. That's two pairs of layouts. The page hands the test its whole HTML through onlooker.stet, so any attribute that it comes to use is compared. Only the random part of the logbook table's ids is left out. It's also tested that the six streets and three mystery ones draw nothing buried, and are briefed alike.
 - Tested: with the same three sweeps and pegs, two layouts that differ only by a plastic drain have the same HTML at each meter, and at each place of each sweep's pointer. So do two on which a peg will get different verdicts, at each meter and in that peg's sweep.
@@ -106,8 +106,13 @@ The rules are in site/src/rules/, which has no vars or views. ground.stet hands 
 **You see at most three sweeps of a street, and each follows from the layout.**
 - Proved: until you start over, no series of steps hands the page a curve at a fourth meter. It's handed one just when you're at a swept meter, and the same one whenever you return. Asking for a sweep takes one, unless the meter is swept, you've had three, or the street is open.
 - Proved: each of the 61 places reads the signal of all the lines, and the exact current and depth of the loudest. No place reads a line that has no current, other than the cable.
-- Proved: moving and flagging change no sweep or peg, a peg is put or pulled only in the sweep where you stand, and the reveal fixes them all. Starting over clears them. The place nearest the dot is picked as above.
+- Proved: moving and flagging change no sweep or peg, only Undo changes a peg outside the sweep where you stand, and the reveal fixes them all. Starting over clears them. The place nearest the dot is picked as above.
 - Tested: the buttons and keys take those steps, the page draws the curve and reads the pointer's place, and the pointer starts where it should. Each street keeps its sweeps while you're away, and **Walk it again** isn't offered before the reveal.
+
+**Undo puts every flag and peg back, and never moves you or touches another street.**
+- Proved: a step is remembered just when it changes a flag or a peg. Undo puts them all where they were before the last such step, wherever you've gone or swept since, and leaves the earlier ones to be undone in turn.
+- Proved: it doesn't move you, and neither takes a sweep nor gives one back. After the reveal, or with nothing remembered, it changes nothing. Starting over forgets every change.
+- Tested: the button and keys take that step and pause, the pointer stays, the button is disabled when it should be, and no other street is touched. In Chromium, it works by keyboard and by touch, and is in view on a phone and in a 1366 by 650 window.
 
 **Each peg is judged by its table, and the tally counts the findable traps.**
 - Proved, for any pegs on any street: each gets the table's verdict, as peg_rubric.stet states it, and has a note with that verdict's name and the readings at its place. A peg within 50 cm of the dot is never a Found it, and paint is Confirmed only where it's within 5 cm of the cable.
