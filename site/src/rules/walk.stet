@@ -309,8 +309,8 @@ pub proof fn no_fourth_sweep_is_seen(first: Walk, legs: [List<Step>], stops: [Me
 pub proof fn a_slip_can_be_undone(start: Walk, slip: Step, steps: [Step], meter: Meter) {
   require slip is not :undo and only_looks(steps)
 
-  spec slipped = after(start, slip)
-  spec mended = after(arrive(slipped, steps, meter), :undo)
+  spec slipped = after_step(start, slip)
+  spec mended = after_step(arrive(slipped, steps, meter), :undo)
 
   require not has_marks(slipped, start.marks())
 
@@ -321,7 +321,7 @@ spec fn only_looks(steps: [Step]) -> Bool {
   every step in steps { step is :go_to(_) | :sweep }
 }
 
-fn after(start: Walk, step: Step) -> Walk {
+fn after_step(start: Walk, step: Step) -> Walk {
   var walk = start
   walk.apply(step)
   walk
