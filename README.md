@@ -21,7 +21,7 @@ It's written in Stet, whose pages are experimental. It has been tried only in Ch
 It's made for teaching, and real ground is far messier.
 
 - A transmitter sends 90 mA down the cable, and the soil takes 0.5% each meter. A joint passes a share to another line, and a bare main takes a share at each meter that it's within 70 cm.
-- A line's loudness is `current × depth / (depth² + distance to the side²)`. At each meter the locator moves over the loudest line, paints it, and reads its current and depth, with a small fixed wobble. The signal is the sum of all the lines.
+- A line's loudness is `current × depth / (depth² + distance to the side²)`. At each meter the locator steps straight ahead, moves over the line that's loudest from there, paints it, and reads its current and depth, with a small fixed wobble. The signal is the sum of all the lines.
 - A **trap** is a stretch of paint on a wrong line, and a **return** is the meter where the signal comes back to the cable. A **jolt** is a step in which the current falls at least 30% or rises at least 15%, or the depth changes by at least 25 cm.
 - The readings are **unsettled** where the current has fallen at least 6% in the last step, or at least 12% over the last 5 m, or where they've changed over those 5 m as much as in a jolt.
 
@@ -71,57 +71,66 @@ The ticket for Undo asks for any change to **Your flags** or **Your sweeps** to 
 
 ## The rules, and how they're kept
 
-The rules are in site/src/rules/, which has no vars or views. ground.stet hands the page its streets, and session.stet has the state of the replay. No proof says what the page draws. A proof is about calls that return, and that making, sweeping, marking and explaining a street never panics is only tested, on all 1,005 streets.
+The rules are in site/src/rules/, which has no vars or views. ground.stet hands the page its streets, and session.stet has the state of the replay.
+
+The proofs are about those rules, and not about the page. So for every rule below, these are only tested:
+- Each button and key does the right thing, and the page draws the result.
+- Each street, laid out or mystery, keeps its own walk, and nothing that you do on one touches another.
+- Making, sweeping, marking and explaining a street never crashes. That's tested on all 1,005 streets.
 
 **Nothing gives away the routes before the reveal.**
-- Proved: a walk withholds its layout until it's peeled back, which can happen only at the last meter, and then gives the street that was walked. Until then it tells the page the same about any two streets that have the same flags, sweeps, pegs and changes to undo, and have read the same so far, those sweeps included. Starting over covers the same street again.
-- Checked by the compiler: the page can look up a layout, or survey one, only through the two functions that wrap it in a walk. It can advance or peel back a walk only through the one function that does so to the walk on the screen. That wouldn't stop a leak that's written into those functions or into `Walk`, which is what the next tests are for.
-- Tested: with two different layouts under the same street, laid out or mystery, the page has the same HTML at each meter for as long as they read alike, and at the last of those with the logbook or the help open. That's two pairs of layouts. The page hands the test its whole HTML through onlooker.stet, so any attribute that it comes to use is compared. Only the random part of the logbook table's ids is left out. It's also tested that the six streets and three mystery ones draw nothing buried, and are briefed alike.
-- Tested: with the same three sweeps and pegs, two layouts that differ only by a plastic drain have the same HTML at each meter, and at each place of each sweep's pointer. So do two on which a peg will get different verdicts, at each meter and in that peg's sweep.
-- Tested: the first two pairs give the same tones at each meter for as long as they read alike, and on a skip to the end. Sweeping and pegging make no sound. The test listens at the port in audio/, and the compiler checks that only that folder uses the browser's sound, and that it can't import the rest of the page.
-- Not checked: what's in neither the HTML nor a field, such as the focus, the scroll or a canvas's pixels, and a hint that's written by hand, such as a street's name. The layouts are in the page's script, so none of this will stop someone with a debugger.
+- Proved: a walk keeps its layout from the page until you peel back the street, which you can do only at the last meter. It then gives the street that you walked, and starting over covers that street again.
+- Proved: until then, what the page is given to draw depends only on what you've done, the readings up to your meter, and the readings of your sweeps.
+- Checked by the compiler: the page gets each street already covered, and can't peel back a copy of it. That wouldn't stop a leak that's written into ground.stet, session.stet or `Walk`, which is what the next tests are for.
+- Tested, on two pairs of layouts: for as long as the two read alike, the page has the same HTML and the same tones at each meter. Every attribute is compared, apart from the random ids in the logbook. The logbook and the help are compared at the last such meter, and the tone on a skip to the end for one pair.
+- Tested, on two pairs with the same sweeps and pegs: the HTML is the same at each meter, and wherever the pointer is in a sweep that reads alike. One pair differs by a plastic drain, and in the other a peg will get different verdicts. Sweeping and pegging make no sound.
+- Tested: the six streets and three mystery ones draw nothing buried, and have the same briefing.
+- Checked by the compiler: only audio/, where the tests listen, makes any sound, and it can't import the rest of the page.
+- Not checked: the focus, the scroll, a canvas's pixels, and a hint that's written by hand, such as a street's name. The layouts are in the page's script, so none of this will stop someone with a debugger.
 
 **A moment is the same however you reach it, and rewinding keeps your flags.**
-- Proved: any series of steps gives the same readings and paint at a given meter, and the page is handed your real position and all your flags. Moving changes no flag, planting or pulling one changes no other, and the reveal fixes them until you start over, which clears them.
-- Tested: the buttons and keys take those steps, the page draws the result, and each street, laid out or mystery, keeps its own walk.
+- Proved: a meter has the same readings and paint, whatever you did to get there.
+- Proved: moving changes no flag, and planting or pulling one changes no other. The reveal fixes them all, and starting over clears them.
 
 **The readings follow from the layout.**
-- Proved: at each meter, every line that passes there is counted once, with the current that the model above gives it. The locator follows the loudest, and the signal is the sum of them all, up to the dial's 100. Her dot, depth and current are within 5 cm, 2 cm and 1% of that line's.
-- Proved: a route passes through its waypoints, if they go down the street.
-- Tested: that they do so on all 1,005 streets, and a route's curve between them, against figures worked out by hand. The proofs take that curve from the code.
+- Proved: each line carries the current that the model gives it. The signal adds up all the lines, each once, as far as the dial's 100.
+- Proved: the locator follows the line that's loudest straight ahead of where she last stood. Her dot, depth and current are within 5 cm, 2 cm and 1% of that line's. Another line can be louder a little to the side, so a sweep beside the dot can disagree with the dials, as on Mystery No. 61 at 17 m.
+- Proved: a route passes through its waypoints, if they're listed in order down the street. That they are is only tested, on all 1,005 streets. The curve between them is only tested against figures worked out by hand.
 
 **Every trap leaves a clue.**
 - Checked each time that a street is made: a layout is refused unless its readings jolt wherever the locator changes lines, and nowhere else. Its cable has to run the whole street, too.
-- Proved: no street can skip that check, and a jolt is what the model says it is. The traps are exactly the stretches of paint on a wrong line, and each begins with a jolt. The paint is within 5 cm of the cable until the first jolt.
+- Proved: no street can skip that check. The traps are exactly the stretches of paint on a wrong line, and each begins with a jolt, as the model defines it. The paint is within 5 cm of the cable until the first jolt.
 - Tested: the six streets pass the check, all 999 numbers give a street that does, and no reading runs off its chart.
 
 **Each flag is judged by the table, and explained by the readings that you had.**
-- Proved, for any flags on any street: each flag gets the table's verdict, as rubric.stet states it, and the stars follow the rule below the table. A flag on wrong paint is put down to the line that was really followed. One where the current has just fallen 6% in a step is never a false alarm. No trap counts as caught twice, and flagging just the jolts always earns three stars.
-- Proved: each flag has a note with its verdict's name, and with the real readings from the flag and from 5 m before it, or from 1 m before where only that step unsettles them. Each missed trap has a note with the readings of its jolt.
-- Tested: the notes' sentences and the summary. For a flag at each meter after the start, on all 1,005 streets, the note tells of the change between those readings and of each jolt in its last 5 m, says rightly whether the paint was good, and names the line if it wasn't. It puts a fading signal down to depth only where depth was most of the cause.
-- Tested, on the same flags: every good call's note tells of a real change in the current or the depth. A good call on a last good dot opens with its trap's jolt, worded as for a missed trap, and no other flag's note tells of a reading from after the flag.
-
-**A flag before a trap's last good dot catches it only if the trap's own line had begun to take current.** This is proved, for any flags on any street.
+- Proved, for any flags on any street: each flag gets the table's verdict, and the stars follow the rule below the table. No trap counts as caught twice, and flagging just the jolts always earns three stars.
+- Proved: a flag on wrong paint is put down to the line that was really followed. A flag before a trap's last good dot catches it only if the trap's own line had begun to take current. A flag where the current has just fallen 6% in a step is never a false alarm.
+- Proved: each flag has a note with its verdict, the readings at the flag, and those from 5 m before it. Where only the last step unsettles them, it has those from 1 m before. Each missed trap has a note with the readings of its jolt.
+- Only tested: the summary, and the notes' sentences. Those are checked for a flag at each meter after the start, on all 1,005 streets:
+  - The note tells of the change between its readings, and of each jolt in its last 5 m. For a good call, there's always a real change in the current or the depth.
+  - It says rightly whether the paint was good, and names the line if it wasn't. It blames a fading signal on depth only where depth was most of the cause.
+  - A good call on a last good dot opens with its trap's jolt. No other flag's note tells of a reading from after the flag.
 
 **You see at most three sweeps of a street, and each follows from the layout.**
-- Proved: until you start over, no series of steps hands the page a curve at a fourth meter. It's handed one just when you're at a swept meter, and the same one whenever you return. Asking for a sweep takes one, unless the meter is swept, you've had three, or the street is open.
-- Proved: each of the 61 places reads the signal of all the lines, and the exact current and depth of the loudest. No place reads a line that has no current, other than the cable.
-- Proved: moving and flagging change no sweep or peg, only Undo changes a peg outside the sweep where you stand, and the reveal fixes them all. Starting over clears them. The place nearest the dot is picked as above.
-- Tested: the buttons and keys take those steps, the page draws the curve and reads the pointer's place, and the pointer starts where it should. Each street keeps its sweeps while you're away, and **Walk it again** isn't offered before the reveal.
+- Proved: until you start over, nothing that you do gets you a curve at a fourth meter. Asking for a sweep takes one, unless the meter is swept, you've had three, or the street is open.
+- Proved: there's a curve just when you're at a swept meter, and it's the same whenever you return. Each of its 61 places reads the signal of all the lines, and the exact current and depth of the loudest. No place reads a line that has no current, other than the cable.
+- Proved: moving and flagging change no sweep or peg, and pegging changes only the sweep where you stand. The reveal fixes them all, and starting over clears them.
+- Only tested: that you can't start over, and so get your sweeps back, before the reveal.
+- Proved: which place is nearest the dot. That the pointer starts there, or on your peg, is only tested.
 
 **Undo puts every flag and peg back, and never moves you or touches another street.**
-- Proved: a step is remembered just when it changes a flag or a peg. Undo puts them all where they were before the last such step, wherever you've gone or swept since, and leaves the earlier ones to be undone in turn.
-- Proved: it doesn't move you, and neither takes a sweep nor gives one back. After the reveal, or with nothing remembered, it changes nothing. Starting over forgets every change.
-- Tested: the button and keys take that step and pause, the pointer stays, the button is disabled when it should be, and no other street is touched. In Chromium, it works by keyboard and by touch, and is in view on a phone and in a 1366 by 650 window.
+- Proved: Undo puts every flag and peg where it was before your last change to one, wherever you've gone or swept since. Earlier changes are then undone in turn, and a press that changed nothing doesn't count as one.
+- Proved: it doesn't move you, and neither takes a sweep nor gives one back. After the reveal, or with nothing to undo, it changes nothing. Starting over forgets every change.
+- Only tested: that it leaves other streets alone, pauses the replay, keeps the pointer where it is, and is disabled when it should be. In Chromium, it works by keyboard and by touch, and is in view on a phone and in a 1366 by 650 window.
 
 **Each peg is judged by its table, and the tally counts the findable traps.**
-- Proved, for any pegs on any street: each gets the table's verdict, as peg_rubric.stet states it, and has a note with that verdict's name and the readings at its place. A peg within 50 cm of the dot is never a Found it, and paint is Confirmed only where it's within 5 cm of the cable.
-- Proved: which traps are findable and found, the tally's two numbers, and the first meter where a sweep could have found the cable. A peg over the cable at that meter would have found it.
-- Tested: the sentences, on the ticket's cases. The distance and the wrong line's name are also tested for a peg on the dot and one on the cable, at each meter of all 1,005 streets. Nine of their traps aren't findable.
+- Proved, for any pegs on any street: each gets the table's verdict, and a note with that verdict and the readings at its place. A peg within 50 cm of the dot is never a Found it, and paint is Confirmed only where it's within 5 cm of the cable.
+- Proved: the tally's two numbers, which traps are findable and found, and the first meter at which each is findable. A peg over the cable at that meter would be a Found it. That doesn't mean that the curve has a second peak there, and usually it has none.
+- Only tested, on a few cases: the notes' sentences, and that each trap that's drowned out or wasn't found gets its note. A peg's distance and the wrong line's name are also tested at each meter of all 1,005 streets, for a peg on the dot and one on the cable. Nine of their traps aren't findable.
 
 **The same number gives the same street.** This is only tested. The layouts and readings of all 999 are pinned down, and the page is checked against three of them. An edit to the generator or the model that changes a street fails that test. The generator draws only by calls that Stet promises to keep the same from one release to the next.
 
-It's tested on all 1,005 streets that each line's name is beside it at the reveal, and on no line or other name. It's tested in Chromium that a sweep works by keyboard and by touch, and that in a 1366 by 650 window it moves nothing and each of seven notes is whole when you tab to it. The sound's pitch is tested, but nobody has listened to it.
+It's tested on all 1,005 streets that, at the reveal, each line's name is beside it and covers no line or other name. It's tested in Chromium that a sweep works by keyboard and by touch, and that in a 1366 by 650 window it moves nothing and each of seven notes is whole when you tab to it. The sound's pitch is tested, but nobody has listened to it.
 
 ## Stet's parts
 
