@@ -1,7 +1,7 @@
 // A tap can make the page jump, and put another control under her finger. These need layout, so
 // they run in Chromium.
 import test_tabs { BrowserTab, css, open_blank_tab, wait }
-import ./reading { plant, sweeps_left, under_pointer }
+import ./reading { peel_back, peg, plant, sweeps_left, under_pointer }
 
 with test_tabs
 
@@ -44,4 +44,53 @@ test "on a phone, a second tap on Sweep costs her neither her flag nor her place
   expect sweeps_left(tab) == "2 left" and tab.texts(css(".sweeps small")) == ["no peg"]
   card = tab.bounding_box(css(".sweep"))
   expect 0.0 <= card.y and card.y + card.height <= F64(height) and under_pointer(tab)[0] == "2.3 m"
+}
+
+// Every button that turns the page to something else.
+table Jumper   | label: Str {
+  sweep        | "Sweep"
+  listed_sweep | "Sweep 1 at 20 m"
+  pull_peg     | "Pull the peg"
+  peel_back    | "Peel back the street"
+  note         | "Go to 20 m"
+}
+
+// She has flags and a peg to lose, and the button is ready to press.
+fn prepare(tab: BrowserTab, jumper: Jumper) {
+  plant(tab, [5, 27])
+  peg(tab, [(20, 50)])
+  wait(2s)
+  match jumper {
+    :sweep | :listed_sweep => tab.type("Position", "40")
+    :pull_peg => {}
+    :peel_back => tab.type("Position", "60")
+    :note => peel_back(tab)
+  }
+
+  wait(2s)
+}
+
+// This scrolls the page until the target is as near to that height in the window as it can be.
+fn scroll_until(tab: BrowserTab, target: Str, y: F64) {
+  tab.focus(target)
+  tab.scroll_by(target, 0.0, middle_of(tab, target).1 - y)
+  wait(1s)
+}
+
+test "wherever a button takes the page, more taps on that spot within a second change nothing" {
+  set_time_limit(240s)
+  (width, height) = each((320, 480), (412, 760), (667, 375), (1366, 650))
+  (jumper, y) = (each(Jumper.all), each(30, height / 2, height - 30))
+  tab = open_touch_screen(width, height)
+  prepare(tab, jumper)
+  scroll_until(tab, jumper.label, F64(y))
+  (before, spot) = (tab.screen(), middle_of(tab, jumper.label))
+  tap_at(tab, spot)
+  after = tab.screen()
+  expect after != before
+  for _ in 0..2 {
+    wait(500ms)
+    tap_at(tab, spot)
+    expect tab.screen() == after
+  }
 }
