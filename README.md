@@ -41,6 +41,7 @@ Three stars need every trap caught in time, and no false alarm. Two allow late f
 - A walk has three **sweeps**, and asking again at a swept meter is free. Only **Walk it again** or a reload gives them back, with no pegs.
 - A sweep has 61 places, 10 cm apart, from the house fronts to the curb. Each reads the signal there, and the current and depth of the line that's loudest from there, with no wobble. It never draws, names or counts the lines.
 - Its curve shows only while you're at its meter, on a card over the other end of the street, or under the buttons on a phone. The pointer starts on your peg, or else on the place nearest the dot, a tie going toward the houses. Sweeping, or going back to a sweep from the list or a note, gives the pointer the focus, so that the arrows, Home and End move it.
+- Bringing a sweep or the street into view can put another control under your finger. So for a second after that tap or click, another on the same spot changes nothing. The rest of the screen works as ever.
 - A sweep has one **peg**, which you can move or pull. The reveal fixes the sweeps and the pegs, and you can still read them.
 
 A peg gets the first verdict that fits. Distances are across the pavement, and "within" includes the limit.

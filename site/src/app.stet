@@ -15,6 +15,7 @@ import ./rules/streets { Street }
 import ./rules/survey { Survey }
 import ./rules/walk { Walk }
 import ./session
+import ./shield { Shield }
 import ./street/scene { Scene }
 
 with Ground = RealGround {}, Beeper = RealBeeper {}, Onlooker = NoOnlooker {}
@@ -28,7 +29,12 @@ claim never uses Survey.of_layout except [street_walk, mystery_walk]
 claim never uses Walk.apply except [session.apply]
 
 view Page() {
-  <div class="page light" on.keydown={keys.press(event)} on.mount={onlooker.show_each_change()}>
+  <div
+    class="page light"
+    on.keydown={keys.press(event)}
+    on.pointerup={shield.hear_tap(event)}
+    on.mount={onlooker.show_each_change()}
+  >
     <main>
       <Header/>
       <tabs.Panel id="streets" class="outing">
@@ -39,6 +45,7 @@ view Page() {
         </aside>
       </tabs.Panel>
     </main>
+    <Shield/>
     <tooltips.Tooltips/>
   </div>
 }

@@ -9,6 +9,7 @@ fn open_touch_screen(width: Int, height: Int) -> BrowserTab {
   tab = open_blank_tab()
   tab.add_touch_screen()
   tab.resize(width, height)
+  tab.set_frame_rate(10)
   tab.visit("/")
   tab
 }
@@ -59,28 +60,29 @@ table Jumper   | label: Str {
 fn prepare(tab: BrowserTab, jumper: Jumper) {
   plant(tab, [5, 27])
   peg(tab, [(20, 50)])
-  wait(2s)
+  wait(1200ms)
   match jumper {
     :sweep | :listed_sweep => tab.type("Position", "40")
     :pull_peg => {}
     :peel_back => tab.type("Position", "60")
     :note => peel_back(tab)
   }
-
-  wait(2s)
 }
 
 // This scrolls the page until the target is as near to that height in the window as it can be.
 fn scroll_until(tab: BrowserTab, target: Str, y: F64) {
   tab.focus(target)
   tab.scroll_by(target, 0.0, middle_of(tab, target).1 - y)
-  wait(1s)
+  wait(1200ms)
 }
 
 test "wherever a button takes the page, more taps on that spot within a second change nothing" {
   set_time_limit(240s)
   (width, height) = each((320, 480), (412, 760), (667, 375), (1366, 650))
-  (jumper, y) = (each(Jumper.all), each(30, height / 2, height - 30))
+  jumper = each(Jumper.all)
+
+  // In the widest window only the panel scrolls, and its foot is behind the slice.
+  y = if width > 1000 { height / 2 } else { each(30, height / 2, height - 30) }
   tab = open_touch_screen(width, height)
   prepare(tab, jumper)
   scroll_until(tab, jumper.label, F64(y))
@@ -93,4 +95,52 @@ test "wherever a button takes the page, more taps on that spot within a second c
     tap_at(tab, spot)
     expect tab.screen() == after
   }
+}
+
+// At this size the first tap on Sweep leaves the sweep's curve under her finger.
+fn sweep_on_small_phone() -> (BrowserTab, (F64, F64)) {
+  tab = open_touch_screen(320, 480)
+  tab.type("Position", "40")
+  scroll_until(tab, "Sweep", 300.0)
+  spot = middle_of(tab, "Sweep")
+  tap_at(tab, spot)
+  wait(500ms)
+  (tab, spot)
+}
+
+test "a second tap changes nothing if it's a little to one side, slow to lift, or a click" {
+  set_time_limit(120s)
+  (tab, spot) = sweep_on_small_phone()
+  tap_at(tab, (spot.0 + 20.0, spot.1 - 20.0))
+  page = tab.bounding_box(css(".page"))
+  tab.point_at(css(".page"), spot.0 - page.x, spot.1 - page.y)
+  tab.pointer_down()
+  tab.pointer_up()
+  wait(450ms)
+  touch(tab, spot)
+  wait(250ms)
+  tab.finger_up()
+  expect under_pointer(tab)[0] == "2.3 m" and tab.is_focused("Pointer")
+
+  // By now she means it.
+  tap_at(tab, spot)
+  expect under_pointer(tab)[0] != "2.3 m"
+}
+
+test "the rest of the screen works straight after a tap on Sweep" {
+  set_time_limit(120s)
+  (tab, _) = sweep_on_small_phone()
+  tap_at(tab, middle_of(tab, "Peg the cable"))
+  expect tab.texts(css(".sweeps small")) == ["peg 2.3 m across"]
+}
+
+test "a sweep by key doesn't cover the button that she last tapped" {
+  set_time_limit(120s)
+  tab = open_touch_screen(1366, 650)
+  spot = middle_of(tab, "Forward 1 m")
+  tap_at(tab, spot)
+  tab.press("s")
+  wait(500ms)
+  tap_at(tab, spot)
+  expect tab.value("Position") == "2" and sweeps_left(tab) == "2 left"
 }

@@ -5,6 +5,7 @@ import ./rules/mystery { MysteryNumber, mystery_count }
 import ./rules/streets { Street }
 import ./rules/sweep { Place }
 import ./rules/walk { Step, Walk }
+import ./shield
 
 pub table Pace | label: Str | step_time: Duration {
   slow         | "Slow"     | 1200ms
@@ -129,7 +130,7 @@ pub fn pull_peg() {
 fn turn_to_sweep() {
   if @sight.curve is none { return }
   Window.focus("pointer")
-  Window.scroll_into_view("sweep")
+  shield.jump_to("sweep")
 }
 
 pub fn undo() {
@@ -143,7 +144,7 @@ pub fn peel_back() {
   Window.focus("debrief")
 
   // On a phone the button is below the street, and she would miss the reveal.
-  Window.scroll_into_view("street")
+  shield.jump_to("street")
 }
 
 pub fn start_over() {
