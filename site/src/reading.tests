@@ -46,6 +46,11 @@ pub fn sweeps_left(tab: BrowserTab) -> Text { tab.texts(css("#sweeps-left"))[0] 
 // The pointer's place, and the signal, current and depth there. It's empty if no sweep is shown.
 pub fn under_pointer(tab: BrowserTab) -> List<Text> { tab.texts(css(".sweep .place, .sweep dd")) }
 
+// Undo's message shows, and in a place that a screen reader announces.
+pub fn is_told_sweep_stays(tab: BrowserTab) -> Bool {
+  tab.texts(css("[role=status]")).has("A sweep can't be taken back.")
+}
+
 pub fn peel_back(tab: BrowserTab) {
   tab.click("Skip to the end")
   tab.click("Peel back the street")

@@ -1,5 +1,7 @@
 import test_tabs { BrowserTab, css, open_tab, wait }
-import ./reading { peel_back, peg, plant, sweep_at, sweeps_left, under_pointer }
+import ./reading {
+  is_told_sweep_stays, peel_back, peg, plant, sweep_at, sweeps_left, under_pointer,
+}
 
 with test_tabs
 
@@ -126,6 +128,19 @@ test "with nothing to undo, Ctrl+Z doesn't even pause" {
   tab.press("ctrl+z")
   wait(1300ms)
   expect tab.value("Position") == "2" and tab.is_visible("Pause")
+}
+
+test "Undo after a slip on Sweep keeps her flag, and says why the sweep stays" {
+  tab = open_tab("/")
+  plant(tab, [27])
+  sweep_at(tab, 45)
+  tab.click("Undo")
+  expect flags(tab) == ["Flag 1 at 27 m"] and pegs(tab) == ["no peg"]
+  expect sweeps_left(tab) == "2 left" and is_told_sweep_stays(tab)
+  tab.click("Skip to the end")
+  expect not is_told_sweep_stays(tab)
+  tab.click("Peel back the street")
+  expect tab.texts(css(".stars")) == ["★★★"]
 }
 
 test "Undo gets her no fourth sweep" {
