@@ -317,6 +317,18 @@ pub proof fn a_slip_can_be_undone(start: Walk, slip: Step, steps: [Step], meter:
   claim has_marks(mended, start.marks()) and mended.history == start.history
 }
 
+// Nor does a slip on Sweep cost her anything more. Wherever she goes before she notices it, one
+// Undo leaves her flags, her pegs and her place alone, and her earlier changes still to be undone.
+pub proof fn undo_after_a_sweep_costs_nothing(start: Walk, meter: Meter) {
+  spec swept = after_step(start, :sweep)
+  spec undone = after_step(after_step(swept, :go_to(meter)), :undo)
+
+  require swept.sweeps != start.sweeps
+
+  claim undone.flags == start.flags and undone.sweeps == swept.sweeps and undone.position == meter
+  claim undone.history == start.history
+}
+
 spec fn only_looks(steps: [Step]) -> Bool {
   every step in steps { step is :go_to(_) | :sweep }
 }
