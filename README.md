@@ -63,11 +63,9 @@ A trap is **findable** if, at some meter of it, the dot is over 100 cm from the 
 - It pauses the replay. You stay at your meter, and an open sweep's pointer stays where it is.
 - Moving isn't a change, and nor is a press that changed nothing.
 - Each street remembers its own changes, until **Walk it again** or a reload.
-- With nothing to undo, the button is disabled and the keys do nothing, not even pause.
-
-The ticket for Undo asks for any change to **Your flags** or **Your sweeps** to be taken back. Two older rules outrank that, until the owner says otherwise:
-
-- **A sweep is never taken back.** You've seen its curve, and would otherwise get to see a fourth. It stays in the list, and Undo goes on to the change before it.
+- With nothing to undo, the button is disabled, and the keys don't even pause.
+- **A sweep is never taken back.** You've seen its curve, and would otherwise get to see a fourth. Each new sweep still takes one press, in its turn among your changes. That press pauses, changes no flag or peg, and says "A sweep can't be taken back." Asking again at a swept meter takes no press.
+- That message goes when you move, play, open another street, change a flag or a peg, take a new sweep or peel back the street. It also goes at the next Undo, even if that's Ctrl+Z with nothing left to undo. Moving the pointer leaves it.
 - **There's nothing to undo after the reveal,** which fixes the flags and pegs. You could otherwise take back a false alarm once you'd seen the answer.
 
 ## The rules, and how they're kept
@@ -120,9 +118,10 @@ The proofs are about those rules, and not about the page. So for every rule belo
 - Proved: which place is nearest the dot. That the pointer starts there, or on your peg, is only tested.
 
 **Undo puts every flag and peg back, and never moves you or touches another street.**
-- Proved: Undo puts every flag and peg where it was before your last change to one, wherever you've gone or swept since. Earlier changes are then undone in turn, and a press that changed nothing doesn't count as one.
+- Proved: Undo puts every flag and peg where it was before your last change to one, wherever you've gone since, after one press for each new sweep. Earlier changes are then undone in turn, and a press that changed nothing doesn't count as one.
+- Proved: one Undo after a new sweep changes no flag or peg, wherever you've gone since.
 - Proved: it doesn't move you, and neither takes a sweep nor gives one back. After the reveal, or with nothing to undo, it changes nothing. Starting over forgets every change.
-- Only tested: that it leaves other streets alone, pauses the replay, keeps the pointer where it is, and is disabled when it should be. In Chromium, it works by keyboard and by touch, and is in view on a phone and in a 1366 by 650 window.
+- Only tested: that it leaves other streets alone, pauses the replay, keeps the pointer where it is, is disabled when it should be, and shows its message just when it should. In Chromium, it works by keyboard and by touch, and it and its message are in view on a phone and in a 1366 by 650 window. The message is in a status region, but nobody has heard a screen reader announce it.
 
 **Each peg is judged by its table, and the tally counts the findable traps.**
 - Proved, for any pegs on any street: each gets the table's verdict, and a note with that verdict and the readings at its place. A peg within 50 cm of the dot is never a Found it, and paint is Confirmed only where it's within 5 cm of the cable.
@@ -135,4 +134,4 @@ It's tested on all 1,005 streets that, at the reveal, each line's name is beside
 
 ## Stet's parts
 
-The page uses the look, icons, tabs, dialog, tooltips, shortcuts and data_table. It leaves out zoomable, since the street has to stay lined up with the charts (on a phone it follows the locator instead), and toasts, since a flag is seen where it's planted. There's no part for charts, so those are plain SVG, and a sweep's pointer is the browser's own slider.
+The page uses the look, icons, tabs, dialog, tooltips, shortcuts and data_table. It leaves out zoomable, since the street has to stay lined up with the charts (on a phone it follows the locator instead), and toasts, since a flag is seen where it's planted, and the page can't withdraw a plain toast when you move, as Undo's message needs. There's no part for charts, so those are plain SVG, and a sweep's pointer is the browser's own slider.

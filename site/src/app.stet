@@ -17,6 +17,7 @@ import ./rules/walk { Walk }
 import ./session
 import ./shield { Shield }
 import ./street/scene { Scene }
+import ./undo_message { UndoMessage }
 
 with Ground = RealGround {}, Beeper = RealBeeper {}, Onlooker = NoOnlooker {}
 
@@ -45,6 +46,7 @@ view Page() {
         </aside>
       </tabs.Panel>
     </main>
+    <UndoMessage/>
     <Shield/>
     <tooltips.Tooltips/>
   </div>

@@ -80,6 +80,26 @@ test "Undo is in view beside a sweep, in a short window and on a phone" {
   expect tab.texts(css(".sweeps small")) == ["peg 4.9 m across"]
 }
 
+test "Undo's message is in view wherever she has scrolled, and moves no button" {
+  set_time_limit(120s)
+  (width, height) = each((1366, 650), (1024, 640), (667, 375), (360, 640), (320, 640))
+  tab = open_tab("/")
+  tab.resize(width, height)
+  sweep_at(tab, 40)
+  tab.focus(each("Help", "Pointer", "Sweep 1 at 40 m"))
+  buttons = tab.bounding_boxes(css("button"))
+  tab.press("ctrl+z")
+  wait(1s)
+  message = tab.bounding_box(css(".undo-message p"))
+  expect is_between(tab, ".undo-message p", 0.0, F64(height))
+  expect 0.0 <= message.x and message.x + message.width <= F64(width)
+  expect tab.bounding_boxes(css("button")) == buttons
+
+  // She can scroll anything under it, but where Sweep leaves her it covers none of these.
+  covered = tab.bounding_boxes(css(".dashboard button")).filter(button => button.overlaps(message))
+  expect covered == [] or not tab.is_focused("Pointer")
+}
+
 test "Undo works by keyboard alone, and the keys go on working once it's disabled" {
   set_time_limit(120s)
   tab = open_short_window()
@@ -99,7 +119,7 @@ test "the keys go on working when Ctrl+Z disables or removes the button that has
   peg(tab, [(9, 30)])
   expect is_between(tab, ".undo", 0.0, 650.0)
   tab.press_in("Pull the peg", "ctrl+z")
-  tab.press("ctrl+z")
+  for _ in 0..2 { tab.press("ctrl+z") }
   expect tab.count(css(".peg")) == 0 and tab.texts(css(".flags li")) == ["Flag 1 at 5 m"]
   tab.press_in("Pull the flag at 5 m", "ctrl+z")
   tab.press("f")

@@ -38,7 +38,7 @@ pub view Help() {
         </p>
         <p>
           "Undo takes back your last change to a flag or a peg, until the street is peeled back. "
-          "It can't give back a sweep, so it goes on to the change before that."
+          "A sweep can't be taken back, so when Undo comes to one it only says so. Press it again for the change before that."
         </p>
         <shortcuts.Sheet commands={keys.commands}/>
         <button on.click={@is_open = false}>"Close"</button>

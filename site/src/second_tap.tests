@@ -1,7 +1,7 @@
 // A tap can make the page jump, and put another control under her finger. These need layout, so
 // they run in Chromium.
 import test_tabs { BrowserTab, css, open_blank_tab, wait }
-import ./reading { peel_back, peg, plant, sweeps_left, under_pointer }
+import ./reading { is_told_sweep_stays, peel_back, peg, plant, sweeps_left, under_pointer }
 
 with test_tabs
 
@@ -43,6 +43,7 @@ test "on a phone, a second tap on Sweep costs her neither her flag nor her place
   tap_at(tab, spot)
   expect tab.value("Position") == "40" and tab.texts(css(".flags li")) == ["Flag 1 at 27 m"]
   expect sweeps_left(tab) == "2 left" and tab.texts(css(".sweeps small")) == ["no peg"]
+  expect not is_told_sweep_stays(tab)
   card = tab.bounding_box(css(".sweep"))
   expect 0.0 <= card.y and card.y + card.height <= F64(height) and under_pointer(tab)[0] == "2.3 m"
 }

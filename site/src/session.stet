@@ -27,6 +27,9 @@ pub var chosen = 0
 pub var pace = Pace.steady
 pub var is_playing = false
 
+// How many presses of Undo in a row have come to a sweep, if she has done nothing else since.
+pub var refusals = 0
+
 pub live titles = @outings.map(outing => outing.title)
 pub live is_mystery = @chosen == mystery_index
 pub live scenery_seed: Int = if @is_mystery { @mystery_number } else { @chosen }
@@ -43,16 +46,22 @@ fn mystery_outing(number: MysteryNumber) -> Outing {
   Outing { title: "Mystery No. {number}", walk: mystery_walk(number) }
 }
 
-fn apply(step: Step) { @outings[@chosen].walk.apply(step) }
+fn apply(step: Step) {
+  before = (@sight, @is_revealed)
+  @outings[@chosen].walk.apply(step)
+  if (@sight, @is_revealed) != before { @refusals = 0 }
+}
 
 pub fn choose(index: Int) {
   pause()
+  if index != @chosen { @refusals = 0 }
   @chosen = index
 }
 
 pub fn open_mystery(number: MysteryNumber) {
   if number == @mystery_number { return }
   pause()
+  @refusals = 0
   @set_aside[@mystery_number] = @outings[mystery_index]
   @mystery_number = number
   @outings[mystery_index] = @set_aside.swap_remove(number) else mystery_outing(number)
@@ -90,6 +99,7 @@ pub fn pause() { @is_playing = false }
 pub fn play_or_pause() {
   if @is_at_end { go_to(0) }
   @is_playing = not @is_playing
+  @refusals = 0
 }
 
 pub fn set_pace(wanted: Pace) { @pace = wanted }
@@ -134,6 +144,7 @@ fn turn_to_sweep() {
 }
 
 pub fn undo() {
+  @refusals = if @outings[@chosen].walk.is_sweeps_turn() { @refusals + 1 } else { 0 }
   if not @can_undo { return }
   pause()
   apply(:undo)

@@ -1,5 +1,6 @@
 // Drives the page by its controls, beside a plain model of where each street's walk has got to.
 import test_tabs { BrowserTab, css, open_tab, role }
+import ./reading { is_told_sweep_stays }
 import ./rules/gauges { Gauge }
 import ./rules/mystery { mystery_street }
 import ./rules/receiver { Reading }
@@ -25,8 +26,8 @@ type Move =
 
 type Moves = List<Move> where it.size <= 12
 
-// What Undo would have to put right.
-type Change = planted(Int) | pulled(Int) | repegged(meter: Int, was: Int?)
+// What each press of Undo would come to.
+type Change = planted(Int) | pulled(Int) | repegged(meter: Int, was: Int?) | swept
 
 data Model {
   readings: List<Reading>,
@@ -96,6 +97,7 @@ fn make_move(tab: BrowserTab, showing: Choice, edit model: Model, move: Move) {
       tab.press("s")
       if not model.is_open and not model.is_swept() and model.sweeps.size < 3 {
         model.sweeps[model.position] = none
+        model.changes.push(:swept)
       }
     }
     :peg(place) => if not model.is_open and model.is_swept() {
@@ -114,6 +116,7 @@ fn make_move(tab: BrowserTab, showing: Choice, edit model: Model, move: Move) {
           :planted(meter) => model.flags.retain(flag => flag != meter)
           :pulled(meter) => model.flags = (model.flags + [meter]).sorted()
           :repegged(meter, was) => model.sweeps[meter] = was
+          :swept => {}
         }
       }
     }
@@ -155,10 +158,21 @@ fn follow(moves: [Move]) {
   })
 
   var showing = Choice.mystery
+  var is_told = false
   for move in moves {
+    before = (showing, models[Int(showing)])
     if move is :choose(choice) { showing = choice }
     make_move(tab, showing, edit models[Int(showing)], move)
     expect_to_show(tab, models[Int(showing)])
+
+    // The message comes with a sweep's press of Undo, and goes at any other press or change.
+    if move is :undo {
+      is_told = not before.1.is_open and before.1.changes.last() is some(:swept)
+    } else if move is :glance_at_another or (showing, models[Int(showing)]) != before {
+      is_told = false
+    }
+
+    expect is_told_sweep_stays(tab) == is_told
   }
 }
 
@@ -196,7 +210,16 @@ test "Undo retraces each street's own changes, past sweeps and trips to other st
     :plant, :sweep, :peg(7), :slide(20), :sweep, :peg(9), :peg(9), :pull_first, :choose(:marigold),
     :undo, :plant, :choose(:other_mystery), :plant, :finish, :undo, :choose(:mystery), :undo,
     :peg(3), :slide(0), :pull_peg, :glance_at_another, :undo, :undo, :undo, :undo, :undo, :undo,
-    :choose(:marigold), :undo,
+    :undo, :undo, :choose(:marigold), :undo,
+  ])
+}
+
+test "Undo's message outlasts a press that changes nothing, but no other" {
+  set_time_limit(120s)
+  follow([
+    :plant, :sweep, :undo, :sweep, :plant, :back, :choose(:mystery), :peg(3), :forward, :sweep,
+    :undo, :pull_first, :slide(60), :sweep, :undo, :finish, :undo, :choose(:marigold), :sweep,
+    :undo, :undo,
   ])
 }
 

@@ -71,6 +71,7 @@ test "flags and pegs are undone in one order, and pegging the same place isn't a
     expect flags(tab).size == flag_count and pegs(tab) == [pegged] and tab.value("Position") == "0"
   }
 
+  tab.click("Undo")
   expect tab.texts(css(".sweeps button")) == ["Sweep 1 at 50 m"] and tab.is_disabled("Undo")
 }
 
@@ -143,10 +144,56 @@ test "Undo after a slip on Sweep keeps her flag, and says why the sweep stays" {
   expect tab.texts(css(".stars")) == ["★★★"]
 }
 
+test "a sweep takes one press in its turn, and asking again at its meter takes none" {
+  tab = open_tab("/")
+  plant(tab, [27])
+  sweep_at(tab, 40)
+  wait(2s)
+  peg(tab, [(40, 49)])
+  for (flag_count, is_told) in [(1, false), (1, true), (0, false)] {
+    tab.click("Undo")
+    expect flags(tab).size == flag_count and pegs(tab) == ["no peg"]
+    expect is_told_sweep_stays(tab) == is_told
+  }
+
+  expect tab.texts(css(".sweeps button")) == ["Sweep 1 at 40 m"] and tab.is_disabled("Undo")
+}
+
+test "a sweep alone enables Undo, and its message doesn't follow her to another street" {
+  tab = open_tab("/")
+  tab.click("Bluebell Walk")
+  sweep_at(tab, 10)
+  expect tab.is_enabled("Undo")
+  tab.press("ctrl+z")
+  expect is_told_sweep_stays(tab) and sweeps_left(tab) == "2 left" and tab.is_disabled("Undo")
+  for street in ["Plum Parade", "Bluebell Walk"] {
+    tab.click(street)
+    expect not is_told_sweep_stays(tab)
+  }
+}
+
+test "the press for a sweep pauses, and its message stays until she does something" {
+  tab = open_tab("/")
+  open_mystery(tab, 6)
+  sweep_at(tab, 10)
+  tab.click("Play")
+  wait(1300ms)
+  tab.click("Undo")
+  wait(1m)
+  expect tab.value("Position") == "12" and is_told_sweep_stays(tab)
+  tab.click(each("Play", "Back 1 m", "Plant a flag", "Sweep", "Another"))
+  expect not is_told_sweep_stays(tab)
+}
+
 test "Undo gets her no fourth sweep" {
   tab = open_tab("/")
   plant(tab, [5])
   for meter in [10, 20, 30] { sweep_at(tab, meter) }
+  for _ in 0..3 {
+    tab.click("Undo")
+    expect flags(tab) == ["Flag 1 at 5 m"] and is_told_sweep_stays(tab)
+  }
+
   tab.click("Undo")
   expect flags(tab) == [] and tab.is_disabled("Undo") and tab.count(css(".curve")) == 1
   tab.press("ctrl+z")

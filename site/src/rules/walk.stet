@@ -11,8 +11,8 @@ pub type Walk {
   pub readonly flags: List<Meter>,
   pub readonly sweeps: List<Sweep>,
   pub readonly is_revealed: Bool,
-  // Her marks before each change that she hasn't taken back, with the latest last.
-  history: List<Marks>,
+  // Each change that Undo hasn't yet come to, with the latest last.
+  history: List<Change>,
 }
   // The flags are in order down the street, with at most one to a meter.
   claim are_in_order(@flags)
@@ -22,11 +22,16 @@ pub type Walk {
   }
   claim @sweeps.size <= 3
   // Each peg that Undo could bring back still has a sweep to go in.
-  claim every marks in @history {
-    every taken in marks.sweeps { is_swept(@sweeps, taken.meter) }
+  claim every change in @history {
+    if change is :marked(before) {
+      every taken in before.sweeps { is_swept(@sweeps, taken.meter) }
+    }
   }
   // Nothing that she does changes what's under the street.
   claim every method { identical(@survey, old @survey) }
+
+// A change to a flag or a peg, with her marks from before it, or a new sweep.
+type Change = marked(Marks) | swept
 
 // Her flags and pegs at one moment.
 type Marks { flags: List<Meter>, sweeps: List<Sweep> }
@@ -114,22 +119,28 @@ pub fn Walk.apply(edit self, step: Step) {
     is_repegged(@sweeps, old @sweeps, @position, none)
   }
 
-  // A step is remembered just when it changes a flag or a peg.
+  // A step is remembered just when it changes a flag or a peg, or takes a new sweep.
   claim if step is not :undo {
-    if has_marks(self, old @marks()) {
-      @history == old @history
+    if not has_marks(self, old @marks()) {
+      @history == old @history + [Change.marked(old @marks())]
+    } else if @sweeps.size > old @sweeps.size {
+      @history == old @history + [Change.swept]
     } else {
-      @history == old @history + [old @marks()]
+      @history == old @history
     }
   }
 
-  // Undo puts every flag and peg where it was before the last such step, and forgets that step.
+  // Undo forgets the last such step. It puts every flag and peg where it was before that, and for a
+  // sweep it touches none of them.
   claim if step is :undo {
     if old @is_revealed or old @history.is_empty() {
       identical(self, old self)
     } else {
       spec last = old @history.size - 1
-      has_marks(self, (old @history)[last]) and @history == (old @history)[..last]
+      @history == (old @history)[..last] and match (old @history)[last] {
+        :marked(before) => has_marks(self, before)
+        :swept => @flags == old @flags and @sweeps == old @sweeps
+      }
     }
   }
 
@@ -155,6 +166,7 @@ pub fn Walk.apply(edit self, step: Step) {
     :sweep => if @can_sweep() and not is_swept(@sweeps, @position) {
       index = @sweeps.find_where(taken => taken.meter > @position) else @sweeps.size
       @sweeps.insert(index, Sweep { meter: @position })
+      @history.push(:swept)
     }
     :peg(place) => @set_peg(place)
     :pull_peg => @set_peg(none)
@@ -186,12 +198,16 @@ spec fn is_repegged(after: [Sweep], before: [Sweep], meter: Meter, peg: Place?) 
 
 pub fn Walk.can_undo(self) -> Bool { not @is_revealed and not @history.is_empty() }
 
-fn Walk.marks(self) -> Marks { Marks { flags: @flags, sweeps: @sweeps } }
-fn Walk.remember(edit self) { @history.push(@marks()) }
+// The next press of Undo is a sweep's, and so will take nothing back.
+pub fn Walk.is_sweeps_turn(self) -> Bool { @can_undo() and @history.last() is some(:swept) }
 
-// She has seen the curve of any sweep that she has taken since, so that stays, and stays spent.
+fn Walk.marks(self) -> Marks { Marks { flags: @flags, sweeps: @sweeps } }
+fn Walk.remember(edit self) { @history.push(:marked(@marks())) }
+
+// She has seen the curve of each sweep that she has taken, so it stays, and stays spent.
 fn Walk.take_back(edit self) {
-  before = @history.pop() else panic("there's nothing to undo")
+  change = @history.pop() else panic("there's nothing to undo")
+  :marked(before) = change else return
   @flags = before.flags
   @sweeps = @sweeps.map(taken => Sweep { ..taken, peg: peg_at(before.sweeps, taken.meter) })
 }
@@ -265,7 +281,9 @@ pub proof fn gives_nothing_away(a: Walk, b: Walk) {
 
   claim a.sight() == b.sight() and a.answer() is none and b.answer() is none
   claim a.can_sweep() == b.can_sweep()
-  claim if a.history == b.history { a.can_undo() == b.can_undo() }
+  claim if a.history == b.history {
+    a.can_undo() == b.can_undo() and a.is_sweeps_turn() == b.is_sweeps_turn()
+  }
 }
 
 // A moment has the same readings and paint, whatever steps led to it.
@@ -305,14 +323,17 @@ pub proof fn no_fourth_sweep_is_seen(first: Walk, legs: [List<Step>], stops: [Me
 }
 
 // A slip costs her nothing. Wherever she goes and whatever she sweeps before she notices it, one
-// Undo has her flags and pegs as they were, and leaves her earlier changes still to be undone.
+// Undo for each new sweep and one more have her flags and pegs as they were, and leave her earlier
+// changes still to be undone.
 pub proof fn a_slip_can_be_undone(start: Walk, slip: Step, steps: [Step], meter: Meter) {
   require slip is not :undo and only_looks(steps)
 
   spec slipped = after_step(start, slip)
-  spec mended = after_step(arrive(slipped, steps, meter), :undo)
 
   require not has_marks(slipped, start.marks())
+
+  spec noticed = arrive(slipped, steps, meter)
+  spec mended = after_step(after_undos(noticed, noticed.sweeps.size - slipped.sweeps.size), :undo)
 
   claim has_marks(mended, start.marks()) and mended.history == start.history
 }
@@ -326,11 +347,25 @@ pub proof fn undo_after_a_sweep_costs_nothing(start: Walk, meter: Meter) {
   require swept.sweeps != start.sweeps
 
   claim undone.flags == start.flags and undone.sweeps == swept.sweeps and undone.position == meter
-  claim undone.history == start.history
+  claim undone.history == start.history and swept.is_sweeps_turn()
 }
 
 spec fn only_looks(steps: [Step]) -> Bool {
   every step in steps { step is :go_to(_) | :sweep }
+}
+
+fn after_undos(start: Walk, presses: Int) -> Walk {
+  require 0 <= presses <= start.history.size and not start.is_revealed
+  claim result.history == start.history[..start.history.size - presses] and not result.is_revealed
+
+  var walk = start
+  for pressed in 0..presses {
+    invariant walk.history == start.history[..start.history.size - pressed] and not walk.is_revealed
+
+    walk.apply(:undo)
+  }
+
+  walk
 }
 
 fn after_step(start: Walk, step: Step) -> Walk {
@@ -347,7 +382,9 @@ fn arrive(start: Walk, steps: [Step], meter: Meter) -> Walk {
 
   claim every taken in start.sweeps { is_swept(result.sweeps, taken.meter) }
   claim if only_looks(steps) {
-    result.history == start.history and result.is_revealed == start.is_revealed
+    result.is_revealed == start.is_revealed
+      and result.history.size - start.history.size == result.sweeps.size - start.sweeps.size >= 0
+      and result.history[..start.history.size] == start.history
   }
 
   var walk = start

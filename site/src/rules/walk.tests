@@ -58,7 +58,14 @@ test "the reveal fixes the sweeps and their pegs, until she starts over" {
 
 test "Undo takes back one change at a time, and leaves her where she is" {
   var walk = arrive(start, [:plant_flag, :sweep, :peg(4), :peg(9), :pull_flag(0), :pull_peg], 33)
-  retraced: List<(List<Meter>, Place?)> = [([], 9), ([0], 9), ([0], 4), ([0], none), ([], none)]
+  retraced: List<(List<Meter>, Place?)> = [
+    ([], 9),
+    ([0], 9),
+    ([0], 4),
+    ([0], none),
+    ([0], none),
+    ([], none),
+  ]
   for (flags, peg) in retraced {
     expect walk.can_undo()
     walk.apply(:undo)
@@ -77,9 +84,14 @@ test "a press that changed nothing isn't remembered" {
   expect arrive(walk, idle, 9) == walk
 }
 
-test "Undo gives back no sweep, and goes on to the changes before one" {
-  walk =
-    arrive(start, [Step.plant_flag] + three_sweeps + [:undo, :undo, :undo, :go_to(30), :sweep], 30)
+test "Undo gives back no sweep, and each new one takes a press in its turn" {
+  var walk = arrive(start, [Step.plant_flag] + three_sweeps, 30)
+  for is_sweep in [true, true, false, true, false] {
+    expect walk.is_sweeps_turn() == is_sweep and walk.flags == [0]
+    walk.apply(:undo)
+  }
+
+  walk.apply(:sweep)
   expect walk.sweeps == [Sweep { meter: 17 }, Sweep { meter: 50 }, Sweep { meter: 55 }]
   expect walk.flags == [] and walk.sight().curve is none and not walk.can_undo()
 }
