@@ -2,7 +2,6 @@
 import widgets/shortcuts { Command, Listener }
 import ./rules/layout { street_length }
 import ./session
-import ./shield
 
 pub type Action = play_or_pause | plant_flag | sweep | undo | back | forward | to_start | to_end
 
@@ -23,7 +22,6 @@ pub const commands: List<Command<Action>> = [
 var listener = Listener()
 
 pub fn press(event: KeyEvent) {
-  shield.hear_key()
   pressed = @listener.press(event, commands) else return
   match pressed {
     :play_or_pause => if not event.repeat { session.play_or_pause() }

@@ -23,9 +23,6 @@ button.take-sweep { gap: 5px; margin-left: auto; padding-inline: 10px; backgroun
 button.plant { padding-inline: 10px; background: var(--flag); font-weight: 700 }
 button.undo { padding-inline: 10px }
 
-/* Asking again at a swept meter is free, so this needs no shield, and stays above it. */
-button.take-sweep { position: relative; z-index: 3 }
-
 @media (max-width: 640px) {
   .position { font-size: 0.8rem }
   .buttons { gap: 6px 4px }
