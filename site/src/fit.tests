@@ -1,5 +1,5 @@
 // These need layout, so they run in Chromium.
-import test_tabs { BrowserTab, css, open_blank_tab, open_tab, wait }
+import test_tabs { BoundingBox, BrowserTab, css, open_blank_tab, open_tab, wait }
 import ./reading { peel_back, peg, plant, sweep_at }
 
 with test_tabs
@@ -124,4 +124,28 @@ test "the keys go on working when Ctrl+Z disables or removes the button that has
   tab.press_in("Pull the flag at 5 m", "ctrl+z")
   tab.press("f")
   expect tab.texts(css(".flags li")) == ["Flag 1 at 9 m"]
+}
+
+// All of the box is in the window, and in the row of tabs, which would otherwise cut it off.
+fn shows_whole(tab: BrowserTab, box: BoundingBox, width: Int) -> Bool {
+  row = tab.bounding_box(css("[role=tablist]"))
+  max(row.x, 0.0) <= box.x
+    and box.x + box.width <= min(row.x + row.width, F64(width))
+    and row.y <= box.y
+    and box.y + box.height <= row.y + row.height
+}
+
+test "she can see the mystery street's tab, and reach it by mouse or by finger" {
+  set_time_limit(120s)
+  (width, height, is_touch) =
+    each((1024, 640, false), (1024, 768, true), (667, 375, true), (320, 640, true))
+  tab = open_blank_tab()
+  if is_touch { tab.add_touch_screen() }
+  tab.resize(width, height)
+  tab.visit("/")
+  mystery = css("[role=tab]", showing: "Mystery")
+  expect shows_whole(tab, tab.bounding_box(mystery), width)
+  expect is_between(tab, "[role=tablist]", 0.0, F64(height))
+  if is_touch { tab.tap(mystery) } else { tab.click(mystery) }
+  expect tab.is_visible("Another")
 }
