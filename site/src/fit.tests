@@ -149,3 +149,19 @@ test "she can see the mystery street's tab, and reach it by mouse or by finger" 
   if is_touch { tab.tap(mystery) } else { tab.click(mystery) }
   expect tab.is_visible("Another")
 }
+
+test "at any width from 320 px, all seven streets' names show whole" {
+  set_time_limit(240s)
+  tab = open_tab("/")
+
+  // This has as long a name as any.
+  tab.click(css("[role=tab]", showing: "Mystery"))
+  tab.type("No.", "888")
+  tab.click("Open")
+  for width in List.filled_by(56, step => 320 + step * 20) + [641, 1001, 1024, 1920] {
+    tab.resize(width, 650)
+    names = tab.bounding_boxes(css("[role=tab]"))
+    expect names.size == 7 and names.all(name => shows_whole(tab, name, width))
+    expect not tab.overflows_horizontally(css("html, [role=tab]"))
+  }
+}
