@@ -7,7 +7,7 @@ A strong signal can belong to the wrong pipe. This page replays a locator's walk
 3. **Sweep** across the pavement, look for a second peak, and **Peg the cable** where you think it really is.
 4. At the end, **Peel back the street**. Each flag, each peg and each missed trap is explained, and you can replay the walk over the open ground, with a slice through it beside you.
 
-Six streets are laid out by hand, and one of them is trouble-free. There are also 999 mystery streets, and a crew that types the same number gets the same one. Each street keeps its own walk, and **Another** draws one that you haven't opened yet. Space plays and pauses, F plants a flag, S sweeps, Ctrl+Z or Cmd+Z undoes, and the arrow keys step, except where the focus has its own use for them: the arrows on the tabs and on a sweep's pointer, those and Space on the pace menu, and any key in the number's field. Enter presses a button. Nothing is saved, so a reload clears and covers every street for the next trainee.
+Six streets are laid out by hand, and one of them is trouble-free. There are also 999 mystery streets, and a crew that types the same number gets the same one. All seven tabs always show, on several rows if need be. Each street keeps its own walk, and **Another** draws one that you haven't opened yet. Space plays and pauses, F plants a flag, S sweeps, Ctrl+Z or Cmd+Z undoes, and the arrow keys step, except where the focus has its own use for them: the arrows on the tabs and on a sweep's pointer, those and Space on the pace menu, and any key in the number's field. Enter presses a button. Nothing is saved, so a reload clears and covers every street for the next trainee.
 
 It's written in Stet, whose pages are experimental. It has been tried only in Chromium, and needs Node 22.15 or later to build.
 

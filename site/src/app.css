@@ -6,7 +6,7 @@ main { --panel: 330px; max-width: calc(clamp(790px, 263dvh - 1110px, 1470px) + v
 
 header { display: flex; align-items: center; gap: 4px 20px }
 h1 { font-size: 1.35rem; font-weight: 800; white-space: nowrap }
-header :global([role="tablist"]) { flex: 1; gap: 2px; min-width: 0; border: 0; box-shadow: none }
+header :global([role="tablist"]) { flex: 1; flex-wrap: wrap; gap: 2px; min-width: 0; border: 0; box-shadow: none }
 
 header :global([role="tab"]) {
   min-height: 34px;
@@ -47,10 +47,24 @@ aside {
   main { --panel: 470px }
 }
 
+/* This keeps the streets' names to one row, where a second would push the charts off the screen. */
+@media (min-width: 1001px) and (max-width: 1180px) {
+  header { gap: 8px }
+  h1 { font-size: 1.1rem }
+  header :global([role="tab"]) { padding: 0 6px }
+}
+
 @media (max-width: 1000px) {
   main { padding: 8px }
   header { flex-wrap: wrap; justify-content: space-between }
   header :global([role="tablist"]) { order: 1; flex-basis: 100% }
   .outing { grid-template-columns: minmax(0, 1fr) }
   aside { contain: none }
+}
+
+/* On a phone the streets' names take several rows, so the header is tightened to make room. */
+@media (max-width: 640px) {
+  header { gap: 0 8px }
+  header :global([role="tablist"]) { gap: 0 }
+  header :global([role="tab"]) { flex: 1 0 auto; min-height: 30px; padding: 0 5px }
 }
