@@ -65,11 +65,25 @@ test "a trouble-free walk has no tally, and a peg over its drain is wide but cos
     == ["★★★", "A trouble-free walk: the paint never left the cable. No false alarms."]
 }
 
-test "each trap is tallied by itself, and a sweep with no peg gets no note" {
+fn open_mystery(number: Int) -> BrowserTab {
   tab = open_tab("/")
   tab.click(css("[role=tab]", showing: "Mystery"))
-  tab.type("No.", "8")
+  tab.type("No.", "{number}")
   tab.click("Open")
+  tab
+}
+
+test "a trap is found where the cable is loudest only from one side of it" {
+  tab = open_mystery(519)
+  peg(tab, [(29, 20)])
+  expect under_pointer(tab)[2..] == ["14.8 mA", "83 cm"]
+  peel_back(tab)
+  expect tab.texts(css(".finding h3")) == ["Peg: Found it"]
+  expect tab.texts(css(".summary"))[0].ends_with(" You found the cable in 1 of 1 trap.")
+}
+
+test "each trap is tallied by itself, and a sweep with no peg gets no note" {
+  tab = open_mystery(8)
   peg(tab, [(30, 20)])
   sweep_at(tab, 60)
   peel_back(tab)
