@@ -2,9 +2,9 @@
 import ./layout { Meter, target }
 import ./peg_rubric { is_findable_at, is_outcome }
 import ./pegging { clear_gap, dot_gap, judge_peg }
-import ./receiver { loudness }
+import ./receiver { is_loudest, loudness }
 import ./survey { Survey, Trap }
-import ./sweep { Sweep, place_nearest }
+import ./sweep { Place, Sweep, place_nearest }
 
 // `not_found` has the first meter at which a sweep could have found the cable.
 pub type Outcome = found | not_found(Meter) | drowned_out
@@ -54,6 +54,20 @@ pub fn tally_of(survey: Survey, sweeps: [Sweep]) -> Tally {
     found: outcomes.count(outcome => outcome is :found),
     findable: outcomes.count(outcome => outcome is not :drowned_out),
   }
+}
+
+// She's never told that the cable was drowned out, if she could have read it and got a Found it.
+pub proof fn a_cable_that_reads_is_not_drowned(
+  survey: Survey,
+  sweeps: [Sweep],
+  trap: Trap,
+  meter: Meter,
+  place: Place,
+) {
+  require trap.covers(meter) and judge_peg(survey, meter, place) is :found
+  require is_loudest(survey.cable_at(meter), survey.sections[meter], place * 10)
+
+  claim outcome_of(survey, sweeps, trap) is not :drowned_out
 }
 
 // She's never sent to a meter where a peg over the cable wouldn't have counted.

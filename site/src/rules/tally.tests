@@ -46,3 +46,18 @@ test "where she's told to sweep, some place that would count reads the cable's o
     })
   }
 }
+
+test "in a trap that's drowned out, no place that would be a Found it reads the cable's figures" {
+  street = each_street()
+  for trap in street.traps() {
+    if outcome_of(street, [], trap) is not :drowned_out { continue }
+    for meter in trap.from..=trap.to {
+      cable = street.cable_at(meter)
+      for place in 0..=60 {
+        reading = read_place(street, meter, place)
+        expect judge_peg(street, meter, place) is not :found
+          or (reading.current, reading.depth) != (cable.current, cable.spot.depth)
+      }
+    }
+  }
+}
