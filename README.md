@@ -54,7 +54,7 @@ A peg gets the first verdict that fits. Distances are across the pavement, and "
 | Wrong line | within 50 cm of another line that carries current. Its note names the one of those that's loudest from the peg |
 | Wide | anywhere else |
 
-A trap is **findable** if, at some meter of it, the dot is over 100 cm from the cable, and the cable is the loudest line from right above it. The summary counts the findable traps, and those of them that have a Found it. For one that you didn't find, you're told the first such meter, and any other trap is said to be drowned out, whatever you pegged there. Pegs don't change the stars.
+A trap is **findable** if, at some meter of it, the dot is over 100 cm from the cable, and one of the sweep's places within 50 cm of the cable reads the cable. The summary counts the findable traps, and those of them that have a Found it. For one that you didn't find, you're told the first such meter, and any other trap is said to be drowned out, whatever you pegged there. Pegs don't change the stars.
 
 ## Undo
 
@@ -126,7 +126,7 @@ The proofs are about those rules, and not about the page. So for every rule belo
 **Each peg is judged by its table, and the tally counts the findable traps.**
 - Proved, for any pegs on any street: each gets the table's verdict, and a note with that verdict and the readings at its place. A peg within 50 cm of the dot is never a Found it, and paint is Confirmed only where it's within 5 cm of the cable.
 - Proved: the tally's two numbers, which traps are findable and found, and the first meter at which each is findable. A peg over the cable at that meter would be a Found it. That doesn't mean that the curve has a second peak there, and usually it has none.
-- Only tested, on a few cases: the notes' sentences, and that each trap that's drowned out or wasn't found gets its note. A peg's distance and the wrong line's name are also tested at each meter of all 1,005 streets, for a peg on the dot and one on the cable. Nine of their traps aren't findable.
+- Only tested, on a few cases: the notes' sentences, and that each trap that's drowned out or wasn't found gets its note. A peg's distance and the wrong line's name are also tested at each meter of all 1,005 streets, for a peg on the dot and one on the cable. Four of their traps aren't findable.
 
 **The same number gives the same street.** This is only tested. The layouts and readings of all 999 are pinned down, and the page is checked against three of them. An edit to the generator or the model that changes a street fails that test. The generator draws only by calls that Stet promises to keep the same from one release to the next.
 

@@ -5,7 +5,7 @@ import ./layout { Across, Meter, target }
 import ./pegging { PegVerdict }
 import ./receiver { field_of, is_loudest }
 import ./survey { Survey, Trap }
-import ./sweep { Sweep }
+import ./sweep { Place, Sweep }
 import ./tally { Outcome }
 
 pub spec fn is_deserved(verdict: PegVerdict, survey: Survey, meter: Meter, peg: Across) -> Bool {
@@ -37,7 +37,7 @@ pub spec fn title_of(verdict: PegVerdict) -> Str {
   }
 }
 
-spec fn is_near_cable(survey: Survey, meter: Meter, across: Int, limit: Int) -> Bool {
+pub spec fn is_near_cable(survey: Survey, meter: Meter, across: Int, limit: Int) -> Bool {
   survey.lines[target].spot_at(meter) is some(cable) and (across - cable.across).abs() <= limit
 }
 
@@ -64,8 +64,14 @@ pub spec fn is_outcome(outcome: Outcome, survey: Survey, sweeps: [Sweep], trap: 
 }
 
 pub spec fn is_findable_at(survey: Survey, meter: Meter) -> Bool {
+  not is_near_cable(survey, meter, survey.readings[meter].paint, 100) and any place: Place {
+    is_near_cable(survey, meter, place * 10, 50) and reads_cable(survey, meter, place)
+  }
+}
+
+pub spec fn reads_cable(survey: Survey, meter: Meter, place: Place) -> Bool {
   section = survey.sections[meter]
-  not is_near_cable(survey, meter, survey.readings[meter].paint, 100) and any line in section {
-    line.line == target and is_loudest(line, section, line.spot.across)
+  any line in section {
+    line.line == target and is_loudest(line, section, place * 10)
   }
 }

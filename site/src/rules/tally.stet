@@ -1,10 +1,10 @@
 // In which traps a sweep could find the cable, and in which of those she did.
 import ./layout { Meter, target }
-import ./peg_rubric { is_findable_at, is_outcome }
-import ./pegging { clear_gap, dot_gap, judge_peg }
+import ./peg_rubric { is_findable_at, is_near_cable, is_outcome, reads_cable }
+import ./pegging { clear_gap, dot_gap, gap_to, judge_peg, peg_reach }
 import ./receiver { is_loudest, loudness }
 import ./survey { Survey, Trap }
-import ./sweep { Place, Sweep, place_nearest }
+import ./sweep { Place, Sweep, across_of, last_place, place_nearest }
 
 // `not_found` has the first meter at which a sweep could have found the cable.
 pub type Outcome = found | not_found(Meter) | drowned_out
@@ -33,10 +33,22 @@ fn first_chance(survey: Survey, trap: Trap) -> Meter? {
 fn stands_out(survey: Survey, meter: Meter) -> Bool {
   claim result == is_findable_at(survey, meter)
 
-  cable = survey.cable_at(meter)
-  above = cable.spot.across
-  dot_gap(survey, meter) > clear_gap
-    and survey.sections[meter].all(line => loudness(line, above) <= loudness(cable, above))
+  if dot_gap(survey, meter) <= clear_gap { return false }
+  for place in 0..=last_place {
+    if reads_cable_nearby(survey, meter, place) { return true }
+  }
+
+  false
+}
+
+// The cable comes first in a section, so a sweep reads it even if another line is just as loud.
+fn reads_cable_nearby(survey: Survey, meter: Meter, place: Place) -> Bool {
+  claim result
+    == (is_near_cable(survey, meter, place * 10, 50) and reads_cable(survey, meter, place))
+
+  (cable, across) = (survey.cable_at(meter), across_of(place))
+  gap_to(cable, across) <= peg_reach
+    and survey.sections[meter].all(line => loudness(line, across) <= loudness(cable, across))
 }
 
 pub data Tally { found: Int, findable: Int }

@@ -29,9 +29,21 @@ test "a Found it in a drowned trap counts neither for that trap nor for another"
   expect tally_of(carnival, [Sweep { meter: 55, peg: 11 }]) == Tally { found: 0, findable: 1 }
 }
 
-test "only nine traps aren't findable" {
-  streets = Street.all.map(surveyed) + List.filled_by(mystery_count, at => mystery_street(at + 1))
-  expect streets.sum(street => outcomes(street, []).count(outcome => outcome is :drowned_out)) == 9
+fn drowned_traps(survey: Survey) -> List<Meter> {
+  survey.traps().filter(trap => outcome_of(survey, [], trap) is :drowned_out).map(trap => trap.from)
+}
+
+test "only four traps aren't findable" {
+  var drowned = List<(Text, Meter)>()
+  for street in Street.all {
+    for from in drowned_traps(surveyed(street)) { drowned.push((street.title, from)) }
+  }
+
+  for number in 1..=mystery_count {
+    for from in drowned_traps(mystery_street(number)) { drowned.push(("No. {number}", from)) }
+  }
+
+  expect drowned == [("Carnival Street", 45), ("No. 6", 48), ("No. 13", 46), ("No. 51", 43)]
 }
 
 test "where she's told to sweep, some place that would count reads the cable's own figures" {
