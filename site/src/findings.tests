@@ -12,6 +12,10 @@ fn reveal_after(street: Str, flags: [Int], pegs: [(Int, Int)]) -> BrowserTab {
   tab
 }
 
+fn advice_for(meter: Int, figures: Str) -> Text {
+  "A sweep could first have found the cable at {meter} m. The pointer reads its {figures} across, peak or no peak."
+}
+
 test "each peg's note has its verdict, its distance from the cable and its readings" {
   tab = reveal_after("Marigold Lane", [27], [(50, 22), (40, 44), (45, 43)])
   expect tab.texts(css(".finding h3")) == ["Peg: Found it", "Peg: Wide", "Peg: Wrong line"]
@@ -36,10 +40,23 @@ test "where she didn't find the cable, she's told where she first could have" {
   expect too_close.starts_with(
     "Your peg, 3.1 m across, is 5 cm from the cable. The paint had strayed"
   )
-  expect advice == "A sweep could first have found the cable at 32 m."
+  expect advice == advice_for(32, "33.7 mA and 82 cm at 3.5 m")
   expect tab.texts(css(".summary"))[0].ends_with(" You found the cable in 0 of 1 trap.")
   tab.click("Go to 32 m")
   expect tab.value("Position") == "32"
+}
+
+test "she can walk it again, and find the cable just where she was told" {
+  tab = reveal_after("Marigold Lane", [], [])
+  expect tab.texts(css(".summary"))[0].ends_with(" You found the cable in 0 of 1 trap.")
+  expect tab.texts(css(".finding p")) == [advice_for(32, "33.7 mA and 82 cm at 3.5 m")]
+  tab.click("Walk it again")
+  peg(tab, [(32, 35)])
+  peel_back(tab)
+  expect tab.texts(css(".finding h3")) == ["Peg: Found it"]
+  expect tab.has_text(css(".finding p"), "is 2 cm from the cable")
+  expect tab.texts(css(".finding dd")) == ["39", "33.7 mA", "82 cm"]
+  expect tab.texts(css(".summary"))[0].ends_with(" You found the cable in 1 of 1 trap.")
 }
 
 test "a drowned trap is left out of the tally, and pegs earn no stars" {
@@ -80,6 +97,28 @@ test "a trap is found where the cable is loudest only from one side of it" {
   peel_back(tab)
   expect tab.texts(css(".finding h3")) == ["Peg: Found it"]
   expect tab.texts(css(".summary"))[0].ends_with(" You found the cable in 1 of 1 trap.")
+}
+
+test "the place that she's told of can be to one side of the cable" {
+  tab = open_mystery(519)
+  peel_back(tab)
+  expect tab.texts(css(".summary"))[0].ends_with(" You found the cable in 0 of 1 trap.")
+  expect tab.texts(css(".finding p")) == [advice_for(26, "15.0 mA and 83 cm at 2.1 m")]
+}
+
+test "each unfound trap has a place of its own, whether or not it ever has a second peak" {
+  tab = open_mystery(144)
+  peel_back(tab)
+  expect tab.texts(css(".summary"))[0].ends_with(" You found the cable in 0 of 2 traps.")
+  expect tab.texts(css(".finding p"))
+    == [advice_for(20, "29.3 mA and 85 cm at 3.0 m"), advice_for(56, "4.1 mA and 89 cm at 2.0 m")]
+}
+
+test "a lone Found it on Carnival Street leaves its second trap drowned out" {
+  tab = reveal_after("Carnival Street", [], [(55, 11)])
+  expect tab.texts(css(".finding h3"))[0] == "Peg: Found it"
+  expect tab.has_text(css(".finding", showing: "The trap at 45 m"), "drowned out")
+  expect tab.texts(css(".summary"))[0].ends_with(" You found the cable in 0 of 1 trap.")
 }
 
 test "each trap is tallied by itself, and a sweep with no peg gets no note" {

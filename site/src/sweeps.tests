@@ -103,7 +103,9 @@ test "after the reveal she can read a sweep but can't take one, until she walks 
 test "the briefing and the help teach the sweep" {
   tab = open_tab("/")
   expect tab.has_text(css(".tips"), "look for a second peak")
+  expect tab.has_text(css(".tips"), "where the pointer's current and depth change")
   tab.click("Help")
+  expect tab.has_text(css("dialog"), "where the pointer's current and depth change")
   expect tab.has_text(css("dialog"), "a walk has 3.")
   expect tab.has_text(css("dialog"), "within 50 cm finds it, once the paint is over 100 cm astray")
   expect tab.is_visible("Sweep across the pavement")
