@@ -1,5 +1,6 @@
+import ./gauges { milliamps }
 import ./samples { each_street }
-import ./sweep { place_nearest }
+import ./sweep { place_nearest, sweep_at }
 
 test "on every street, a peg on the dot or on the cable is told how far off it is, and what it read" {
   set_time_limit(120s)
@@ -15,5 +16,28 @@ test "on every street, a peg on the dot or on the cable is told how far off it i
       is_another_line = (reading.current, reading.depth) != (cable.current, cable.spot.depth)
       expect note.text.contains("was louder there") == (off <= 50 and is_another_line)
     }
+  }
+}
+
+test "on every street, an unfound trap's note gives the nearest place that reads the cable" {
+  set_time_limit(120s)
+  street = each_street()
+  notes = findings_on(street, [])
+  expect notes.size == street.traps().size
+  for note in notes {
+    if note.text.contains("drowned out") { continue }
+    cable = street.cable_at(note.meter)
+    readers = sweep_at(street, note.meter).filter(reading => {
+      (reading.current, reading.depth) == (cable.current, cable.spot.depth)
+    })
+
+    nearest = readers.min_by(reading => ((reading.paint - cable.spot.across).abs(), reading.paint))
+      else panic("no place reads the cable")
+    place = nearest.paint / 10
+    expect note.text.contains(" at {note.meter} m. ")
+    expect note.text.contains(
+      " {milliamps(cable.current)} and {cable.spot.depth} cm at {place / 10}.{place % 10} m across"
+    )
+    expect judge_peg(street, note.meter, place) is :found
   }
 }
