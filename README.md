@@ -4,7 +4,7 @@ A strong signal can belong to the wrong pipe. This page replays a locator's walk
 
 1. Pick a street and press **Play**. Watch the paint, the dials and the charts.
 2. **Plant a flag** wherever you stop trusting the paint. Skip and rewind as you like.
-3. **Sweep** across the pavement, look for a second peak, and **Peg the cable** where you think it really is.
+3. **Sweep** across the pavement, look for a second peak or for where the pointer's current and depth change, and **Peg the cable** where you think it really is.
 4. At the end, **Peel back the street**. Each flag, each peg and each missed trap is explained, and you can replay the walk over the open ground, with a slice through it beside you.
 
 Six streets are laid out by hand, and one of them is trouble-free. There are also 999 mystery streets, and a crew that types the same number gets the same one. All seven tabs always show, on several rows if need be. Each street keeps its own walk, and **Another** draws one that you haven't opened yet. Space plays and pauses, F plants a flag, S sweeps, Ctrl+Z or Cmd+Z undoes, and the arrow keys step, except where the focus has its own use for them: the arrows on the tabs and on a sweep's pointer, those and Space on the pace menu, and any key in the number's field. Enter presses a button. Nothing is saved, so a reload clears and covers every street for the next trainee.
@@ -54,7 +54,7 @@ A peg gets the first verdict that fits. Distances are across the pavement, and "
 | Wrong line | within 50 cm of another line that carries current. Its note names the one of those that's loudest from the peg |
 | Wide | anywhere else |
 
-A trap is **findable** if, at some meter of it, the dot is over 100 cm from the cable, and one of the sweep's places within 50 cm of the cable reads the cable. The summary counts the findable traps, and those of them that have a Found it. For one that you didn't find, you're told the first such meter, and any other trap is said to be drowned out, whatever you pegged there. Pegs don't change the stars.
+A trap is **findable** if, at some meter of it, the dot is over 100 cm from the cable, and one of the sweep's places within 50 cm of the cable reads the cable. The summary counts the findable traps, and those of them that have a Found it. For one that you didn't find, you're told the first such meter, and the cable's current and depth at the nearest place that reads it, a tie going toward the houses. Any other trap is said to be drowned out, whatever you pegged there. Pegs don't change the stars.
 
 ## Undo
 
@@ -125,8 +125,9 @@ The proofs are about those rules, and not about the page. So for every rule belo
 
 **Each peg is judged by its table, and the tally counts the findable traps.**
 - Proved, for any pegs on any street: each gets the table's verdict, and a note with that verdict and the readings at its place. A peg within 50 cm of the dot is never a Found it, and paint is Confirmed only where it's within 5 cm of the cable.
-- Proved: the tally's two numbers, which traps are findable and found, and the first meter at which each is findable. A peg over the cable at that meter would be a Found it. That doesn't mean that the curve has a second peak there, and usually it has none.
-- Only tested, on a few cases: the notes' sentences, and that each trap that's drowned out or wasn't found gets its note. A peg's distance and the wrong line's name are also tested at each meter of all 1,005 streets, for a peg on the dot and one on the cable. Four of their traps aren't findable.
+- Proved: the tally's two numbers, which traps are findable and found, and the first meter at which each is findable. The place that's picked for its note is the nearest that reads the cable's own current and depth, and a peg there would be a Found it. The curve usually has no second peak there.
+- Proved: a trap counts as drowned out only if it isn't findable, and so never if some place in it reads the cable and would be a Found it.
+- Only tested: the notes' sentences, and that each trap that's drowned out or wasn't found gets its note. On all 1,005 streets, that covers the meter, place and figures in each unfound trap's note. It also covers a peg's distance and the wrong line's name at each meter, for a peg on the dot and one on the cable. Four of their traps aren't findable.
 
 **The same number gives the same street.** This is only tested. The layouts and readings of all 999 are pinned down, and the page is checked against three of them. An edit to the generator or the model that changes a street fails that test. The generator draws only by calls that Stet promises to keep the same from one release to the next.
 

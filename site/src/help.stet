@@ -33,7 +33,8 @@ pub view Help() {
         </p>
         <p>
           "A sweep reads right across the pavement, and a walk has {sweeps_per_walk}. "
-          "Move the pointer to a second peak, by dragging or with the arrow keys, and compare its depth and current with your last good dot. "
+          "Move the pointer by dragging or with the arrow keys. Another line may show as a second peak, but often doesn't, so watch for where the pointer's current and depth change. "
+          "Compare them with your last good dot. "
           "Then peg the cable. A peg within {peg_reach} cm finds it, once the paint is over {clear_gap} cm astray. Pegs don't change your stars."
         </p>
         <p>

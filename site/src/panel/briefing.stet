@@ -21,7 +21,7 @@ pub view Briefing() {
     <li class="signal"><b>"Signal"</b> " proves nothing. The wrong pipe can be the strong one."</li>
     <li class="in-doubt">
       <b>"Sweep"</b>
-      " when in doubt, and look for a second peak. Compare its depth and current with your last good dot, and peg the cable."
+      " when in doubt, and look for a second peak, or for where the pointer's current and depth change. Compare them with your last good dot, and peg the cable."
     </li>
   </ul>
   <div class="lists">

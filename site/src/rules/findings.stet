@@ -1,5 +1,6 @@
 // Puts her pegs and the tally into words.
 import ./explain { Tone }
+import ./gauges { milliamps }
 import ./layout { Meter, target }
 import ./peg_rubric { title_of }
 import ./pegging { dot_gap, gap_to, judge_peg, peg_reach }
@@ -70,7 +71,7 @@ fn louder_line(survey: Survey, meter: Meter, place: Place) -> Text {
 fn note_on_trap(survey: Survey, sweeps: [Sweep], trap: Trap) -> Finding? {
   (meter, text) = match outcome_of(survey, sweeps, trap) {
     :found => return none
-    :not_found(first) => (first, "A sweep could first have found the cable at {first} m.")
+    :not_found(first, place) => (first, advice(survey, first, place))
     :drowned_out => (
       trap.from,
       "The cable was drowned out here. Move the transmitter, and trace it from the other end.",
@@ -78,4 +79,10 @@ fn note_on_trap(survey: Survey, sweeps: [Sweep], trap: Trap) -> Finding? {
   }
 
   Finding { meter, title: "The trap at {trap.from} m", tone: :fair, reading: none, text }
+}
+
+fn advice(survey: Survey, meter: Meter, place: Place) -> Text {
+  reading = read_place(survey, meter, place)
+  "A sweep could first have found the cable at {meter} m. "
+    + "The pointer reads its {milliamps(reading.current)} and {reading.depth} cm at {in_meters(place)} across, peak or no peak."
 }

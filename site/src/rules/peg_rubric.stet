@@ -55,9 +55,10 @@ pub spec fn is_outcome(outcome: Outcome, survey: Survey, sweeps: [Sweep], trap: 
 
   match outcome {
     :found => is_findable and has_found_it
-    :not_found(first) => not has_found_it
+    :not_found(first, place) => not has_found_it
       and trap.from <= first <= trap.to
       and is_findable_at(survey, first)
+      and is_place_to_peg(survey, first, place)
       and every meter in trap.from..first { not is_findable_at(survey, meter) }
     :drowned_out => not is_findable
   }
@@ -67,6 +68,18 @@ pub spec fn is_findable_at(survey: Survey, meter: Meter) -> Bool {
   not is_near_cable(survey, meter, survey.readings[meter].paint, 100) and any place: Place {
     is_near_cable(survey, meter, place * 10, 50) and reads_cable(survey, meter, place)
   }
+}
+
+// Of all the places that read the cable it's the nearest, and a tie goes toward the houses.
+pub spec fn is_place_to_peg(survey: Survey, meter: Meter, place: Place) -> Bool {
+  survey.lines[target].spot_at(meter) is some(cable)
+    and reads_cable(survey, meter, place)
+    and every other: Place {
+      (gap, other_gap) = ((place * 10 - cable.across).abs(), (other * 10 - cable.across).abs())
+      not reads_cable(survey, meter, other)
+        or gap < other_gap
+        or (gap == other_gap and place <= other)
+    }
 }
 
 pub spec fn reads_cable(survey: Survey, meter: Meter, place: Place) -> Bool {

@@ -1,44 +1,48 @@
 // In which traps a sweep could find the cable, and in which of those she did.
 import ./layout { Meter, target }
-import ./peg_rubric { is_findable_at, is_near_cable, is_outcome, reads_cable }
+import ./peg_rubric { is_findable_at, is_near_cable, is_outcome, is_place_to_peg, reads_cable }
 import ./pegging { clear_gap, dot_gap, gap_to, judge_peg, peg_reach }
 import ./receiver { is_loudest, loudness }
 import ./survey { Survey, Trap }
-import ./sweep { Place, Sweep, across_of, last_place, place_nearest }
+import ./sweep { Place, Sweep, across_of, last_place, place_nearest, read_place }
 
-// `not_found` has the first meter at which a sweep could have found the cable.
-pub type Outcome = found | not_found(Meter) | drowned_out
+// `not_found` has the first meter at which a sweep could have found the cable, and where to peg it.
+pub type Outcome = found | not_found(meter: Meter, place: Place) | drowned_out
 
 pub fn outcome_of(survey: Survey, sweeps: [Sweep], trap: Trap) -> Outcome {
   claim is_outcome(result, survey, sweeps, trap)
 
-  first = first_chance(survey, trap) else return :drowned_out
+  (first, best) = first_chance(survey, trap) else return :drowned_out
   is_found = sweeps.any(taken => {
     trap.covers(taken.meter)
       and taken.peg is some(place)
       and judge_peg(survey, taken.meter, place) is :found
   })
 
-  if is_found { :found } else { :not_found(first) }
+  if is_found { :found } else { :not_found(meter: first, place: best) }
 }
 
-fn first_chance(survey: Survey, trap: Trap) -> Meter? {
+fn first_chance(survey: Survey, trap: Trap) -> (Meter, Place)? {
   for meter in trap.from..=trap.to {
-    if stands_out(survey, meter) { return meter }
+    if place_to_peg(survey, meter) is some(place) { return (meter, place) }
   }
 
   none
 }
 
-fn stands_out(survey: Survey, meter: Meter) -> Bool {
-  claim result == is_findable_at(survey, meter)
+fn place_to_peg(survey: Survey, meter: Meter) -> Place? {
+  claim (result is not none) == is_findable_at(survey, meter)
+  claim if result is some(place) { is_place_to_peg(survey, meter, place) }
 
-  if dot_gap(survey, meter) <= clear_gap { return false }
-  for place in 0..=last_place {
-    if reads_cable_nearby(survey, meter, place) { return true }
+  if dot_gap(survey, meter) <= clear_gap { return none }
+  cable = survey.cable_at(meter)
+  places = List<Place>.filled_by(last_place + 1, place => place)
+  readers = places.filter(place => reads_cable_nearby(survey, meter, place))
+  prove every place: Place {
+    places[place] == place and readers.has(place) == reads_cable_nearby(survey, meter, place)
   }
 
-  false
+  readers.min_by(place => (gap_to(cable, across_of(place)), place))
 }
 
 // The cable comes first in a section, so a sweep reads it even if another line is just as loud.
@@ -82,15 +86,23 @@ pub proof fn a_cable_that_reads_is_not_drowned(
   claim outcome_of(survey, sweeps, trap) is not :drowned_out
 }
 
-// She's never sent to a meter where a peg over the cable wouldn't have counted.
+// Where she's sent, the pointer reads the cable's own figures, and a peg would have counted.
 pub proof fn the_advice_would_have_worked(
   survey: Survey,
   sweeps: [Sweep],
   trap: Trap,
   meter: Meter,
+  place: Place,
 ) {
-  require outcome_of(survey, sweeps, trap) == :not_found(meter)
+  require outcome_of(survey, sweeps, trap) == :not_found(meter: meter, place: place)
 
-  spec over_cable = place_nearest(survey.cable_at(meter).spot.across)
+  spec cable = survey.cable_at(meter)
+  spec reading = read_place(survey, meter, place)
+  claim reading.current == cable.current and reading.depth == cable.spot.depth
+  claim judge_peg(survey, meter, place) is :found
+  claim outcome_of(survey, [Sweep { meter, peg: place }], trap) is :found
+
+  // So would one right over the cable.
+  spec over_cable = place_nearest(cable.spot.across)
   claim outcome_of(survey, [Sweep { meter, peg: over_cable }], trap) is :found
 }

@@ -15,7 +15,7 @@ expect tally_of(surveyed(:bluebell), [Sweep { meter: 34, peg: 44 }])
 test "only a Found it finds a trap" {
   marigold = surveyed(:marigold)
   tried = [Sweep { meter: 31, peg: 31 }, Sweep { meter: 40 }, Sweep { meter: 50, peg: 22 }]
-  expect outcomes(marigold, tried) == [:not_found(32)]
+  expect outcomes(marigold, tried) == [:not_found(meter: 32, place: 35)]
   expect outcomes(marigold, [Sweep { meter: 40, peg: 44 }]) == [:found]
 }
 
@@ -49,7 +49,7 @@ test "only four traps aren't findable" {
 test "where she's told to sweep, some place that would count reads the cable's own figures" {
   street = each_street()
   for outcome in outcomes(street, []) {
-    :not_found(meter) = outcome else continue
+    :not_found(meter, _) = outcome else continue
     cable = street.cable_at(meter)
     expect List.filled_by(61, place => place).any(place => {
       reading = read_place(street, meter, place)
