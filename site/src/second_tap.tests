@@ -142,3 +142,16 @@ test "where the page doesn't jump, the next button works straight after a tap on
   for x in [next.x - 12.0, next.x + 12.0] { tap_at(tab, (x, next.y + 20.0)) }
   expect sweeps_left(tab) == "2 left" and tab.texts(css(".flags li")) == ["Flag 1 at 0 m"]
 }
+
+test "asking again at a swept meter makes the page jump too, and a second tap changes nothing" {
+  set_time_limit(120s)
+  (tab, _) = sweep_on_small_phone()
+  wait(2s)
+  scroll_until(tab, "Sweep", each(220.0, 300.0, 450.0))
+  (before, spot) = (tab.screen(), middle_of(tab, "Sweep"))
+  tap_at(tab, spot)
+  wait(500ms)
+  expect middle_of(tab, "Sweep") != spot
+  tap_at(tab, spot)
+  expect tab.screen() == before
+}
