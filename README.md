@@ -68,6 +68,12 @@ A trap is **findable** if, at some meter of it, the dot is over 100 cm from the 
 - That message goes when you move, play, open another street, change a flag or a peg, take a new sweep or peel back the street. It also goes at the next Undo, even if that's Ctrl+Z with nothing left to undo. Moving the pointer leaves it.
 - **There's nothing to undo after the reveal,** which fixes the flags and pegs. You could otherwise take back a false alarm once you'd seen the answer.
 
+## Limits
+
+- Mystery traps begin only at 13 to 22 m or 42 to 51 m, so two memorized flags usually score.
+- A peg's note gives the readings at its place, which may not be those of the line that it names.
+- A light high-contrast theme hides the needles and the pointer.
+
 ## The rules, and how they're kept
 
 The rules are in site/src/rules/, which has no vars or views. ground.stet hands the page its streets, and session.stet has the state of the replay.
@@ -123,6 +129,8 @@ The proofs are about those rules, and not about the page. So for every rule belo
 - Proved: it doesn't move you, and neither takes a sweep nor gives one back. After the reveal, or with nothing to undo, it changes nothing. Starting over forgets every change.
 - Only tested: that it leaves other streets alone, pauses the replay, keeps the pointer where it is, is disabled when it should be, and shows its message just when it should. In Chromium, it works by keyboard and by touch, and it and its message are in view on a phone and in a 1366 by 650 window. The message is in a status region, but nobody has heard a screen reader announce it.
 
+**A second tap on Sweep costs you nothing.** This is only tested, in Chromium with an emulated touch screen. Each of the five buttons that can make the page jump is tapped again within a second, in four windows, and Sweep on five sizes of phone as well. It isn't tested with the page pinched to a larger size, or with enlarged text.
+
 **Each peg is judged by its table, and the tally counts the findable traps.**
 - Proved, for any pegs on any street: each gets the table's verdict, and a note with that verdict and the readings at its place. A peg within 50 cm of the dot is never a Found it, and paint is Confirmed only where it's within 5 cm of the cable.
 - Proved: the tally's two numbers, which traps are findable and found, and the first meter at which each is findable. The place that's picked for its note is the nearest that reads the cable's own current and depth, and a peg there would be a Found it. The curve usually has no second peak there.
@@ -131,7 +139,7 @@ The proofs are about those rules, and not about the page. So for every rule belo
 
 **The same number gives the same street.** This is only tested. The layouts and readings of all 999 are pinned down, and the page is checked against three of them. An edit to the generator or the model that changes a street fails that test. The generator draws only by calls that Stet promises to keep the same from one release to the next.
 
-It's tested on all 1,005 streets that, at the reveal, each line's name is beside it and covers no line or other name. It's tested in Chromium that a sweep works by keyboard and by touch, and that in a 1366 by 650 window it moves nothing and each of seven notes is whole when you tab to it. The sound's pitch is tested, but nobody has listened to it.
+It's tested on all 1,005 streets that, at the reveal, each line's name is beside it and covers no line or other name. It's tested in Chromium that all seven streets' names show whole, at 60 widths from 320 to 1920 px. It's also tested there that a sweep works by keyboard and by touch, and that in a 1366 by 650 window it moves nothing and each of seven notes is whole when you tab to it. The sound's pitch is tested, but nobody has listened to it.
 
 ## Stet's parts
 
