@@ -54,6 +54,9 @@ test "on a phone a sweep comes into view, and a finger moves its pointer" {
   tab.visit("/")
   sweep_at(tab, 40)
   expect is_between(tab, ".sweep", 0.0, 640.0)
+
+  // The page went no further than it had to, so the sweep is at the window's foot.
+  expect is_between(tab, ".actions", 580.0, 640.0)
   plot = tab.bounding_box(css(".plot"))
   tab.finger_down(css(".plot"), plot.width * 23.0 / 60.0, 50.0)
   tab.finger_move(css(".plot"), plot.width * 49.0 / 60.0, 50.0)

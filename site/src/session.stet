@@ -139,8 +139,10 @@ pub fn pull_peg() {
 // The arrow keys can then move the pointer. On a phone, the sweep may be off the screen.
 fn turn_to_sweep() {
   if @sight.curve is none { return }
-  Window.focus("pointer")
   shield.jump_to("sweep")
+
+  // This comes second, or the browser would center the pointer and scroll the street away.
+  Window.focus("pointer")
 }
 
 pub fn undo() {
