@@ -1,5 +1,5 @@
 import test_tabs { css, open_tab, wait }
-import ./reading { attribute_of, dials, number_in, points_of }
+import ./page_helpers { attribute_of, dials, number_in, points_of }
 
 with test_tabs
 

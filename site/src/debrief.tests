@@ -1,5 +1,5 @@
 import test_tabs { css, open_tab }
-import ./reading { peel_back, plant }
+import ./page_helpers { peel_back, plant }
 
 with test_tabs
 

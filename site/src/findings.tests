@@ -1,5 +1,5 @@
 import test_tabs { BrowserTab, css, open_tab }
-import ./reading { peel_back, peg, plant, sweep_at, under_pointer }
+import ./page_helpers { peel_back, peg, plant, take_sweep, under_pointer }
 
 with test_tabs
 
@@ -124,7 +124,7 @@ test "a lone Found it on Carnival Street leaves its second trap drowned out" {
 test "each trap is tallied by itself, and a sweep with no peg gets no note" {
   tab = open_mystery(8)
   peg(tab, [(30, 20)])
-  sweep_at(tab, 60)
+  take_sweep(tab, 60)
   peel_back(tab)
   expect tab.texts(css(".finding h3")) == ["Peg: Found it", "The trap at 50 m"]
   expect tab.texts(css(".summary"))[0].ends_with(" You found the cable in 1 of 2 traps.")

@@ -1,6 +1,6 @@
 // These need layout, so they run in Chromium.
 import test_tabs { BoundingBox, BrowserTab, css, open_blank_tab, open_tab, wait }
-import ./reading { peel_back, peg, plant, sweep_at }
+import ./page_helpers { peel_back, peg, plant, take_sweep }
 
 with test_tabs
 
@@ -52,7 +52,7 @@ test "on a phone a sweep comes into view, and a finger moves its pointer" {
   tab.add_touch_screen()
   tab.resize(360, 640)
   tab.visit("/")
-  sweep_at(tab, 40)
+  take_sweep(tab, 40)
   expect is_between(tab, ".sweep", 0.0, 640.0)
 
   // The page went no further than it had to, so the sweep is at the window's foot.
@@ -88,7 +88,7 @@ test "Undo's message is in view wherever she has scrolled, and moves no button" 
   (width, height) = each((1366, 650), (1024, 640), (667, 375), (360, 640), (320, 640))
   tab = open_tab("/")
   tab.resize(width, height)
-  sweep_at(tab, 40)
+  take_sweep(tab, 40)
   tab.focus(each("Help", "Pointer", "Sweep 1 at 40 m"))
   buttons = tab.bounding_boxes(css("button"))
   tab.press("ctrl+z")

@@ -1,5 +1,5 @@
 import test_tabs { css, open_tab, wait }
-import ./reading { peel_back, peg, plant, sweep_at }
+import ./page_helpers { peel_back, peg, plant, take_sweep }
 
 with test_tabs
 
@@ -58,7 +58,7 @@ test "S sweeps from every control that she can tab to, and leaves the pace alone
   set_time_limit(120s)
   tab = open_tab("/")
   plant(tab, [5])
-  sweep_at(tab, 5)
+  take_sweep(tab, 5)
   tab.click("Skip to the end")
   tab.focus("Marigold Lane")
   for _ in 0..each(0..20) {

@@ -1,5 +1,5 @@
 import test_tabs { BrowserTab, css, open_tab }
-import ./reading { attribute_of, peel_back, plant, points_of }
+import ./page_helpers { attribute_of, peel_back, plant, points_of }
 import ./rules/gauges { Gauge }
 import ./rules/mystery { mystery_street }
 

@@ -1,5 +1,5 @@
 import test_tabs { css, open_tab }
-import ./reading { attribute_of, peel_back, peg, sweep_at, sweeps_left, under_pointer }
+import ./page_helpers { attribute_of, peel_back, peg, take_sweep, sweeps_left, under_pointer }
 
 with test_tabs
 
@@ -22,7 +22,7 @@ test "a sweep has one peg, which she can move or pull" {
 test "rewinding or visiting another street keeps her sweeps and pegs" {
   tab = open_tab("/")
   tab.click("Peppermint Row")
-  for meter in [17, 50] { sweep_at(tab, meter) }
+  for meter in [17, 50] { take_sweep(tab, meter) }
   peg(tab, [(50, 11), (55, 30)])
   expect sweeps_left(tab) == "0 left"
   tab.click("Pull the peg")

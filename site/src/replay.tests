@@ -1,5 +1,5 @@
 import test_tabs { BrowserTab, css, open_tab, wait }
-import ./reading { attribute_of, peel_back, plant }
+import ./page_helpers { attribute_of, peel_back, plant }
 
 with test_tabs
 

@@ -1,7 +1,7 @@
 // A tap can make the page jump, and put another control under her finger. These need layout, so
 // they run in Chromium.
 import test_tabs { BrowserTab, css, open_blank_tab, wait }
-import ./reading { is_told_sweep_stays, peel_back, peg, plant, sweeps_left, under_pointer }
+import ./page_helpers { is_told_sweep_stays, peel_back, peg, plant, sweeps_left, under_pointer }
 
 with test_tabs
 

@@ -5,7 +5,7 @@ import ./audio/beeper { Beeper }
 import ./ground { Ground }
 import ./likeness { Likeness, Watcher, expect_likeness, likeness_of }
 import ./onlooker { Onlooker }
-import ./reading { peel_back, peg, plant }
+import ./page_helpers { peel_back, peg, plant }
 import ./rules/layout { Layout, Line, waypoint }
 import ./rules/mystery { MysteryNumber }
 import ./rules/samples { plain_cable, straight, tap }

@@ -1,6 +1,6 @@
 // Drives the page by its controls, beside a plain model of where each street's walk has got to.
 import test_tabs { BrowserTab, css, open_tab, role }
-import ./reading { is_told_sweep_stays }
+import ./page_helpers { is_told_sweep_stays }
 import ./rules/gauges { Gauge }
 import ./rules/mystery { mystery_street }
 import ./rules/receiver { Reading }

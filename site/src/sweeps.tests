@@ -1,5 +1,5 @@
 import test_tabs { css, open_tab, wait }
-import ./reading { attribute_of, peel_back, points_of, sweep_at, sweeps_left, under_pointer }
+import ./page_helpers { attribute_of, peel_back, points_of, take_sweep, sweeps_left, under_pointer }
 import ./rules/samples { surveyed }
 
 with test_tabs
@@ -7,7 +7,7 @@ with test_tabs
 test "a sweep reads any place across the pavement, and leaves the dials alone" {
   tab = open_tab("/")
   expect sweeps_left(tab) == "3 left"
-  sweep_at(tab, 40)
+  take_sweep(tab, 40)
   expect sweeps_left(tab) == "2 left"
   expect under_pointer(tab) == ["2.3 m", "36", "41.3 mA", "80 cm"]
   tab.type("Pointer", "49")
@@ -23,7 +23,7 @@ test "a sweep reads any place across the pavement, and leaves the dials alone" {
 
 test "the curve is on a fixed scale, and marks her dot" {
   tab = open_tab("/")
-  sweep_at(tab, 40)
+  take_sweep(tab, 40)
   curve = points_of(tab, ".curve")
   expect attribute_of(tab, ".plot svg", "viewBox") == "0 0 600 100" and curve.size == 61
   expect [curve[0], curve[23], curve[49]] == [(0.0, 96.0), (230.0, 64.0), (490.0, 72.0)]
@@ -50,7 +50,7 @@ test "sweeping pauses, and the curve shows only while she's at its meter" {
 
 test "there are three sweeps, which are listed, and asking again at one is free" {
   tab = open_tab("/")
-  for meter in [50, 17, 50, 55, 17] { sweep_at(tab, meter) }
+  for meter in [50, 17, 50, 55, 17] { take_sweep(tab, meter) }
   tab.type("Position", "30")
   tab.press("s")
   expect tab.is_disabled("Sweep") and sweeps_left(tab) == "0 left" and under_pointer(tab) == []
@@ -63,7 +63,7 @@ test "there are three sweeps, which are listed, and asking again at one is free"
 
 test "the pointer starts afresh at each sweep" {
   tab = open_tab("/")
-  for meter in [10, 40] { sweep_at(tab, meter) }
+  for meter in [10, 40] { take_sweep(tab, meter) }
   tab.type("Pointer", "55")
   tab.click("Sweep 1 at 10 m")
   expect tab.value("Pointer") == "24"
@@ -76,7 +76,7 @@ test "each mystery street has its own sweeps and its own pointer, and leaving gi
     tab.type("No.", number)
     tab.click("Open")
     expect sweeps_left(tab) == "3 left"
-    sweep_at(tab, 24)
+    take_sweep(tab, 24)
     under_pointer(tab)
   })
 
@@ -88,7 +88,7 @@ test "each mystery street has its own sweeps and its own pointer, and leaving gi
 
 test "after the reveal she can read a sweep but can't take one, until she walks it again" {
   tab = open_tab("/")
-  sweep_at(tab, 40)
+  take_sweep(tab, 40)
   peel_back(tab)
   tab.press("s")
   expect tab.is_disabled("Sweep") and under_pointer(tab) == []

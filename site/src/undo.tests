@@ -1,6 +1,6 @@
 import test_tabs { BrowserTab, css, open_tab, wait }
-import ./reading {
-  is_told_sweep_stays, peel_back, peg, plant, sweep_at, sweeps_left, under_pointer,
+import ./page_helpers {
+  is_told_sweep_stays, peel_back, peg, plant, take_sweep, sweeps_left, under_pointer,
 }
 
 with test_tabs
@@ -134,7 +134,7 @@ test "with nothing to undo, Ctrl+Z doesn't even pause" {
 test "Undo after a slip on Sweep keeps her flag, and says why the sweep stays" {
   tab = open_tab("/")
   plant(tab, [27])
-  sweep_at(tab, 45)
+  take_sweep(tab, 45)
   tab.click("Undo")
   expect flags(tab) == ["Flag 1 at 27 m"] and pegs(tab) == ["no peg"]
   expect sweeps_left(tab) == "2 left" and is_told_sweep_stays(tab)
@@ -147,7 +147,7 @@ test "Undo after a slip on Sweep keeps her flag, and says why the sweep stays" {
 test "a sweep takes one press in its turn, and asking again at its meter takes none" {
   tab = open_tab("/")
   plant(tab, [27])
-  sweep_at(tab, 40)
+  take_sweep(tab, 40)
   wait(2s)
   peg(tab, [(40, 49)])
   for (flag_count, is_told) in [(1, false), (1, true), (0, false)] {
@@ -162,7 +162,7 @@ test "a sweep takes one press in its turn, and asking again at its meter takes n
 test "a sweep alone enables Undo, and its message doesn't follow her to another street" {
   tab = open_tab("/")
   tab.click("Bluebell Walk")
-  sweep_at(tab, 10)
+  take_sweep(tab, 10)
   expect tab.is_enabled("Undo")
   tab.press("ctrl+z")
   expect is_told_sweep_stays(tab) and sweeps_left(tab) == "2 left" and tab.is_disabled("Undo")
@@ -175,7 +175,7 @@ test "a sweep alone enables Undo, and its message doesn't follow her to another 
 test "the press for a sweep pauses, and its message stays until she does something" {
   tab = open_tab("/")
   open_mystery(tab, 6)
-  sweep_at(tab, 10)
+  take_sweep(tab, 10)
   tab.click("Play")
   wait(1300ms)
   tab.click("Undo")
@@ -188,7 +188,7 @@ test "the press for a sweep pauses, and its message stays until she does somethi
 test "Undo gets her no fourth sweep" {
   tab = open_tab("/")
   plant(tab, [5])
-  for meter in [10, 20, 30] { sweep_at(tab, meter) }
+  for meter in [10, 20, 30] { take_sweep(tab, meter) }
   for _ in 0..3 {
     tab.click("Undo")
     expect flags(tab) == ["Flag 1 at 5 m"] and is_told_sweep_stays(tab)

@@ -27,7 +27,7 @@ pub fn plant(tab: BrowserTab, meters: [Int]) {
   }
 }
 
-pub fn sweep_at(tab: BrowserTab, meter: Int) {
+pub fn take_sweep(tab: BrowserTab, meter: Int) {
   tab.type("Position", "{meter}")
   tab.click("Sweep")
 }
@@ -35,7 +35,7 @@ pub fn sweep_at(tab: BrowserTab, meter: Int) {
 // Each peg is a meter to sweep at, and a place in that sweep.
 pub fn peg(tab: BrowserTab, pegs: [(Int, Int)]) {
   for (meter, place) in pegs {
-    sweep_at(tab, meter)
+    take_sweep(tab, meter)
     tab.type("Pointer", "{place}")
     tab.click("Peg the cable")
   }
