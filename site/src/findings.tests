@@ -1,5 +1,5 @@
 import test_tabs { BrowserTab, css, open_tab }
-import ./page_helpers { peel_back, peg, plant, take_sweep, under_pointer }
+import ./page_helpers { open_mystery_street, peel_back, peg, plant, take_sweep, under_pointer }
 
 with test_tabs
 
@@ -82,16 +82,9 @@ test "a trouble-free walk has no tally, and a peg over its drain is wide but cos
     == ["★★★", "A trouble-free walk: the paint never left the cable. No false alarms."]
 }
 
-fn open_mystery(number: Int) -> BrowserTab {
-  tab = open_tab("/")
-  tab.click(css("[role=tab]", showing: "Mystery"))
-  tab.type("No.", "{number}")
-  tab.click("Open")
-  tab
-}
-
 test "a trap is found where the cable is loudest only from one side of it" {
-  tab = open_mystery(519)
+  tab = open_tab("/")
+  open_mystery_street(tab, 519)
   peg(tab, [(29, 20)])
   expect under_pointer(tab)[2..] == ["14.8 mA", "83 cm"]
   peel_back(tab)
@@ -100,14 +93,16 @@ test "a trap is found where the cable is loudest only from one side of it" {
 }
 
 test "the place that she's told of can be to one side of the cable" {
-  tab = open_mystery(519)
+  tab = open_tab("/")
+  open_mystery_street(tab, 519)
   peel_back(tab)
   expect tab.texts(css(".summary"))[0].ends_with(" You found the cable in 0 of 1 trap.")
   expect tab.texts(css(".finding p")) == [advice_for(26, "15.0 mA and 83 cm at 2.1 m")]
 }
 
 test "each unfound trap has a place of its own, whether or not it ever has a second peak" {
-  tab = open_mystery(144)
+  tab = open_tab("/")
+  open_mystery_street(tab, 144)
   peel_back(tab)
   expect tab.texts(css(".summary"))[0].ends_with(" You found the cable in 0 of 2 traps.")
   expect tab.texts(css(".finding p"))
@@ -122,7 +117,8 @@ test "a lone Found it on Carnival Street leaves its second trap drowned out" {
 }
 
 test "each trap is tallied by itself, and a sweep with no peg gets no note" {
-  tab = open_mystery(8)
+  tab = open_tab("/")
+  open_mystery_street(tab, 8)
   peg(tab, [(30, 20)])
   take_sweep(tab, 60)
   peel_back(tab)

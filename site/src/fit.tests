@@ -1,6 +1,8 @@
 // These need layout, so they run in Chromium.
 import test_tabs { BoundingBox, BrowserTab, css, open_blank_tab, open_tab, wait }
-import ./page_helpers { peel_back, peg, plant, take_sweep }
+import ./page_helpers {
+  mystery_tab, open_mystery_street, open_touch_screen, peel_back, peg, plant, take_sweep,
+}
 
 with test_tabs
 
@@ -9,11 +11,14 @@ fn is_between(tab: BrowserTab, selector: Str, top: F64, bottom: F64) -> Bool {
   top <= box.y and box.y + box.height <= bottom
 }
 
-fn open_short_window() -> BrowserTab {
-  tab = open_tab("/")
-  tab.resize(1366, 650)
+fn open_window(width: Int, height: Int) -> BrowserTab {
+  tab = open_blank_tab()
+  tab.resize(width, height)
+  tab.visit("/")
   tab
 }
+
+fn open_short_window() -> BrowserTab { open_window(1366, 650) }
 
 test "in a short window a sweep moves nothing, and hides neither her nor her peg" {
   set_time_limit(120s)
@@ -48,10 +53,7 @@ test "in a short window each note is whole when she tabs to it, even beside a sw
 
 test "on a phone a sweep comes into view, and a finger moves its pointer" {
   set_time_limit(120s)
-  tab = open_blank_tab()
-  tab.add_touch_screen()
-  tab.resize(360, 640)
-  tab.visit("/")
+  tab = open_touch_screen(360, 640)
   take_sweep(tab, 40)
   expect is_between(tab, ".sweep", 0.0, 640.0)
 
@@ -72,10 +74,7 @@ test "on a phone a sweep comes into view, and a finger moves its pointer" {
 test "Undo is in view beside a sweep, in a short window and on a phone" {
   set_time_limit(120s)
   (width, height) = each((1366, 650), (360, 640))
-  tab = open_blank_tab()
-  tab.add_touch_screen()
-  tab.resize(width, height)
-  tab.visit("/")
+  tab = open_touch_screen(width, height)
   peg(tab, [(40, 49), (40, 23)])
   expect is_between(tab, ".undo", 0.0, F64(height)) and is_between(tab, ".sweep", 0.0, F64(height))
   expect not tab.overflows_horizontally(css("html"))
@@ -142,14 +141,10 @@ test "she can see the mystery street's tab, and reach it by mouse or by finger" 
   set_time_limit(120s)
   (width, height, is_touch) =
     each((1024, 640, false), (1024, 768, true), (667, 375, true), (320, 640, true))
-  tab = open_blank_tab()
-  if is_touch { tab.add_touch_screen() }
-  tab.resize(width, height)
-  tab.visit("/")
-  mystery = css("[role=tab]", showing: "Mystery")
-  expect shows_whole(tab, tab.bounding_box(mystery), width)
+  tab = if is_touch { open_touch_screen(width, height) } else { open_window(width, height) }
+  expect shows_whole(tab, tab.bounding_box(mystery_tab), width)
   expect is_between(tab, "[role=tablist]", 0.0, F64(height))
-  if is_touch { tab.tap(mystery) } else { tab.click(mystery) }
+  if is_touch { tab.tap(mystery_tab) } else { tab.click(mystery_tab) }
   expect tab.is_visible("Another")
 }
 
@@ -158,9 +153,7 @@ test "at any width from 320 px, all seven streets' names show whole" {
   tab = open_tab("/")
 
   // This has as long a name as any.
-  tab.click(css("[role=tab]", showing: "Mystery"))
-  tab.type("No.", "888")
-  tab.click("Open")
+  open_mystery_street(tab, 888)
   for width in List.filled_by(56, step => 320 + step * 20) + [641, 1001, 1024, 1920] {
     tab.resize(width, 650)
     names = tab.bounding_boxes(css("[role=tab]"))

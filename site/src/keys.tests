@@ -1,5 +1,5 @@
 import test_tabs { css, open_tab, wait }
-import ./page_helpers { peel_back, peg, plant, take_sweep }
+import ./page_helpers { mystery_tab, peel_back, peg, plant, take_sweep }
 
 with test_tabs
 
@@ -90,7 +90,7 @@ test "Ctrl+Z takes back one change from every control that she can tab to" {
 
 test "Ctrl+Z in the number's field is left to the field" {
   tab = open_tab("/")
-  tab.click(css("[role=tab]", showing: "Mystery"))
+  tab.click(mystery_tab)
   plant(tab, [5])
   tab.press_in("No.", "ctrl+z")
   expect tab.count(css(".flag")) == 1

@@ -1,21 +1,16 @@
-import test_tabs { BrowserTab, css, open_tab }
-import ./page_helpers { attribute_of, peel_back, plant, points_of }
+import test_tabs { css, open_tab }
+import ./page_helpers {
+  attribute_of, open_mystery_street, peel_back, plant, points_of, submit_number,
+}
 import ./rules/gauges { Gauge }
 import ./rules/mystery { mystery_street }
 
 with test_tabs
 
-fn open_number(number: Str) -> BrowserTab {
-  tab = open_tab("/")
-  tab.click(css("[role=tab]", showing: "Mystery"))
-  tab.type("No.", number)
-  tab.click("Open")
-  tab
-}
-
 test "two trainees who type the same number walk the same street" {
-  traces = ["42", "42", "43"].map(number => {
-    tab = open_number(number)
+  traces = [42, 42, 43].map(number => {
+    tab = open_tab("/")
+    open_mystery_street(tab, number)
     tab.click("Skip to the end")
     attribute_of(tab, ".gauge-current .trace", "points")
   })
@@ -25,10 +20,10 @@ test "two trainees who type the same number walk the same street" {
 
 // rules/mystery.tests pins the streets down in native code, but the page makes them in JavaScript.
 test "a number gives the page the street that's pinned down, whichever was open before" {
-  tab = open_number("42")
+  tab = open_tab("/")
+  open_mystery_street(tab, 42)
   for number in [1, 999, 500, 1] {
-    tab.type("No.", "{number}")
-    tab.click("Open")
+    submit_number(tab, "{number}")
     tab.click("Skip to the end")
     readings = mystery_street(number).readings
     for gauge in Gauge.all {
@@ -39,18 +34,19 @@ test "a number gives the page the street that's pinned down, whichever was open 
 }
 
 test "a bad number, or the same one again, leaves her flags alone" {
-  tab = open_number("42")
+  tab = open_tab("/")
+  open_mystery_street(tab, 42)
   plant(tab, [20])
   for number in ["", "0", "1000", "4x", "42"] {
-    tab.type("No.", number)
-    tab.click("Open")
+    submit_number(tab, number)
     expect tab.is_visible("Pick a number from 1 to 999.") == (number != "42")
     expect tab.is_visible("Mystery No. 42") and tab.count(css(".flag")) == 1
   }
 }
 
 test "another street starts covered, and its number is shown" {
-  tab = open_number("42")
+  tab = open_tab("/")
+  open_mystery_street(tab, 42)
   plant(tab, [20])
   peel_back(tab)
   tab.click("Another")
@@ -60,16 +56,17 @@ test "another street starts covered, and its number is shown" {
 }
 
 test "her flags are still there after a look at another mystery street" {
-  tab = open_number("42")
+  tab = open_tab("/")
+  open_mystery_street(tab, 42)
   plant(tab, [20])
   tab.click("Another")
-  tab.type("No.", "42")
-  tab.click("Open")
+  submit_number(tab, "42")
   expect tab.texts(css(".flags li")) == ["Flag 1 at 20 m"] and tab.value("Position") == "20"
 }
 
 test "a flag where the signal comes back is explained by that, and the next trap is still missed" {
-  tab = open_number("6")
+  tab = open_tab("/")
+  open_mystery_street(tab, 6)
   plant(tab, [15, 36])
   peel_back(tab)
   expect tab.texts(css(".note h3")) == ["Flag 1: Good call", "Flag 2: Fair doubt", "Missed trap"]

@@ -1,5 +1,28 @@
 // Helpers with which page tests drive the page and read it back.
-import test_tabs { BrowserTab, css }
+import test_tabs { BrowserTab, css, open_blank_tab }
+
+pub const mystery_tab = css("[role=tab]", showing: "Mystery")
+
+// A test that calls this runs in Chromium, where a low frame rate makes its waits cheaper.
+pub fn open_touch_screen(width: Int, height: Int) -> BrowserTab {
+  tab = open_blank_tab()
+  tab.add_touch_screen()
+  tab.resize(width, height)
+  tab.set_frame_rate(10)
+  tab.visit("/")
+  tab
+}
+
+pub fn open_mystery_street(tab: BrowserTab, number: Int) {
+  tab.click(mystery_tab)
+  submit_number(tab, "{number}")
+}
+
+// For when the mystery street's tab is open already. She can type anything.
+pub fn submit_number(tab: BrowserTab, typed: Str) {
+  tab.type("No.", typed)
+  tab.click("Open")
+}
 
 pub fn attribute_of(tab: BrowserTab, selector: Str, name: Str) -> Text {
   tab.attribute(css(selector), name) else panic("there's no such attribute")

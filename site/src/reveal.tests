@@ -1,5 +1,5 @@
 import test_tabs { css, open_tab }
-import ./page_helpers { attribute_of, peel_back, plant, points_of }
+import ./page_helpers { attribute_of, mystery_tab, peel_back, plant, points_of, submit_number }
 import ./rules/streets { Street }
 
 with test_tabs
@@ -25,10 +25,9 @@ test "a mystery street is covered until the reveal too, and is briefed like the 
   tab = open_tab("/")
   tab.click("Skip to the end")
   briefing = tab.texts(css("aside > *"))
-  tab.click(css("[role=tab]", showing: "Mystery"))
+  tab.click(mystery_tab)
   for number in ["6", "42", "999"] {
-    tab.type("No.", number)
-    tab.click("Open")
+    submit_number(tab, number)
     tab.type("Position", "59")
     expect tab.is_disabled("Peel back the street")
     tab.click("Forward 1 m")

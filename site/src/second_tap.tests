@@ -1,18 +1,11 @@
 // A tap can make the page jump, and put another control under her finger. These need layout, so
 // they run in Chromium.
-import test_tabs { BrowserTab, css, open_blank_tab, wait }
-import ./page_helpers { is_told_sweep_stays, peel_back, peg, plant, sweeps_left, under_pointer }
+import test_tabs { BrowserTab, css, wait }
+import ./page_helpers {
+  is_told_sweep_stays, open_touch_screen, peel_back, peg, plant, sweeps_left, under_pointer,
+}
 
 with test_tabs
-
-fn open_touch_screen(width: Int, height: Int) -> BrowserTab {
-  tab = open_blank_tab()
-  tab.add_touch_screen()
-  tab.resize(width, height)
-  tab.set_frame_rate(10)
-  tab.visit("/")
-  tab
-}
 
 fn middle_of(tab: BrowserTab, target: Str) -> (F64, F64) {
   box = tab.bounding_box(target)

@@ -5,7 +5,7 @@ import ./audio/beeper { Beeper }
 import ./ground { Ground }
 import ./likeness { Likeness, Watcher, expect_likeness, likeness_of }
 import ./onlooker { Onlooker }
-import ./page_helpers { peel_back, peg, plant }
+import ./page_helpers { open_mystery_street, peel_back, peg, plant }
 import ./rules/layout { Layout, Line, waypoint }
 import ./rules/mystery { MysteryNumber }
 import ./rules/samples { plain_cable, straight, tap }
@@ -49,11 +49,10 @@ FakeGround is Ground {
 
 type Choice = laid_out | mystery
 
-fn open_street(choice: Choice) -> BrowserTab {
+// Either way the mystery street is No. 42, so that the tabs have the same names.
+fn open_page_at(choice: Choice) -> BrowserTab {
   tab = open_tab("/")
-  tab.click(css("[role=tab]", showing: "Mystery"))
-  tab.type("No.", "42")
-  tab.click("Open")
+  open_mystery_street(tab, 42)
   if choice == :laid_out { tab.click("Plum Parade") }
   tab
 }
@@ -61,7 +60,7 @@ fn open_street(choice: Choice) -> BrowserTab {
 // She walks to the end, planting flags on good paint and bad, and then goes back to the start.
 fn walk_over(lines: Layout, choice: Choice) -> BrowserTab {
   Buried.lines.answer_next(lines)
-  tab = open_street(choice)
+  tab = open_page_at(choice)
   plant(tab, [5, 19, 22, 40, 60])
   tab.type("Position", "0")
   tab
@@ -111,7 +110,7 @@ test "the logbook and the help look the same, whatever is buried" with Onlooker 
   (other, meter) = each((no_trap, 19), (one_trap, 60))
   likenesses = [other, two_traps].map(lines => {
     Buried.lines.answer_next(lines)
-    tab = open_street(choice)
+    tab = open_page_at(choice)
     tab.type("Position", "{meter}")
     tab.click(dialog)
     likeness = likeness_of(tab)

@@ -1,6 +1,6 @@
 // Drives the page by its controls, beside a plain model of where each street's walk has got to.
 import test_tabs { BrowserTab, css, open_tab, role }
-import ./page_helpers { is_told_sweep_stays }
+import ./page_helpers { is_told_sweep_stays, mystery_tab, open_mystery_street }
 import ./rules/gauges { Gauge }
 import ./rules/mystery { mystery_street }
 import ./rules/receiver { Reading }
@@ -47,27 +47,23 @@ fn Model.repeg(edit self, place: Int?) {
   @sweeps[@position] = place
 }
 
-const mystery_tab = css("[role=tab]", showing: "Mystery")
-
-fn open_street(tab: BrowserTab, choice: Choice) {
-  if choice == :marigold {
-    tab.click("Marigold Lane")
-  } else {
-    tab.click(mystery_tab)
-    tab.type("No.", if choice == :mystery { "6" } else { "42" })
-    tab.click("Open")
+fn switch_to(tab: BrowserTab, choice: Choice) {
+  match choice {
+    :marigold => tab.click("Marigold Lane")
+    :mystery => open_mystery_street(tab, 6)
+    :other_mystery => open_mystery_street(tab, 42)
   }
 }
 
 fn make_move(tab: BrowserTab, showing: Choice, edit model: Model, move: Move) {
   match move {
-    :choose(choice) => open_street(tab, choice)
+    :choose(choice) => switch_to(tab, choice)
     :glance_at_another => {
       tab.click(mystery_tab)
       tab.click("Another")
       drawn = tab.value("No.").to_int() else panic("no number is shown")
       expect_to_show(tab, Model { readings: mystery_street(drawn).readings })
-      open_street(tab, showing)
+      switch_to(tab, showing)
     }
     :slide(meter) => {
       tab.type("Position", "{meter}")
@@ -152,7 +148,7 @@ fn expect_to_show(tab: BrowserTab, model: Model) {
 
 fn follow(moves: [Move]) {
   tab = open_tab("/")
-  open_street(tab, :mystery)
+  switch_to(tab, :mystery)
   var models = [surveyed(:marigold), mystery_street(6), mystery_street(42)].map(survey => Model {
     readings: survey.readings,
   })

@@ -1,5 +1,8 @@
 import test_tabs { css, open_tab, wait }
-import ./page_helpers { attribute_of, peel_back, points_of, take_sweep, sweeps_left, under_pointer }
+import ./page_helpers {
+  attribute_of, mystery_tab, peel_back, points_of, submit_number, sweeps_left, take_sweep,
+  under_pointer,
+}
 import ./rules/samples { surveyed }
 
 with test_tabs
@@ -71,17 +74,15 @@ test "the pointer starts afresh at each sweep" {
 
 test "each mystery street has its own sweeps and its own pointer, and leaving gives none back" {
   tab = open_tab("/")
-  tab.click(css("[role=tab]", showing: "Mystery"))
+  tab.click(mystery_tab)
   starts = ["6", "999"].map(number => {
-    tab.type("No.", number)
-    tab.click("Open")
+    submit_number(tab, number)
     expect sweeps_left(tab) == "3 left"
     take_sweep(tab, 24)
     under_pointer(tab)
   })
 
-  tab.type("No.", "6")
-  tab.click("Open")
+  submit_number(tab, "6")
   expect sweeps_left(tab) == "2 left" and under_pointer(tab) == starts[0]
   expect starts[0][0] != starts[1][0]
 }

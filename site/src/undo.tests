@@ -1,6 +1,7 @@
 import test_tabs { BrowserTab, css, open_tab, wait }
 import ./page_helpers {
-  is_told_sweep_stays, peel_back, peg, plant, take_sweep, sweeps_left, under_pointer,
+  is_told_sweep_stays, open_mystery_street, peel_back, peg, plant, sweeps_left, take_sweep,
+  under_pointer,
 }
 
 with test_tabs
@@ -15,12 +16,6 @@ fn pegs(tab: BrowserTab) -> List<Text> {
   listed = tab.texts(css(".sweeps small"))
   expect tab.count(css(".peg")) == listed.count(text => text != "no peg")
   listed
-}
-
-fn open_mystery(tab: BrowserTab, number: Int) {
-  tab.click(css("[role=tab]", showing: "Mystery"))
-  tab.type("No.", "{number}")
-  tab.click("Open")
 }
 
 test "Undo takes back her latest flag, wherever she is, and it costs no star" {
@@ -77,15 +72,20 @@ test "flags and pegs are undone in one order, and pegging the same place isn't a
 
 test "each street remembers its own changes" {
   tab = open_tab("/")
-  open_mystery(tab, 6)
+  open_mystery_street(tab, 6)
   plant(tab, [15])
-  open_mystery(tab, 7)
+  open_mystery_street(tab, 7)
   expect tab.is_disabled("Undo")
   plant(tab, [20])
   tab.click("Plum Parade")
   plant(tab, [17])
   for (number, meter) in [(some(6), 15), (some(7), 20), (none, 17)] {
-    if number is some(mystery) { open_mystery(tab, mystery) } else { tab.click("Plum Parade") }
+    if number is some(mystery) {
+      open_mystery_street(tab, mystery)
+    } else {
+      tab.click("Plum Parade")
+    }
+
     expect flags(tab) == ["Flag 1 at {meter} m"]
     tab.click("Undo")
     expect flags(tab) == []
@@ -174,7 +174,7 @@ test "a sweep alone enables Undo, and its message doesn't follow her to another 
 
 test "the press for a sweep pauses, and its message stays until she does something" {
   tab = open_tab("/")
-  open_mystery(tab, 6)
+  open_mystery_street(tab, 6)
   take_sweep(tab, 10)
   tab.click("Play")
   wait(1300ms)
