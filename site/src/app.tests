@@ -1,4 +1,4 @@
-import test_tabs { css, open_tab, wait }
+import test_tabs { css, open_tab }
 import ./page_helpers { attribute_of, dials, number_in, points_of }
 
 with test_tabs
@@ -46,18 +46,4 @@ test "the logbook has the readings so far, with the newest first" {
   second = tab.texts(css(".figure"))
   tab.click("Logbook")
   expect tab.texts(css("tbody td")).filter(text => text != "") == ["1 m"] + second + ["0 m"] + first
-}
-
-test "the page fits a phone, and the locator stays in view" {
-  tab = open_tab("/")
-  tab.resize(390, 800)
-  for meter in [0, 30, 60] {
-    tab.type("Position", "{meter}")
-    wait(1s)
-    expect 0.0 <= tab.bounding_box(css(".locator")).x <= 360.0
-  }
-
-  tab.click("Peel back the street")
-  expect tab.bounding_box(css(".scene")).y >= 0.0
-  expect not tab.overflows_horizontally(css("html"))
 }

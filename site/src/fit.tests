@@ -51,6 +51,54 @@ test "in a short window each note is whole when she tabs to it, even beside a sw
   }
 }
 
+test "tabbing to a note brings it out from behind the slice" {
+  set_time_limit(120s)
+  tab = open_tab("/")
+  plant(tab, [3, 8, 25, 28])
+  peel_back(tab)
+  for _ in 0..5 { tab.press("tab") }
+  expect tab.is_focused("Go to 28 m")
+  expect not tab.bounding_box("Go to 28 m").overlaps(tab.bounding_box(css(".cutaway")))
+}
+
+test "each button in the panel's list is in view when she tabs to it, before the reveal and after" {
+  set_time_limit(120s)
+  (is_open, height) = (each(false, true), each(800, 700))
+  tab = open_tab("/")
+  tab.resize(1280, height)
+  tab.click("Plum Parade")
+  for _ in 0..10 {
+    tab.press("f")
+    tab.press_in("Position", "right")
+  }
+
+  if is_open { peel_back(tab) }
+
+  // Here the slice lists three lines, which is as tall as it gets.
+  tab.type("Position", "50")
+  pinned = css("aside > :last-child")
+  tab.focus(css("aside li:first-child button:first-of-type"))
+  for _ in 0..tab.count(css("aside li button")) {
+    focused = tab.bounding_box(css("aside li :focus"))
+    expect focused.y >= 0.0 and focused.y + focused.height <= tab.bounding_box(pinned).y
+    tab.press("tab")
+  }
+}
+
+test "the page fits a phone, and the locator stays in view" {
+  tab = open_tab("/")
+  tab.resize(390, 800)
+  for meter in [0, 30, 60] {
+    tab.type("Position", "{meter}")
+    wait(1s)
+    expect 0.0 <= tab.bounding_box(css(".locator")).x <= 360.0
+  }
+
+  tab.click("Peel back the street")
+  expect tab.bounding_box(css(".scene")).y >= 0.0
+  expect not tab.overflows_horizontally(css("html"))
+}
+
 test "on a phone a sweep comes into view, and a finger moves its pointer" {
   set_time_limit(120s)
   tab = open_touch_screen(360, 640)

@@ -1,5 +1,5 @@
 import test_tabs { css, open_tab, wait }
-import ./page_helpers { mystery_tab, peel_back, peg, plant, take_sweep }
+import ./page_helpers { mystery_tab, peg, plant, take_sweep }
 
 with test_tabs
 
@@ -126,38 +126,4 @@ test "the keys do nothing behind the help" {
   tab.press("s")
   tab.click("Close")
   expect tab.count(css(".flag, .sweep")) == 0
-}
-
-test "tabbing to a note brings it out from behind the slice" {
-  set_time_limit(120s)
-  tab = open_tab("/")
-  plant(tab, [3, 8, 25, 28])
-  peel_back(tab)
-  for _ in 0..5 { tab.press("tab") }
-  expect tab.is_focused("Go to 28 m")
-  expect not tab.bounding_box("Go to 28 m").overlaps(tab.bounding_box(css(".cutaway")))
-}
-
-test "each button in the panel's list is in view when she tabs to it, before the reveal and after" {
-  set_time_limit(120s)
-  (is_open, height) = (each(false, true), each(800, 700))
-  tab = open_tab("/")
-  tab.resize(1280, height)
-  tab.click("Plum Parade")
-  for _ in 0..10 {
-    tab.press("f")
-    tab.press_in("Position", "right")
-  }
-
-  if is_open { peel_back(tab) }
-
-  // Here the slice lists three lines, which is as tall as it gets.
-  tab.type("Position", "50")
-  pinned = css("aside > :last-child")
-  tab.focus(css("aside li:first-child button:first-of-type"))
-  for _ in 0..tab.count(css("aside li button")) {
-    focused = tab.bounding_box(css("aside li :focus"))
-    expect focused.y >= 0.0 and focused.y + focused.height <= tab.bounding_box(pinned).y
-    tab.press("tab")
-  }
 }
