@@ -47,3 +47,15 @@ test "the logbook has the readings so far, with the newest first" {
   tab.click("Logbook")
   expect tab.texts(css("tbody td")).filter(text => text != "") == ["1 m"] + second + ["0 m"] + first
 }
+
+test "a click on a heading sorts the logbook, and a second reverses it" {
+  tab = open_tab("/")
+  tab.click("Tangerine Terrace")
+  tab.type("Position", "38")
+  tab.click("Logbook")
+  for wanted in ["36 m, 29.8 mA, 35 m, 32.6 mA", "1 m, 89.8 mA, 0 m, 89.5 mA"] {
+    tab.click(css("th button", showing: "Current"))
+    cells = tab.texts(css("tbody td")).filter(text => text.ends_with(" m") or text.ends_with(" mA"))
+    expect cells[..4].join(", ") == wanted
+  }
+}

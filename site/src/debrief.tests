@@ -99,6 +99,38 @@ test "the trouble-free walk is best left without a flag" {
   expect tab.has_text(css(".summary"), "A trouble-free walk")
 }
 
+test "two flags on the trouble-free walk earn no star, and she's told why the paint was good" {
+  tab = open_tab("/")
+  tab.click("Bluebell Walk")
+  plant(tab, [9, 25])
+  peel_back(tab)
+  expect tab.texts(css("#debrief h2, .stars, .summary")) == [
+    "Worth another walk",
+    "☆☆☆",
+    "A trouble-free walk: the paint never left the cable. 2 false alarms.",
+  ]
+  expect tab.texts(css("#debrief + p")) == [
+    "A cable can bend, and its signal can fade, with nothing wrong. "
+      + "Neither the current nor the depth ever jolted here, so the paint deserved your trust.",
+  ]
+}
+
+test "a late flag and a false alarm earn two stars, and the late one's note opens with the clue" {
+  tab = open_tab("/")
+  tab.click("Plum Parade")
+  plant(tab, [5, 30])
+  peel_back(tab)
+  expect tab.texts(css("#debrief h2, .stars, .summary")) == [
+    "Nearly there",
+    "★★☆",
+    "0 of 1 trap caught in time, 1 flagged late. 1 false alarm. You found the cable in 0 of 1 trap.",
+  ]
+  expect tab.texts(css(".seen"))[1].starts_with(
+    "From 16 to 17 m the current fell 55% and the depth jumped by 37 cm, "
+      + "while the signal grew stronger. That was the clue."
+  )
+}
+
 test "the praise goes with the stars" {
   (flag, told) = each((27, "Spot on! ★★★"), (40, "Nearly there ★★☆"), (5, "Worth another walk ☆☆☆"))
   tab = open_tab("/")

@@ -109,6 +109,35 @@ test "each unfound trap has a place of its own, whether or not it ever has a sec
     == [advice_for(20, "29.3 mA and 85 cm at 3.0 m"), advice_for(56, "4.1 mA and 89 cm at 2.0 m")]
 }
 
+test "of two places that are as near the cable, she's told of the one toward the houses" {
+  tab = open_tab("/")
+  open_mystery_street(tab, 137)
+  take_sweep(tab, 53)
+  for place in ["27", "28"] {
+    tab.type("Pointer", place)
+    expect under_pointer(tab)[2..] == ["8.3 mA", "78 cm"]
+  }
+
+  peel_back(tab)
+  expect tab.has_text(
+    css(".finding", showing: "The trap at 46 m"),
+    advice_for(53, "8.3 mA and 78 cm at 2.7 m"),
+  )
+  tab.click("Go to 53 m")
+  expect under_pointer(tab)[0] == "1.6 m" and tab.is_focused("Pointer")
+}
+
+test "a peg on a wrong line has the readings at its place, which may be the cable's" {
+  tab = reveal_after("Peppermint Row", [], [(15, 27)])
+  expect tab.texts(css(".finding h3"))[0] == "Peg: Wrong line"
+  expect tab.texts(css(".finding p"))[0]
+    == "Your peg, 2.7 m across, is 60 cm from the cable. You pegged the house service."
+  expect tab.texts(css(".finding dd")) == ["45", "70.1 mA", "92 cm"]
+  tab.click("Go to 15 m")
+  expect tab.texts(css(".cutaway li"))
+    == ["target cable 70.1 mA", "house service 13.4 mA", "gas main 0.0 mA"]
+}
+
 test "a lone Found it on Carnival Street leaves its second trap drowned out" {
   tab = reveal_after("Carnival Street", [], [(55, 11)])
   expect tab.texts(css(".finding h3"))[0] == "Peg: Found it"

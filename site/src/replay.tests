@@ -46,6 +46,19 @@ test "the replay stops at the end, and can be played again" {
   expect tab.value("Position") == "3"
 }
 
+test "the pace can change as she plays, and goes with her to another street" {
+  tab = open_tab("/")
+  tab.type("Pace", "Slow")
+  tab.click("Play")
+  wait(6100ms)
+  expect tab.value("Position") == "5"
+  tab.type("Pace", "Brisk")
+  wait(1s)
+  expect tab.value("Position") == "8" and tab.is_visible("Pause")
+  tab.click("Plum Parade")
+  expect tab.is_visible("Play") and tab.value("Pace") == "brisk"
+}
+
 test "moving by hand pauses, and stays on the street" {
   tab = open_tab("/")
   tab.click("Play")

@@ -185,6 +185,19 @@ test "the press for a sweep pauses, and its message stays until she does somethi
   expect not is_told_sweep_stays(tab)
 }
 
+test "the message outlasts the pointer, the help and her own street's tab, but not a peg" {
+  tab = open_tab("/")
+  take_sweep(tab, 40)
+  wait(2s)
+  tab.click("Undo")
+  tab.type("Pointer", "49")
+  expect is_told_sweep_stays(tab)
+  for control in ["Help", "Close", "Marigold Lane"] { tab.click(control) }
+  expect is_told_sweep_stays(tab)
+  tab.click("Peg the cable")
+  expect not is_told_sweep_stays(tab) and pegs(tab) == ["peg 4.9 m across"]
+}
+
 test "Undo gets her no fourth sweep" {
   tab = open_tab("/")
   plant(tab, [5])
