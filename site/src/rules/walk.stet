@@ -4,7 +4,7 @@ import ./receiver { Reading }
 import ./survey { Survey }
 import ./sweep { Place, Sweep, place_nearest, sweep_at, sweeps_per_walk }
 
-part walk/sight, walk/undo, proofs/walk
+part walk/sight, walk/undo, walk/step_rubric, proofs/walk
 
 pub type Walk {
   survey: Survey,
@@ -66,85 +66,10 @@ pub type Step =
   | peel_back
 
 pub fn Walk.apply(edit self, step: Step) {
-  claim identical(@survey, old @survey)
-  claim @position
-    == if step is :go_to(meter) { meter.clamp(0, street_length) } else { old @position }
-
-  // Moving and sweeping keep her flags, and nothing changes them once she has seen the answer.
-  claim if step is not :plant_flag | :pull_flag(_) | :undo or old @is_revealed {
-    @flags == old @flags
-  }
-
-  // Planting or pulling a flag touches no other.
-  claim if step is :plant_flag and not @is_revealed {
-    every meter: Meter {
-      @flags.has(meter) == (meter == @position or (old @flags).has(meter))
-    }
-  }
-
-  claim if step is :pull_flag(pulled) and not @is_revealed {
-    every meter: Meter {
-      @flags.has(meter) == (meter != pulled and (old @flags).has(meter))
-    }
-  }
-
-  // Likewise, moving and flagging keep her sweeps and their pegs, and the reveal fixes them.
-  claim if step is not :sweep | :peg(_) | :pull_peg | :undo or old @is_revealed {
-    @sweeps == old @sweeps
-  }
-
-  // Asking for a sweep adds one where she stands, unless it's swept already or she has had three.
-  claim if step is :sweep and not @is_revealed {
-    if old @sweeps.size == 3 or is_swept(old @sweeps, @position) {
-      @sweeps == old @sweeps
-    } else {
-      @sweeps.size == old @sweeps.size + 1 and every taken: Sweep {
-        @sweeps.has(taken) == (taken == Sweep { meter: @position } or (old @sweeps).has(taken))
-      }
-    }
-  }
-
-  claim if step is :peg(place) and not @is_revealed {
-    is_repegged(@sweeps, old @sweeps, @position, place)
-  }
-
-  claim if step is :pull_peg and not @is_revealed {
-    is_repegged(@sweeps, old @sweeps, @position, none)
-  }
-
-  // A step is remembered just when it changes a flag or a peg, or takes a new sweep.
-  claim if step is not :undo {
-    if not has_marks(self, old @marks()) {
-      @history == old @history + [Change.marked(old @marks())]
-    } else if @sweeps.size > old @sweeps.size {
-      @history == old @history + [Change.swept]
-    } else {
-      @history == old @history
-    }
-  }
-
-  // Undo forgets the last such step. It puts every flag and peg where it was before that, and for a
-  // sweep it touches none of them.
-  claim if step is :undo {
-    if old @is_revealed or old @history.is_empty() {
-      identical(self, old self)
-    } else {
-      spec last = old @history.size - 1
-      @history == (old @history)[..last] and match (old @history)[last] {
-        :marked(before) => has_marks(self, before)
-        :swept => @flags == old @flags and @sweeps == old @sweeps
-      }
-    }
-  }
-
-  // It never takes a sweep or gives one back.
-  claim if step is :undo {
-    @sweeps.size == old @sweeps.size
-      and every index, was in old @sweeps { @sweeps[index].meter == was.meter }
-  }
-
-  // The street opens only when she asks, at the end of the walk.
-  claim @is_revealed == (old @is_revealed or (step is :peel_back and @position == street_length))
+  claim follows_street_rules(old self, step, self)
+  claim follows_flag_rules(old self, step, self)
+  claim follows_sweep_rules(old self, step, self)
+  claim follows_undo_rules(old self, step, self)
 
   match step {
     :go_to(meter) => @position = meter.clamp(0, street_length)
@@ -183,13 +108,6 @@ fn Walk.set_peg(edit self, peg: Place?) {
     if @sweeps[index].peg == peg { return }
     @remember()
     @sweeps[index].peg = peg
-  }
-}
-
-// The sweep at `meter`, if there is one, now has `peg`, and nothing else has changed.
-spec fn is_repegged(after: [Sweep], before: [Sweep], meter: Meter, peg: Place?) -> Bool {
-  after.size == before.size and every index, was in before {
-    after[index] == if was.meter == meter { Sweep { meter, peg } } else { was }
   }
 }
 

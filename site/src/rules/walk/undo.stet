@@ -24,10 +24,3 @@ fn Walk.take_back(edit self) {
   @flags = before.flags
   @sweeps = @sweeps.map(taken => Sweep { ..taken, peg: peg_at(before.sweeps, taken.meter) })
 }
-
-// The walk has these flags and pegs, and no others. A sweep with no peg makes no difference.
-spec fn has_marks(walk: Walk, marks: Marks) -> Bool {
-  walk.flags == marks.flags
-    and every taken in walk.sweeps { taken.peg is none or marks.sweeps.has(taken) }
-    and every taken in marks.sweeps { taken.peg is none or walk.sweeps.has(taken) }
-}
