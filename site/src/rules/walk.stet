@@ -13,7 +13,7 @@ pub type Walk {
   pub readonly sweeps: List<Sweep>,
   pub readonly is_revealed: Bool,
   // Each change that Undo hasn't yet come to, with the latest last.
-  history: List<Change>,
+  history: List<UndoEntry>,
 }
   // The flags are in order down the street, with at most one to a meter.
   claim are_in_order(@flags)
@@ -23,9 +23,9 @@ pub type Walk {
   }
   claim @sweeps.size <= 3
   // Each peg that Undo could bring back still has a sweep to go in.
-  claim every change in @history {
-    if change is :marked(before) {
-      every taken in before.sweeps { is_swept(@sweeps, taken.meter) }
+  claim every entry in @history {
+    if entry is :changed(before) {
+      every peg in before.pegs { is_swept(@sweeps, peg.meter) }
     }
   }
   // Nothing that she does changes what's under the street.
@@ -98,10 +98,6 @@ pub fn Walk.can_sweep(self) -> Bool {
 }
 
 fn is_swept(sweeps: [Sweep], meter: Meter) -> Bool { sweeps.any(taken => taken.meter == meter) }
-
-fn peg_at(sweeps: [Sweep], meter: Meter) -> Place? {
-  (try sweeps.first_where(taken => taken.meter == meter)).peg
-}
 
 fn Walk.set_peg(edit self, peg: Place?) {
   if not @is_revealed and @sweeps.find_where(taken => taken.meter == @position) is some(index) {

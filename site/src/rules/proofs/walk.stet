@@ -62,12 +62,12 @@ pub proof fn a_slip_can_be_undone(start: Walk, slip: Step, steps: [Step], meter:
 
   spec slipped = after_step(start, slip)
 
-  require not has_marks(slipped, start.marks())
+  require not matches(slipped, start.snapshot())
 
   spec noticed = arrive(slipped, steps, meter)
   spec mended = after_step(after_undos(noticed, noticed.sweeps.size - slipped.sweeps.size), :undo)
 
-  claim has_marks(mended, start.marks()) and mended.history == start.history
+  claim matches(mended, start.snapshot()) and mended.history == start.history
 }
 
 // Nor does a slip on Sweep cost her anything more. Wherever she goes before she notices it, one

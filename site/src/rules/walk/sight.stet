@@ -30,7 +30,11 @@ pub fn Walk.sight(self) -> Sight {
 
 pub fn Sight.latest(self) -> Reading { @readings[@position] }
 pub fn Sight.sweeps_left(self) -> Int { sweeps_per_walk - @sweeps.size }
-pub fn Sight.peg_here(self) -> Place? { peg_at(@sweeps, @position) }
+
+pub fn Sight.peg_here(self) -> Place? {
+  (try @sweeps.first_where(taken => taken.meter == @position)).peg
+}
+
 pub fn Sight.pointer_start(self) -> Place { @peg_here() else place_nearest(@latest().paint) }
 
 pub fn Walk.answer(self) -> Survey? {

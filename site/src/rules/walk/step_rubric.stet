@@ -63,10 +63,10 @@ spec fn follows_undo_rules(before: Walk, step: Step, after: Walk) -> Bool {
 
 // A step is remembered just when it changes a flag or a peg, or takes a new sweep.
 spec fn is_remembered(before: Walk, after: Walk) -> Bool {
-  if not has_marks(after, before.marks()) {
-    after.history == before.history + [Change.marked(before.marks())]
+  if not matches(after, before.snapshot()) {
+    after.history == before.history + [UndoEntry.changed(before.snapshot())]
   } else if after.sweeps.size > before.sweeps.size {
-    after.history == before.history + [Change.swept]
+    after.history == before.history + [UndoEntry.swept]
   } else {
     after.history == before.history
   }
@@ -79,14 +79,16 @@ spec fn is_undone(before: Walk, after: Walk) -> Bool {
 
   last = before.history.size - 1
   after.history == before.history[..last] and match before.history[last] {
-    :marked(saved) => has_marks(after, saved)
+    :changed(saved) => matches(after, saved)
     :swept => after.flags == before.flags and after.sweeps == before.sweeps
   }
 }
 
 // The walk has these flags and pegs, and no others. A sweep with no peg makes no difference.
-spec fn has_marks(walk: Walk, marks: Marks) -> Bool {
-  walk.flags == marks.flags
-    and every taken in walk.sweeps { taken.peg is none or marks.sweeps.has(taken) }
-    and every taken in marks.sweeps { taken.peg is none or walk.sweeps.has(taken) }
+spec fn matches(walk: Walk, snapshot: Snapshot) -> Bool {
+  walk.flags == snapshot.flags
+    and every taken in walk.sweeps {
+      if taken.peg is some(place) { snapshot.pegs.has(Peg { meter: taken.meter, place }) }
+    }
+    and every peg in snapshot.pegs { walk.sweeps.has(Sweep { meter: peg.meter, peg: peg.place }) }
 }
