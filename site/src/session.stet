@@ -6,6 +6,7 @@ import ./rules/streets { Street }
 import ./rules/sweep { Place }
 import ./rules/walk { Step, Walk }
 import ./shield
+import ./undo_message
 
 pub table Pace | label: Str | step_time: Duration {
   slow         | "Slow"     | 1200ms
@@ -27,9 +28,6 @@ pub var chosen = 0
 pub var pace = Pace.steady
 pub var is_playing = false
 
-// How many presses of Undo in a row have come to a sweep, if she has done nothing else since.
-pub var refusals = 0
-
 pub live titles = @outings.map(outing => outing.title)
 pub live is_mystery = @chosen == mystery_index
 pub live scenery_seed: Int = if @is_mystery { @mystery_number } else { @chosen }
@@ -46,22 +44,23 @@ fn mystery_outing(number: MysteryNumber) -> Outing {
   Outing { title: "Mystery No. {number}", walk: mystery_walk(number) }
 }
 
+// A step that changes nothing, such as F on a flag, leaves Undo's message.
 fn apply(step: Step) {
   before = (@sight, @is_revealed)
   @outings[@chosen].walk.apply(step)
-  if (@sight, @is_revealed) != before { @refusals = 0 }
+  if (@sight, @is_revealed) != before { undo_message.hide() }
 }
 
 pub fn choose(index: Int) {
   pause()
-  if index != @chosen { @refusals = 0 }
+  if index != @chosen { undo_message.hide() }
   @chosen = index
 }
 
 pub fn open_mystery(number: MysteryNumber) {
   if number == @mystery_number { return }
   pause()
-  @refusals = 0
+  undo_message.hide()
   @set_aside[@mystery_number] = @outings[mystery_index]
   @mystery_number = number
   @outings[mystery_index] = @set_aside.swap_remove(number) else mystery_outing(number)
@@ -99,7 +98,7 @@ pub fn pause() { @is_playing = false }
 pub fn play_or_pause() {
   if @is_at_end { go_to(0) }
   @is_playing = not @is_playing
-  @refusals = 0
+  undo_message.hide()
 }
 
 pub fn set_pace(wanted: Pace) { @pace = wanted }
@@ -146,10 +145,14 @@ fn turn_to_sweep() {
 }
 
 pub fn undo() {
-  @refusals = if @outings[@chosen].walk.is_sweeps_turn() { @refusals + 1 } else { 0 }
+  // Any press clears the last one's message, even if there's nothing left to undo.
+  undo_message.hide()
   if not @can_undo { return }
+
+  is_sweeps_turn = @outings[@chosen].walk.is_sweeps_turn()
   pause()
   apply(:undo)
+  if is_sweeps_turn { undo_message.show() }
 }
 
 pub fn peel_back() {
