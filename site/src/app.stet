@@ -4,7 +4,7 @@ import ./audio/beeper { Beeper, RealBeeper }
 import ./dashboard/controls { Controls }
 import ./dashboard/instruments { Instruments }
 import ./dashboard/sweep_card { SweepCard }
-import ./ground { Ground, RealGround, mystery_walk, street_walk }
+import ./ground { Ground, RealGround, new_walk }
 import ./help { Help }
 import ./keys
 import ./onlooker { NoOnlooker, Onlooker }
@@ -17,14 +17,15 @@ import ./rules/walk { Walk }
 import ./session
 import ./shield { Shield }
 import ./street/scene { Scene }
+import ./street_id { street_tabs }
 import ./undo_message { UndoMessage }
 
 with Ground = RealGround {}, Beeper = RealBeeper {}, Onlooker = NoOnlooker {}
 
 // No view, handler or task can look up a street's layout or survey one for itself.
-claim never uses Ground except [street_walk, mystery_walk]
-claim never uses Street.lines except [street_walk]
-claim never uses Survey.of_layout except [street_walk, mystery_walk]
+claim never uses Ground except [new_walk]
+claim never uses Street.lines except [new_walk]
+claim never uses Survey.of_layout except [new_walk]
 
 // Nor can one take a copy of a walk to the end and peel that back, which would show it all too.
 claim never uses Walk.apply except [session.apply]
@@ -39,9 +40,10 @@ view Page() {
     <main>
       <Header/>
       <tabs.Panel id="streets" class="outing">
-        <Dashboard key={session.chosen}/>
-        <aside key={session.chosen}>
-          if session.is_mystery { <MysteryPicker/> }
+        // These last from one mystery street to the next, so that the picker keeps the focus.
+        <Dashboard key={session.chosen_tab}/>
+        <aside key={session.chosen_tab}>
+          if session.chosen_tab == :mystery { <MysteryPicker/> }
           if session.answer is some(opened) { <Debrief survey={opened}/> } else { <Briefing/> }
         </aside>
       </tabs.Panel>
@@ -58,11 +60,11 @@ view Header() {
     <tabs.Tabs
       id="streets"
       aria-label="Streets"
-      items={List<Int>.filled_by(session.titles.size, index => index)}
-      selected={session.chosen}
+      items={street_tabs}
+      selected={session.chosen_tab}
       on.select={session.choose(value)}
     >
-      view label(index) { {session.titles[index]} }
+      view label(tab) { {tab.street(session.mystery_number).title()} }
     </tabs.Tabs>
     <Help/>
   </header>
@@ -70,12 +72,12 @@ view Header() {
 
 view Dashboard() {
   <section class="dashboard dark" aria-label="Dashboard">
-    <Scene sight={session.sight} answer={session.answer} seed={session.scenery_seed}/>
+    <Scene sight={session.sight} answer={session.answer} seed={session.street.scenery_seed()}/>
     <Controls/>
     if session.sight.curve is some(curve) {
       // The key starts the pointer afresh at each sweep of each street.
       <SweepCard
-        key={(session.titles[session.chosen], session.sight.position)}
+        key={(session.street, session.sight.position)}
         sight={session.sight}
         curve={curve}
       />

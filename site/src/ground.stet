@@ -5,6 +5,7 @@ import ./rules/mystery { MysteryNumber, mystery_street }
 import ./rules/streets { Street }
 import ./rules/survey { Survey }
 import ./rules/walk { Walk }
+import ./street_id { StreetId }
 
 // This is a port so that a test can bury something else under the same street.
 pub port Ground {
@@ -19,9 +20,11 @@ pub RealGround is Ground {
   fn under_mystery(self, number: MysteryNumber) -> Layout { mystery_street(number).lines }
 }
 
-pub fn street_walk(street: Street) -> Walk { walk_over(Ground.under_street(street)) }
-pub fn mystery_walk(number: MysteryNumber) -> Walk { walk_over(Ground.under_mystery(number)) }
+pub fn new_walk(id: StreetId) -> Walk {
+  lines = match id {
+    :laid_out(street) => Ground.under_street(street)
+    :mystery(number) => Ground.under_mystery(number)
+  }
 
-fn walk_over(lines: Layout) -> Walk {
   Walk(Survey.of_layout(lines) else panic("the street is unfair"))
 }

@@ -1,11 +1,11 @@
 // The page's state, and the only code that changes it.
-import ./ground { mystery_walk, street_walk }
+import ./ground { new_walk }
 import ./rules/layout { Meter, street_length }
 import ./rules/mystery { MysteryNumber, mystery_count }
-import ./rules/streets { Street }
 import ./rules/sweep { Place }
 import ./rules/walk { Step, Walk }
 import ./shield
+import ./street_id { StreetId, StreetTab, street_tabs }
 import ./undo_message
 
 pub table Pace | label: Str | step_time: Duration {
@@ -14,69 +14,60 @@ pub table Pace | label: Str | step_time: Duration {
   brisk        | "Brisk"    | 300ms
 }
 
-data Outing { title: Text, walk: Walk }
-
-const mystery_index = Street.all.size
-
+pub var chosen_tab = street_tabs[0]
 pub var mystery_number: MysteryNumber = Random.below(mystery_count) + 1
-
-// Each street keeps its own walk, so a look at another loses nothing. There's an outing for each
-// tab, and the mystery streets that she has left are set aside.
-var outings = Street.all.map(outing_on) + [mystery_outing(@mystery_number)]
-var set_aside = Map<MysteryNumber, Outing>()
-pub var chosen = 0
 pub var pace = Pace.steady
 pub var is_playing = false
 
-pub live titles = @outings.map(outing => outing.title)
-pub live is_mystery = @chosen == mystery_index
-pub live scenery_seed: Int = if @is_mystery { @mystery_number } else { @chosen }
-pub live sight = @outings[@chosen].walk.sight()
-pub live answer = @outings[@chosen].walk.answer()
+// Each street that has been on a tab keeps its own walk, so a look at another loses nothing.
+var walks = first_walks(@mystery_number)
+
+pub live street = @chosen_tab.street(@mystery_number)
+pub live sight = @walks[@street].sight()
+pub live answer = @walks[@street].answer()
 pub live is_revealed = @answer is not none
-pub live can_sweep = @outings[@chosen].walk.can_sweep()
-pub live can_undo = @outings[@chosen].walk.can_undo()
+pub live can_sweep = @walks[@street].can_sweep()
+pub live can_undo = @walks[@street].can_undo()
 pub live is_at_end = @sight.position == street_length
 
-fn outing_on(street: Street) -> Outing { Outing { title: street.title, walk: street_walk(street) } }
-
-fn mystery_outing(number: MysteryNumber) -> Outing {
-  Outing { title: "Mystery No. {number}", walk: mystery_walk(number) }
+fn first_walks(number: MysteryNumber) -> Map<StreetId, Walk> {
+  Map.of(street_tabs.map(offered => offered.street(number)), id => (id, new_walk(id)))
 }
 
 // A step that changes nothing, such as F on a flag, leaves Undo's message.
 fn apply(step: Step) {
   before = (@sight, @is_revealed)
-  @outings[@chosen].walk.apply(step)
+  @walks[@street].apply(step)
   if (@sight, @is_revealed) != before { undo_message.hide() }
 }
 
-pub fn choose(index: Int) {
+pub fn choose(wanted: StreetTab) {
   pause()
-  if index != @chosen { undo_message.hide() }
-  @chosen = index
+  if wanted != @chosen_tab { undo_message.hide() }
+  @chosen_tab = wanted
 }
 
 pub fn open_mystery(number: MysteryNumber) {
   if number == @mystery_number { return }
   pause()
   undo_message.hide()
-  @set_aside[@mystery_number] = @outings[mystery_index]
+  id = StreetId.mystery(number)
+  if not @walks.has(id) { @walks[id] = new_walk(id) }
   @mystery_number = number
-  @outings[mystery_index] = @set_aside.swap_remove(number) else mystery_outing(number)
 }
 
 pub fn draw_mystery() {
-  numbers = numbers_to_draw(@mystery_number, @set_aside.keys())
+  seen = @walks.keys().filter_map(id => if id is :mystery(number) { number } else { none })
+  numbers = numbers_to_draw(@mystery_number, seen)
   open_mystery(numbers[Random.below(numbers.size)])
 }
 
-// A street that she has left may be peeled back already, so it's drawn only when none is new.
-fn numbers_to_draw(open: MysteryNumber, left: [MysteryNumber]) -> List<MysteryNumber> {
+// A street that she has seen may be peeled back already, so it's drawn only when none is new.
+fn numbers_to_draw(open: MysteryNumber, seen: [MysteryNumber]) -> List<MysteryNumber> {
   others = List<MysteryNumber>
     .filled_by(mystery_count, index => index + 1)
     .filter(number => number != open)
-  unseen = others.filter(number => not left.has(number))
+  unseen = others.filter(number => not seen.has(number))
   if unseen.is_empty() { others } else { unseen }
 }
 
@@ -149,7 +140,7 @@ pub fn undo() {
   undo_message.hide()
   if not @can_undo { return }
 
-  is_sweeps_turn = @outings[@chosen].walk.is_sweeps_turn()
+  is_sweeps_turn = @walks[@street].is_sweeps_turn()
   pause()
   apply(:undo)
   if is_sweeps_turn { undo_message.show() }
@@ -165,5 +156,5 @@ pub fn peel_back() {
 
 pub fn start_over() {
   pause()
-  @outings[@chosen].walk.start_over()
+  @walks[@street].start_over()
 }
