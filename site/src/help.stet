@@ -1,10 +1,10 @@
-// How the model and the marking work, and the keys.
+// How the model and the judging work, and the keys.
 import icons { Icon }
 import widgets/dialog
 import widgets/shortcuts
 import ./keys
-import ./rules/marking { grace }
-import ./rules/pegging { clear_gap, peg_reach }
+import ./rules/flag_verdicts { grace }
+import ./rules/peg_verdicts { clear_gap, peg_reach }
 import ./rules/sweep { sweeps_per_walk }
 import ./session
 

@@ -1,8 +1,8 @@
 // The side panel after the reveal.
-import ../rules/explain { Note, notes_on, summary }
-import ../rules/findings { Finding, findings_on, tally_sentence }
+import ../rules/flag_notes { Note, notes_on, summary }
+import ../rules/peg_notes { Finding, findings_on, tally_sentence }
 import ../rules/gauges { Gauge }
-import ../rules/marking { report_on }
+import ../rules/flag_verdicts { report_on }
 import ../rules/survey { Survey }
 import ../session
 import ./cutaway { Cutaway }

@@ -1,7 +1,7 @@
 import codec
 import sha256 { Sha256 }
 import ./clues { change_up_to }
-import ./explain { widest_miss }
+import ./flag_notes { widest_miss }
 
 expect mystery_street(7) == mystery_street(7) and mystery_street(7) != mystery_street(8)
 

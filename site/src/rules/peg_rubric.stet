@@ -1,8 +1,8 @@
-// README.md's rules for pegs, for claims only. Like rubric.stet, it has its figures written out and
-// calls none of the code that it judges.
+// README.md's rules for pegs, for claims only. Like flag_rubric.stet, it has its figures written
+// out and calls none of the code that it judges.
 import ./current { Conductor }
 import ./layout { Across, Meter, target }
-import ./pegging { PegVerdict }
+import ./peg_verdicts { PegVerdict }
 import ./receiver { field_of, is_loudest }
 import ./survey { Survey, Trap }
 import ./sweep { Place, Sweep }

@@ -1,5 +1,5 @@
 import ./clues { are_unsettled_at, change_up_to }
-import ./explain { widest_miss }
+import ./flag_notes { widest_miss }
 import ./samples { surveyed }
 
 fn traps_on(street: Street) -> List<Text> {

@@ -1,7 +1,7 @@
 // In which traps a sweep could find the cable, and in which of those she did.
 import ./layout { Meter, target }
 import ./peg_rubric { is_findable_at, is_near_cable, is_outcome, is_place_to_peg, reads_cable }
-import ./pegging { clear_gap, dot_gap, gap_to, judge_peg, peg_reach }
+import ./peg_verdicts { clear_gap, dot_gap, gap_to, judge_peg, peg_reach }
 import ./receiver { is_loudest, loudness }
 import ./survey { Survey, Trap }
 import ./sweep { Place, Sweep, across_of, last_place, place_nearest, read_place }

@@ -1,5 +1,5 @@
 import ./layout { Line, waypoint }
-import ./marking { report_on }
+import ./flag_verdicts { report_on }
 import ./mystery { mystery_street }
 import ./receiver { Reading }
 import ./samples { each_crowded_street, each_street, survey_with, surveyed, tap }

@@ -1,9 +1,9 @@
 // Puts her pegs and the tally into words.
-import ./explain { Tone }
+import ./flag_notes { Tone }
 import ./gauges { milliamps }
 import ./layout { Meter, target }
 import ./peg_rubric { title_of }
-import ./pegging { dot_gap, gap_to, judge_peg, peg_reach }
+import ./peg_verdicts { dot_gap, gap_to, judge_peg, peg_reach }
 import ./receiver { Reading, loudest }
 import ./survey { Survey, Trap }
 import ./sweep { Place, Sweep, across_of, in_meters, read_place }

@@ -1,8 +1,8 @@
-// README.md's table of verdicts, for claims only. Its figures are written out, and it calls none of
-// the marking's code, so that one slip can't change both.
+// README.md's rules for flags, for claims only. Its figures are written out, and it calls none of
+// the code that it judges, so that one slip can't change both.
 import ./clues { is_worth_a_check }
 import ./layout { Meter }
-import ./marking { Verdict }
+import ./flag_verdicts { Verdict }
 import ./survey { Survey, Trap }
 
 // `earlier` has the flags that come before this one.

@@ -1,4 +1,4 @@
-part of marking
+part of flag_verdicts
 
 proof fn a_good_call_catches_one_more(traps: [Trap], marks: [Mark], next: Mark) {
   require are_in_order(traps)

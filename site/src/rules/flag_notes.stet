@@ -4,7 +4,7 @@ import ./clues {
 }
 import ./current { Conductor, share_taken }
 import ./layout { Meter, target }
-import ./marking { Mark, Report, Verdict, trap_just_left }
+import ./flag_verdicts { Mark, Report, Verdict, trap_just_left }
 import ./receiver { loudness }
 import ./survey { Survey, Trap }
 

@@ -1,13 +1,13 @@
 // How each flag is judged once the street is open.
 import ./clues { Change, are_unsettled_at, change_up_to, jolts_at, look_back, only_dips_at }
 import ./layout { Meter, target }
-import ./rubric {
+import ./flag_rubric {
   fell_in_one_step, go_down_the_street, is_called, is_called_in_time, is_deserved, is_flawless,
   is_foretold, is_groundless, is_unsettled_at, points_at, start_of_evidence,
 }
 import ./survey { Survey, Trap, are_in_order }
 
-part proofs/marking
+part proofs/flag_verdicts
 
 // A flag is in time up to this many meters after the signal strays, while the clue is still within
 // `look_back`.

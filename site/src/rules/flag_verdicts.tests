@@ -1,4 +1,4 @@
-import ./explain { notes_on }
+import ./flag_notes { notes_on }
 import ./layout { Line, target, waypoint }
 import ./mystery { mystery_street }
 import ./samples { each_crowded_street, each_street, survey_with, surveyed, tap }
