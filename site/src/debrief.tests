@@ -8,7 +8,7 @@ test "each flag and each missed trap gets a note, in order down the street" {
   tab.click("Carnival Street")
   plant(tab, [25, 3, 8, 28])
   peel_back(tab)
-  expect tab.texts(css(".note h3")) == [
+  expect tab.texts(css(".flag-note h3")) == [
     "Flag 1: False alarm",
     "Flag 2: Fair doubt",
     "Flag 3: Right, but late",
@@ -20,8 +20,8 @@ test "each flag and each missed trap gets a note, in order down the street" {
   ]
   expect tab.texts(css(".stars")) == ["★☆☆"] and tab.is_focused(css("#debrief"))
   expect tab.texts(css(".tone-poor h3")) == ["Flag 1: False alarm", "Missed trap"]
-  tab.click(css(".note button", text: "Go to 45 m"))
-  expect tab.value("Position") == "45" and tab.texts(css(".note.here h3")) == ["Missed trap"]
+  tab.click(css(".flag-note button", text: "Go to 45 m"))
+  expect tab.value("Position") == "45" and tab.texts(css(".flag-note.here h3")) == ["Missed trap"]
 }
 
 test "a note quotes the figures that were on the dials" {
@@ -31,7 +31,8 @@ test "a note quotes the figures that were on the dials" {
   plant(tab, [29])
   after = tab.texts(css(".figure"))
   peel_back(tab)
-  expect tab.texts(css(".note dd")) == [0, 1, 2].map(index => "{before[index]} → {after[index]}")
+  expect tab.texts(css(".flag-note dd"))
+    == [0, 1, 2].map(index => "{before[index]} → {after[index]}")
 
   // At the end the cable is 490 cm from the houses, and the branch 215.
   expect tab.texts(css(".buried")) == [
@@ -51,9 +52,9 @@ test "a flag on the first step of a sag is a good call, and its note shows that 
   plant(tab, [26])
   after = tab.texts(css(".figure"))
   peel_back(tab)
-  expect tab.texts(css(".stars, .note h3")) == ["★★★", "Flag 1: Good call"]
+  expect tab.texts(css(".stars, .flag-note h3")) == ["★★★", "Flag 1: Good call"]
   expect tab.texts(css(".seen")) == ["From 25 to 26 m the current fell 8%."]
-  expect tab.texts(css(".note dd"))
+  expect tab.texts(css(".flag-note dd"))
     == ["{before[0]} → {after[0]}", "78.6 mA → 72.6 mA", "{before[2]} → {after[2]}"]
   expect tab.texts(css(".buried"))[0].starts_with("You stopped 11 m before the signal strayed.")
 }
@@ -62,8 +63,8 @@ test "a good call on the last good dot opens with the jolt, and keeps its own fi
   tab = open_tab("/")
   plant(tab, [26])
   peel_back(tab)
-  expect tab.texts(css(".note h3")) == ["Flag 1: Good call"]
-  expect tab.texts(css(".note dd"))[1] == "81.4 mA → 78.9 mA"
+  expect tab.texts(css(".flag-note h3")) == ["Flag 1: Good call"]
+  expect tab.texts(css(".flag-note dd"))[1] == "81.4 mA → 78.9 mA"
   expect tab.texts(css(".seen")) == [
     "From 26 to 27 m the current fell 44%. That was the clue, and you flagged the last good dot. "
       + "From 21 to 26 m neither the current nor the depth changed sharply.",
@@ -86,7 +87,7 @@ test "neither an earlier good call nor a second flag on the last good dot is tol
   tab.click("Tangerine Terrace")
   plant(tab, [27, 36])
   peel_back(tab)
-  expect tab.texts(css(".note h3")) == ["Flag 1: Good call", "Flag 2: Already called"]
+  expect tab.texts(css(".flag-note h3")) == ["Flag 1: Good call", "Flag 2: Already called"]
   expect tab.texts(css(".seen"))
     == ["From 22 to 27 m the current fell 18%.", "From 31 to 36 m the current fell 36%."]
 }
@@ -95,7 +96,7 @@ test "the trouble-free walk is best left without a flag" {
   tab = open_tab("/")
   tab.click("Bluebell Walk")
   peel_back(tab)
-  expect tab.texts(css(".stars")) == ["★★★"] and tab.count(css(".note")) == 0
+  expect tab.texts(css(".stars")) == ["★★★"] and tab.count(css(".flag-note")) == 0
   expect tab.has_text(css(".summary"), "A trouble-free walk")
 }
 
@@ -145,5 +146,5 @@ test "a double click on the reveal doesn't land on the button that clears her fl
   plant(tab, [27])
   tab.click("Skip to the end")
   tab.double_click("Peel back the street")
-  expect tab.texts(css(".note h3")) == ["Flag 1: Good call"]
+  expect tab.texts(css(".flag-note h3")) == ["Flag 1: Good call"]
 }

@@ -69,8 +69,9 @@ test "a flag where the signal comes back is explained by that, and the next trap
   open_mystery_street(tab, 6)
   plant(tab, [15, 36])
   peel_back(tab)
-  expect tab.texts(css(".note h3")) == ["Flag 1: Good call", "Flag 2: Fair doubt", "Missed trap"]
-  expect tab.texts(css(".note button")) == ["Go to 15 m", "Go to 36 m", "Go to 48 m"]
+  expect tab.texts(css(".flag-note h3"))
+    == ["Flag 1: Good call", "Flag 2: Fair doubt", "Missed trap"]
+  expect tab.texts(css(".flag-note button")) == ["Go to 15 m", "Go to 36 m", "Go to 48 m"]
   expect tab.texts(css(".buried"))[1]
     .ends_with("The signal came back to the cable from a gas main at 36 m.")
   expect tab.texts(css(".summary"))

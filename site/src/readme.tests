@@ -15,6 +15,6 @@ test "a flag at 27 m and a peg at 40 m get full marks on Marigold Lane" {
     "1 of 1 trap caught in time. No false alarms. You found the cable in 1 of 1 trap.",
   ]
   expect tab.texts(css(".seen")) == ["From 22 to 27 m the current fell 45%."]
-  expect tab.texts(css(".finding p"))
+  expect tab.texts(css(".peg-note p"))
     == ["Your peg, 4.9 m across, is 0 cm from the cable. The paint was 257 cm off."]
 }

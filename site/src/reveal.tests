@@ -4,7 +4,7 @@ import ./rules/streets { Street }
 
 with test_tabs
 
-const buried = css(".underground, .route, .joint, .line-name, .trap, .note, .cutaway")
+const buried = css(".underground, .route, .joint, .line-name, .trap, .flag-note, .cutaway")
 
 test "nothing buried is in the page before the reveal, and every street is briefed alike" {
   tab = open_tab("/")

@@ -49,8 +49,8 @@ test "Ctrl+Z or Cmd+Z on the pointer puts the peg back, and leaves the pointer" 
   expect pegs(tab) == ["peg 4.9 m across"]
   expect under_pointer(tab)[0] == "2.3 m" and tab.is_focused("Pointer")
   peel_back(tab)
-  expect tab.texts(css(".finding h3")) == ["Peg: Found it"]
-  expect tab.has_text(css(".finding p"), "is 0 cm from the cable")
+  expect tab.texts(css(".peg-note h3")) == ["Peg: Found it"]
+  expect tab.has_text(css(".peg-note p"), "is 0 cm from the cable")
 }
 
 test "flags and pegs are undone in one order, and pegging the same place isn't a change" {

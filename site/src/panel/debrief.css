@@ -9,7 +9,7 @@ ol { display: grid; gap: 10px; margin: 0; padding: 0; list-style: none }
 .tone-fair { --tone: #8a5a00 }
 .tone-poor { --tone: #b81f3d }
 
-.note, .finding {
+.flag-note, .peg-note {
   display: grid;
   gap: 6px;
   margin: 0;

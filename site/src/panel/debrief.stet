@@ -1,6 +1,6 @@
 // The side panel after the reveal.
-import ../rules/flag_notes { Note, notes_on, summary }
-import ../rules/peg_notes { Finding, findings_on, tally_sentence }
+import ../rules/flag_notes { FlagNote, flag_notes_on, summary }
+import ../rules/peg_notes { PegNote, peg_notes_on, tally_sentence }
 import ../rules/gauges { Gauge }
 import ../rules/flag_verdicts { report_on }
 import ../rules/survey { Survey }
@@ -35,17 +35,17 @@ pub view Debrief(survey: Survey) {
     </p>
   }
   <ol>
-    for index, note in notes_on(survey, @report) key index { <NoteCard note={note}/> }
-    for index, finding in findings_on(survey, session.sight.sweeps) key index {
-      <FindingCard finding={finding}/>
+    for index, note in flag_notes_on(survey, @report) key index { <FlagNoteCard note={note}/> }
+    for index, note in peg_notes_on(survey, session.sight.sweeps) key index {
+      <PegNoteCard note={note}/>
     }
   </ol>
   <SweepList/>
   <Cutaway survey={survey} meter={session.sight.position}/>
 }
 
-view NoteCard(note: Note) {
-  <li class="note tone-{note.tone.name}" class.here={session.sight.position == note.meter}>
+view FlagNoteCard(note: FlagNote) {
+  <li class="flag-note tone-{note.tone.name}" class.here={session.sight.position == note.meter}>
     <div class="heading">
       <h3>
         if note.flag is some(number) { "Flag {number}: {note.title}" } else { {note.title} }
@@ -67,16 +67,16 @@ view NoteCard(note: Note) {
   </li>
 }
 
-view FindingCard(finding: Finding) {
-  <li class="finding tone-{finding.tone.name}" class.here={session.sight.position == finding.meter}>
+view PegNoteCard(note: PegNote) {
+  <li class="peg-note tone-{note.tone.name}" class.here={session.sight.position == note.meter}>
     <div class="heading">
-      <h3>{finding.title}</h3>
-      <button class="small" on.click={session.go_to_sweep(finding.meter)}>
-        "Go to {finding.meter} m"
+      <h3>{note.title}</h3>
+      <button class="small" on.click={session.go_to_sweep(note.meter)}>
+        "Go to {note.meter} m"
       </button>
     </div>
-    <p>{finding.text}</p>
-    if finding.reading is some(reading) {
+    <p>{note.text}</p>
+    if note.reading is some(reading) {
       <dl>
         for gauge in Gauge.all {
           <div><dt>{gauge.label}</dt><dd><b>{gauge.figure(reading)}</b></dd></div>

@@ -4,14 +4,13 @@ import ./clues {
 }
 import ./current { Conductor, share_taken }
 import ./layout { Meter, target }
-import ./flag_verdicts { Mark, Report, Verdict, trap_just_left }
+import ./flag_verdicts { JudgedFlag, Report, FlagVerdict, trap_just_left }
 import ./receiver { loudness }
 import ./survey { Survey, Trap }
-
-pub type Tone = good | fair | poor
+import ./tone { Tone }
 
 // `flag` is the flag's number, or none for a trap that she missed.
-pub data Note {
+pub data FlagNote {
   meter: Meter,
   flag: Int?,
   title: Text,
@@ -22,10 +21,10 @@ pub data Note {
 }
 
 // A note for each flag and each missed trap, in order down the street.
-pub fn notes_on(survey: Survey, report: Report) -> List<Note> {
-  claim result.size == report.marks.size + report.missed().size
-  claim every index, mark in report.marks {
-    any note in result { explains_flag(note, mark, index + 1) }
+pub fn flag_notes_on(survey: Survey, report: Report) -> List<FlagNote> {
+  claim result.size == report.judged_flags.size + report.missed().size
+  claim every index, judged in report.judged_flags {
+    any note in result { explains_flag(note, judged, index + 1) }
   }
 
   claim every trap in report.missed() {
@@ -35,22 +34,22 @@ pub fn notes_on(survey: Survey, report: Report) -> List<Note> {
   claim every at in 1..result.size { result[at - 1].meter <= result[at].meter }
 
   var notes = report.missed().map(trap => note_on_miss(survey, trap))
-  for index, mark in report.marks { notes.push(note_on_flag(survey, mark, index + 1)) }
+  for index, judged in report.judged_flags { notes.push(note_on_flag(survey, judged, index + 1)) }
 
   notes.sorted_by(note => note.meter)
 }
 
-spec fn explains_flag(note: Note, mark: Mark, number: Int) -> Bool {
+spec fn explains_flag(note: FlagNote, judged: JudgedFlag, number: Int) -> Bool {
   note.flag == number
-    and note.meter == mark.meter
-    and note.evidence == mark.evidence
-    and note.title == name_of(mark.verdict)
-    and (note.tone == :good) == (mark.verdict is :caught(_))
-    and (note.tone == :poor) == (mark.verdict is :false_alarm)
+    and note.meter == judged.meter
+    and note.evidence == judged.evidence
+    and note.title == name_of(judged.verdict)
+    and (note.tone == :good) == (judged.verdict is :caught(_))
+    and (note.tone == :poor) == (judged.verdict is :false_alarm)
 }
 
 // It shows the clue that she walked past.
-spec fn explains_miss(note: Note, survey: Survey, trap: Trap) -> Bool {
+spec fn explains_miss(note: FlagNote, survey: Survey, trap: Trap) -> Bool {
   note.flag is none
     and note.meter == trap.from
     and note.tone == :poor
@@ -58,7 +57,7 @@ spec fn explains_miss(note: Note, survey: Survey, trap: Trap) -> Bool {
     and note.evidence.after == survey.readings[trap.from]
 }
 
-spec fn name_of(verdict: Verdict) -> Str {
+spec fn name_of(verdict: FlagVerdict) -> Str {
   match verdict {
     :caught(_) => "Good call"
     :late(_) => "Right, but late"
@@ -84,11 +83,11 @@ pub fn summary(report: Report) -> Text {
   "{report.caught()} of {report.traps.size.with_noun("trap", "traps")} caught in time{late}. {alarms}."
 }
 
-fn note_on_miss(survey: Survey, trap: Trap) -> Note {
+fn note_on_miss(survey: Survey, trap: Trap) -> FlagNote {
   claim explains_miss(result, survey, trap)
 
   evidence = change_up_to(survey.readings, trap.from, 1)
-  Note {
+  FlagNote {
     meter: trap.from,
     flag: none,
     title: "Missed trap",
@@ -99,13 +98,14 @@ fn note_on_miss(survey: Survey, trap: Trap) -> Note {
   }
 }
 
-fn note_on_flag(survey: Survey, mark: Mark, flag: Int) -> Note {
-  claim explains_flag(result, mark, flag)
+fn note_on_flag(survey: Survey, judged: JudgedFlag, flag: Int) -> FlagNote {
+  claim explains_flag(result, judged, flag)
 
-  (title, tone, buried) = match mark.verdict {
-    :caught(trap) => ("Good call", Tone.good, "{timing(mark.meter, trap)} {story_of(survey, trap)}")
+  (title, tone, buried) = match judged.verdict {
+    :caught(trap) =>
+      ("Good call", Tone.good, "{timing(judged.meter, trap)} {story_of(survey, trap)}")
     :late(trap) =>
-      ("Right, but late", Tone.fair, "{timing(mark.meter, trap)} {story_of(survey, trap)}")
+      ("Right, but late", Tone.fair, "{timing(judged.meter, trap)} {story_of(survey, trap)}")
     :again(trap) => (
       "Already called",
       Tone.fair,
@@ -114,35 +114,35 @@ fn note_on_flag(survey: Survey, mark: Mark, flag: Int) -> Note {
     :fair_doubt => (
       "Fair doubt",
       Tone.fair,
-      "The paint was good, but it was right to check. {cause_of_doubt(survey, mark.evidence)}",
+      "The paint was good, but it was right to check. {cause_of_doubt(survey, judged.evidence)}",
     )
-    :false_alarm => ("False alarm", Tone.poor, reassurance(survey, mark.evidence))
+    :false_alarm => ("False alarm", Tone.poor, reassurance(survey, judged.evidence))
   }
 
-  Note {
-    meter: mark.meter,
+  FlagNote {
+    meter: judged.meter,
     flag,
     title,
     tone,
-    evidence: mark.evidence,
-    seen: clue_ahead(survey, mark) + seen_by(survey, mark),
+    evidence: judged.evidence,
+    seen: clue_ahead(survey, judged) + seen_by(survey, judged),
     buried,
   }
 }
 
 // She may have seen the jolt and stepped back to the last good dot, where the readings can be calm.
 // No other note looks past its flag.
-fn clue_ahead(survey: Survey, mark: Mark) -> Text {
-  :caught(trap) = mark.verdict else return ""
-  if mark.meter + 1 != trap.from { return "" }
+fn clue_ahead(survey: Survey, judged: JudgedFlag) -> Text {
+  :caught(trap) = judged.verdict else return ""
+  if judged.meter + 1 != trap.from { return "" }
   jolt = describe(change_up_to(survey.readings, trap.from, 1))
   "{jolt} That was the clue, and you flagged the last good dot. "
 }
 
-fn seen_by(survey: Survey, mark: Mark) -> Text {
-  least_fall = if only_dips_at(survey.readings, mark.meter) { dip_percent } else { sag_percent }
-  recent = describe(mark.evidence, least_fall: least_fall)
-  recalled = jolts_to_recall(survey, mark)
+fn seen_by(survey: Survey, judged: JudgedFlag) -> Text {
+  least_fall = if only_dips_at(survey.readings, judged.meter) { dip_percent } else { sag_percent }
+  recent = describe(judged.evidence, least_fall: least_fall)
+  recalled = jolts_to_recall(survey, judged)
   if recalled.is_empty() { return recent }
   "{recalled.map(jolt => describe(jolt)).join(" ")} That was the clue. {recent}"
 }
@@ -150,13 +150,13 @@ fn seen_by(survey: Survey, mark: Mark) -> Text {
 // A flag's evidence compares just two readings. They don't show a jolt that she had walked well
 // past, or one that was canceled out between them, as a leap in the current is by a sag. It's
 // always the last 5 m that are searched, though the evidence may be only their last step.
-fn jolts_to_recall(survey: Survey, mark: Mark) -> List<Change> {
+fn jolts_to_recall(survey: Survey, judged: JudgedFlag) -> List<Change> {
   var found = List<Change>()
-  if mark.verdict is :late(trap) { found.push(change_up_to(survey.readings, trap.from, 1)) }
-  whole = change_up_to(survey.readings, mark.meter, look_back)
+  if judged.verdict is :late(trap) { found.push(change_up_to(survey.readings, trap.from, 1)) }
+  whole = change_up_to(survey.readings, judged.meter, look_back)
   for meter in whole.from + 1..=whole.to {
     step = change_up_to(survey.readings, meter, 1)
-    if hides_jolt(whole, step) and step != mark.evidence { found.push(step) }
+    if hides_jolt(whole, step) and step != judged.evidence { found.push(step) }
   }
 
   found

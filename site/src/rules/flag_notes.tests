@@ -17,10 +17,10 @@ expect said(Reading { ..usual, current: 75_000, depth: 40, signal: 90 })
 expect said(Reading { ..usual, depth: 95 })
   == "From 3 to 8 m neither the current nor the depth changed sharply."
 
-fn note_at(street: Street, flag: Meter) -> Note { note_for(surveyed(street), flag) }
+fn note_at(street: Street, flag: Meter) -> FlagNote { note_for(surveyed(street), flag) }
 
-fn note_for(walked: Survey, flag: Meter) -> Note {
-  notes_on(walked, report_on(walked, [flag])).first_where(note => note.flag == 1)
+fn note_for(walked: Survey, flag: Meter) -> FlagNote {
+  flag_notes_on(walked, report_on(walked, [flag])).first_where(note => note.flag == 1)
     else panic("the flag has no note")
 }
 
@@ -82,7 +82,7 @@ test "a steep dive is a fair doubt, and is put down to the cable itself" {
   }
 
   survey = Survey.of_layout([diving]) else panic("the sample is unfair")
-  note = notes_on(survey, report_on(survey, [25]))[0]
+  note = flag_notes_on(survey, report_on(survey, [25]))[0]
   expect note.title == "Fair doubt"
     and note.buried.ends_with("The cable itself was changing depth.")
 }
@@ -141,7 +141,7 @@ fn comparisons_in(seen: Str) -> List<Comparison> {
 }
 
 // Whether one of a note's sentences has these words, and is about meters that include this step.
-fn tells_of(note: Note, step: Meter, words: Str) -> Bool {
+fn tells_of(note: FlagNote, step: Meter, words: Str) -> Bool {
   comparisons_in(note.seen)
     .any(told => told.from < step <= told.to <= note.meter and told.text.contains(words))
 }
@@ -183,12 +183,12 @@ test "on every street, each good call is told of a real change in the current or
 test "on every street, only a good call on a last good dot is told of what came after it" {
   set_time_limit(120s)
   survey = each(some(each_street()), each_crowded_street()) else return
-  misses = notes_on(survey, report_on(survey, []))
+  misses = flag_notes_on(survey, report_on(survey, []))
   everywhere = List<Meter>.filled_by(61, meter => meter)
 
   // Each flag is tried alone, and then among the rest, where its trap may be called already.
   alone = everywhere.map(flag => note_for(survey, flag))
-  for note in alone + notes_on(survey, report_on(survey, everywhere)) {
+  for note in alone + flag_notes_on(survey, report_on(survey, everywhere)) {
     opening = match misses.first_where(miss => miss.meter == note.meter + 1) {
       some(miss) if note.title == "Good call" and survey.followed[note.meter].line == target =>
         "{miss.seen} That was the clue, and you flagged the last good dot. "

@@ -2,12 +2,12 @@
 // the code that it judges, so that one slip can't change both.
 import ./clues { is_worth_a_check }
 import ./layout { Meter }
-import ./flag_verdicts { Verdict }
+import ./flag_verdicts { FlagVerdict }
 import ./survey { Survey, Trap }
 
 // `earlier` has the flags that come before this one.
 pub spec fn is_deserved(
-  verdict: Verdict,
+  verdict: FlagVerdict,
   survey: Survey,
   traps: [Trap],
   earlier: [Meter],

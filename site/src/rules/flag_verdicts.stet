@@ -13,95 +13,97 @@ part proofs/flag_verdicts
 // `look_back`.
 pub const grace = look_back - 1
 
-pub type Verdict = caught(Trap) | late(Trap) | again(Trap) | fair_doubt | false_alarm
+pub type FlagVerdict = caught(Trap) | late(Trap) | again(Trap) | fair_doubt | false_alarm
 
-pub fn Verdict.trap(self) -> Trap? {
+pub fn FlagVerdict.trap(self) -> Trap? {
   match self {
     :caught(trap) | :late(trap) | :again(trap) => trap
     :fair_doubt | :false_alarm => none
   }
 }
 
-pub data Mark { key meter: Meter, verdict: Verdict, evidence: Change }
+pub data JudgedFlag { key meter: Meter, verdict: FlagVerdict, evidence: Change }
 
-pub type Report { pub readonly marks: List<Mark>, pub readonly traps: List<Trap> }
+pub type Report { pub readonly judged_flags: List<JudgedFlag>, pub readonly traps: List<Trap> }
   // There's one good call for each trap caught, so two flags on one can't make up for a miss.
-  claim @marks.count(mark => mark.verdict is :caught(_))
-    == @traps.count(trap => was_caught(trap, @marks))
+  claim @judged_flags.count(judged => judged.verdict is :caught(_))
+    == @traps.count(trap => was_caught(trap, @judged_flags))
 
-pub spec fn was_caught(trap: Trap, marks: [Mark]) -> Bool {
-  any mark in marks { mark.verdict == :caught(trap) }
+pub spec fn was_caught(trap: Trap, judged_flags: [JudgedFlag]) -> Bool {
+  any judged in judged_flags { judged.verdict == :caught(trap) }
 }
 
 pub fn report_on(survey: Survey, flags: [Meter]) -> Report {
-  claim result.marks.size == flags.size
+  claim result.judged_flags.size == flags.size
 
-  // Every flag gets a mark, whose evidence is readings that she had when she stood there.
-  claim every index, mark in result.marks {
-    mark.meter == flags[index] and was_in_hand(mark.evidence, survey, mark.meter)
+  // Every flag is judged, and its evidence is readings that she had when she stood there.
+  claim every index, judged in result.judged_flags {
+    judged.meter == flags[index] and was_in_hand(judged.evidence, survey, judged.meter)
   }
 
   // The evidence is the last 5 m, or the last step if only that unsettles the readings.
-  claim every mark in result.marks { mark.evidence.from == start_of_evidence(survey, mark.meter) }
+  claim every judged in result.judged_flags {
+    judged.evidence.from == start_of_evidence(survey, judged.meter)
+  }
 
   // She's never punished for stopping where the current has just fallen 6%.
-  claim every mark in result.marks {
-    if fell_in_one_step(survey, mark.meter) { mark.verdict is not :false_alarm }
+  claim every judged in result.judged_flags {
+    if fell_in_one_step(survey, judged.meter) { judged.verdict is not :false_alarm }
   }
 
   // A flag on the signal's return to the cable is neither punished nor credited with a trap.
-  claim every mark in result.marks {
-    if answers_a_return(mark.meter, result.traps) { mark.verdict is :fair_doubt }
+  claim every judged in result.judged_flags {
+    if answers_a_return(judged.meter, result.traps) { judged.verdict is :fair_doubt }
   }
 
   // Every flag gets the verdict that the rubric gives it.
   claim result.traps == survey.traps()
-  claim every index, mark in result.marks {
-    is_deserved(mark.verdict, survey, result.traps, flags[..index], flags[index])
+  claim every index, judged in result.judged_flags {
+    is_deserved(judged.verdict, survey, result.traps, flags[..index], flags[index])
   }
 
   // A flag on wrong paint is always put down to the line that the paint was really over.
-  claim every mark in result.marks {
-    line = survey.followed[mark.meter].line
-    line == target or (mark.verdict.trap() is some(trap) and trap.line == line)
+  claim every judged in result.judged_flags {
+    line = survey.followed[judged.meter].line
+    line == target or (judged.verdict.trap() is some(trap) and trap.line == line)
   }
 
   // Before the last good dot, she's never credited with a line that had no current to give it away.
-  claim every mark in result.marks {
-    if mark.verdict.trap() is some(trap) and mark.meter < trap.from - 1 {
-      any found in survey.sections[mark.meter] { found.line == trap.line and found.current > 0 }
+  claim every judged in result.judged_flags {
+    if judged.verdict.trap() is some(trap) and judged.meter < trap.from - 1 {
+      any found in survey.sections[judged.meter] { found.line == trap.line and found.current > 0 }
     }
   }
 
   traps = survey.traps()
-  var marks = List<Mark>()
+  var judged_flags = List<JudgedFlag>()
   for at, flag in flags {
-    invariant marks.size == at
-    invariant marks.count(mark => mark.verdict is :caught(_))
-      == traps.count(trap => was_caught(trap, marks))
-    invariant every index, mark in marks {
-      mark.meter == flags[index]
-        and was_in_hand(mark.evidence, survey, mark.meter)
-        and is_deserved(mark.verdict, survey, traps, flags[..index], flags[index])
+    invariant judged_flags.size == at
+    invariant judged_flags.count(judged => judged.verdict is :caught(_))
+      == traps.count(trap => was_caught(trap, judged_flags))
+    invariant every index, judged in judged_flags {
+      judged.meter == flags[index]
+        and was_in_hand(judged.evidence, survey, judged.meter)
+        and is_deserved(judged.verdict, survey, traps, flags[..index], flags[index])
     }
 
-    invariant every index, mark in marks {
+    invariant every index, judged in judged_flags {
       every trap in traps {
-        (mark.verdict.trap() == trap) == points_at(survey, traps, flags[index], trap)
+        (judged.verdict.trap() == trap) == points_at(survey, traps, flags[index], trap)
       }
     }
 
     prove every trap in traps {
-      is_flagged(trap, marks) == is_called(survey, traps, flags[..at], trap)
+      is_flagged(trap, judged_flags) == is_called(survey, traps, flags[..at], trap)
     }
 
-    next = mark_flag(survey, traps, marks, flag)
+    next = judge_flag(survey, traps, judged_flags, flag)
     prove is_deserved(next.verdict, survey, traps, flags[..at], flag)
-    proof a_good_call_catches_one_more(traps, marks, next)
-    marks.push(next)
+    proof a_good_call_catches_one_more(traps, judged_flags, next)
+    judged_flags.push(next)
   }
 
-  Report { marks, traps }
+  Report { judged_flags, traps }
 }
 
 spec fn was_in_hand(evidence: Change, survey: Survey, flag: Meter) -> Bool {
@@ -116,7 +118,7 @@ spec fn answers_a_return(flag: Meter, traps: [Trap]) -> Bool {
     and every trap in traps { not trap.covers(flag) and flag != trap.from - 1 }
 }
 
-fn mark_flag(survey: Survey, traps: [Trap], earlier: [Mark], flag: Meter) -> Mark {
+fn judge_flag(survey: Survey, traps: [Trap], earlier: [JudgedFlag], flag: Meter) -> JudgedFlag {
   proved require are_in_order(traps)
   claim result.meter == flag and was_in_hand(result.evidence, survey, flag)
 
@@ -126,7 +128,7 @@ fn mark_flag(survey: Survey, traps: [Trap], earlier: [Mark], flag: Meter) -> Mar
 
   span: Meter = if only_dips_at(survey.readings, flag) { 1 } else { look_back }
   evidence = change_up_to(survey.readings, flag, span)
-  verdict: Verdict = match trap_meant(survey, traps, flag) {
+  verdict: FlagVerdict = match trap_meant(survey, traps, flag) {
     some(trap) if is_flagged(trap, earlier) => :again(trap)
     some(trap) if flag <= trap.from + grace => :caught(trap)
     some(trap) => :late(trap)
@@ -135,7 +137,7 @@ fn mark_flag(survey: Survey, traps: [Trap], earlier: [Mark], flag: Meter) -> Mar
     none => :false_alarm
   }
 
-  Mark { meter: flag, verdict, evidence }
+  JudgedFlag { meter: flag, verdict, evidence }
 }
 
 fn trap_meant(survey: Survey, traps: [Trap], flag: Meter) -> Trap? {
@@ -171,31 +173,37 @@ fn foresees(survey: Survey, flag: Meter, trap: Trap) -> Bool {
   survey.sections[flag].any(found => found.line == trap.line and found.current > 0)
 }
 
-fn is_flagged(trap: Trap, marks: [Mark]) -> Bool { marks.any(mark => mark.verdict.trap() == trap) }
+fn is_flagged(trap: Trap, judged_flags: [JudgedFlag]) -> Bool {
+  judged_flags.any(judged => judged.verdict.trap() == trap)
+}
 
 pub fn Report.missed(self) -> List<Trap> {
   claim every trap: Trap {
-    result.has(trap) == (@traps.has(trap) and every mark in @marks { mark.verdict.trap() != trap })
+    result.has(trap)
+      == (@traps.has(trap) and every judged in @judged_flags { judged.verdict.trap() != trap })
   }
 
-  @traps.filter(trap => not is_flagged(trap, @marks))
+  @traps.filter(trap => not is_flagged(trap, @judged_flags))
 }
 
-pub fn Report.caught(self) -> Int { @marks.count(mark => mark.verdict is :caught(_)) }
-pub fn Report.late(self) -> Int { @marks.count(mark => mark.verdict is :late(_)) }
-pub fn Report.false_alarms(self) -> Int { @marks.count(mark => mark.verdict is :false_alarm) }
+pub fn Report.caught(self) -> Int { @judged_flags.count(judged => judged.verdict is :caught(_)) }
+pub fn Report.late(self) -> Int { @judged_flags.count(judged => judged.verdict is :late(_)) }
+
+pub fn Report.false_alarms(self) -> Int {
+  @judged_flags.count(judged => judged.verdict is :false_alarm)
+}
 
 pub fn Report.stars(self) -> Int {
-  spec alarms = @marks.count(mark => mark.verdict is :false_alarm)
+  spec alarms = @judged_flags.count(judged => judged.verdict is :false_alarm)
   claim 0 <= result <= 3
-  claim (result == 3) == (alarms == 0 and every trap in @traps { was_caught(trap, @marks) })
+  claim (result == 3) == (alarms == 0 and every trap in @traps { was_caught(trap, @judged_flags) })
   claim (result >= 2)
     == (alarms <= 1 and every trap in @traps {
-      any mark in @marks { mark.verdict.trap() == trap }
+      any judged in @judged_flags { judged.verdict.trap() == trap }
     })
 
   claim (result >= 1)
-    == (result >= 2 or any mark in @marks { mark.verdict is :caught(_) | :late(_) })
+    == (result >= 2 or any judged in @judged_flags { judged.verdict is :caught(_) | :late(_) })
 
   if @caught() == @traps.size and @false_alarms() == 0 { return 3 }
   if @missed().is_empty() and @false_alarms() <= 1 { return 2 }
@@ -211,13 +219,13 @@ pub proof fn three_stars_are_earned(survey: Survey, flags: [Meter]) {
   report = report_on(survey, flags)
   traps = survey.traps()
   prove every trap in traps {
-    was_caught(trap, report.marks) == is_called_in_time(survey, traps, flags, trap)
+    was_caught(trap, report.judged_flags) == is_called_in_time(survey, traps, flags, trap)
   } by {
-    the_first_flag_decides(survey, traps, flags, report.marks, trap)
+    the_first_flag_decides(survey, traps, flags, report.judged_flags, trap)
   }
 
   prove every index, flag in flags {
-    (report.marks[index].verdict is :false_alarm) == is_groundless(survey, traps, flag)
+    (report.judged_flags[index].verdict is :false_alarm) == is_groundless(survey, traps, flag)
   }
 }
 

@@ -1,11 +1,11 @@
-import ./flag_notes { notes_on }
+import ./flag_notes { flag_notes_on }
 import ./layout { Line, target, waypoint }
 import ./mystery { mystery_street }
 import ./samples { each_crowded_street, each_street, survey_with, surveyed, tap }
 import ./streets { Street }
 
-fn verdicts(street: Street, flags: [Meter]) -> List<Verdict> {
-  report_on(surveyed(street), flags).marks.map(mark => mark.verdict)
+fn verdicts(street: Street, flags: [Meter]) -> List<FlagVerdict> {
+  report_on(surveyed(street), flags).judged_flags.map(judged => judged.verdict)
 }
 
 fn stars(street: Street, flags: [Meter]) -> Int { report_on(surveyed(street), flags).stars() }
@@ -34,9 +34,13 @@ test "a service, or the signal's return to the cable, is a fair doubt for five m
 }
 
 // The verdicts, the meters where the missed traps begin, and the stars.
-fn outcome(survey: Survey, flags: [Meter]) -> (List<Verdict>, List<Meter>, Int) {
+fn outcome(survey: Survey, flags: [Meter]) -> (List<FlagVerdict>, List<Meter>, Int) {
   report = report_on(survey, flags)
-  (report.marks.map(mark => mark.verdict), report.missed().map(trap => trap.from), report.stars())
+  (
+    report.judged_flags.map(judged => judged.verdict),
+    report.missed().map(trap => trap.from),
+    report.stars(),
+  )
 }
 
 test "a flag on the first step of a sag catches its trap" {
@@ -76,8 +80,8 @@ test "a flag just after a return is a fair doubt even if its readings are calm" 
     route: [waypoint(20, 310, 70), waypoint(26, 310, 70), waypoint(30, 310, 40)],
   }
 
-  mark = report_on(survey_with([gas]), [31]).marks[0]
-  expect not mark.evidence.is_unsettled() and mark.verdict == :fair_doubt
+  judged = report_on(survey_with([gas]), [31]).judged_flags[0]
+  expect not judged.evidence.is_unsettled() and judged.verdict == :fair_doubt
 }
 
 test "a flag on a house service doesn't catch a branch that begins 5 m further on" {
@@ -122,7 +126,7 @@ test "flagging each jolt always earns three stars, and flagging everything never
 test "a flag before the last good dot never catches a trap whose line has no current yet" {
   survey = each(some(each_street()), each_crowded_street()) else return
   for flag in 0..=60 {
-    trap = report_on(survey, [flag]).marks[0].verdict.trap() else continue
+    trap = report_on(survey, [flag]).judged_flags[0].verdict.trap() else continue
     if flag < trap.from - 1 {
       expect survey.sections[flag].any(found => found.line == trap.line and found.current > 0)
     }
@@ -136,7 +140,7 @@ test "a flag on a return, or in the four meters after it, is told where the sign
     if left.line == target or survey.followed[back].line != target { continue }
     told = "The signal came back to the cable from a {left.kind.label} at {back} m."
     for flag in back..=back + 4 {
-      notes = notes_on(survey, report_on(survey, [flag]))
+      notes = flag_notes_on(survey, report_on(survey, [flag]))
       expect notes.any(note => note.title == "Fair doubt" and note.buried.ends_with(told))
     }
   }

@@ -1,5 +1,4 @@
 // Puts her pegs and the tally into words.
-import ./flag_notes { Tone }
 import ./gauges { milliamps }
 import ./layout { Meter, target }
 import ./peg_rubric { title_of }
@@ -8,19 +7,20 @@ import ./receiver { Reading, loudest }
 import ./survey { Survey, Trap }
 import ./sweep { Place, Sweep, across_of, in_meters, read_place }
 import ./tally { outcome_of, tally_of }
+import ./tone { Tone }
 
 // A note on a peg, which has the reading there, or on a trap that the tally has something to say
 // of.
-pub data Finding { meter: Meter, title: Text, tone: Tone, reading: Reading?, text: Text }
+pub data PegNote { meter: Meter, title: Text, tone: Tone, reading: Reading?, text: Text }
 
 // The pegs come first, and then the traps.
-pub fn findings_on(survey: Survey, sweeps: [Sweep]) -> List<Finding> {
+pub fn peg_notes_on(survey: Survey, sweeps: [Sweep]) -> List<PegNote> {
   claim every taken in sweeps {
     if taken.peg is some(place) {
-      any finding in result {
-        finding.meter == taken.meter
-          and finding.title == title_of(judge_peg(survey, taken.meter, place))
-          and finding.reading == read_place(survey, taken.meter, place)
+      any note in result {
+        note.meter == taken.meter
+          and note.title == title_of(judge_peg(survey, taken.meter, place))
+          and note.reading == read_place(survey, taken.meter, place)
       }
     }
   }
@@ -35,7 +35,7 @@ pub fn tally_sentence(survey: Survey, sweeps: [Sweep]) -> Text? {
   "You found the cable in {counts.found} of {counts.findable.with_noun("trap", "traps")}."
 }
 
-fn note_on_peg(survey: Survey, meter: Meter, place: Place) -> Finding {
+fn note_on_peg(survey: Survey, meter: Meter, place: Place) -> PegNote {
   (title, tone, reason) = match judge_peg(survey, meter, place) {
     :confirmed => ("Peg: Confirmed", Tone.good, Text("The paint was good here."))
     :too_close => (
@@ -50,7 +50,7 @@ fn note_on_peg(survey: Survey, meter: Meter, place: Place) -> Finding {
 
   off = gap_to(survey.cable_at(meter), across_of(place))
   caution = if off <= peg_reach { louder_line(survey, meter, place) } else { "" }
-  Finding {
+  PegNote {
     meter,
     title,
     tone,
@@ -68,7 +68,7 @@ fn louder_line(survey: Survey, meter: Meter, place: Place) -> Text {
   }
 }
 
-fn note_on_trap(survey: Survey, sweeps: [Sweep], trap: Trap) -> Finding? {
+fn note_on_trap(survey: Survey, sweeps: [Sweep], trap: Trap) -> PegNote? {
   (meter, text) = match outcome_of(survey, sweeps, trap) {
     :found => return none
     :not_found(first, place) => (first, advice(survey, first, place))
@@ -78,7 +78,7 @@ fn note_on_trap(survey: Survey, sweeps: [Sweep], trap: Trap) -> Finding? {
     )
   }
 
-  Finding { meter, title: "The trap at {trap.from} m", tone: :fair, reading: none, text }
+  PegNote { meter, title: "The trap at {trap.from} m", tone: :fair, reading: none, text }
 }
 
 fn advice(survey: Survey, meter: Meter, place: Place) -> Text {

@@ -8,7 +8,7 @@ test "on every street, a peg on the dot or on the cable is told how far off it i
   for meter in 0..=60 {
     (cable, followed) = (street.cable_at(meter), street.followed[meter])
     for place in [place_nearest(cable.spot.across), place_nearest(street.readings[meter].paint)] {
-      note = findings_on(street, [Sweep { meter, peg: place }])[0]
+      note = peg_notes_on(street, [Sweep { meter, peg: place }])[0]
       reading = note.reading else panic("a peg's note has its reading")
       off = (place * 10 - cable.spot.across).abs()
       expect note.text.contains(" is {off} cm from the cable.")
@@ -22,7 +22,7 @@ test "on every street, a peg on the dot or on the cable is told how far off it i
 test "on every street, an unfound trap's note gives the nearest place that reads the cable" {
   set_time_limit(120s)
   street = each_street()
-  notes = findings_on(street, [])
+  notes = peg_notes_on(street, [])
   expect notes.size == street.traps().size
   for note in notes {
     if note.text.contains("drowned out") { continue }
