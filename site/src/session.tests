@@ -27,7 +27,7 @@ type Move =
 type Moves = List<Move> where it.size <= 12
 
 // What each press of Undo would come to.
-type Change = planted(Int) | pulled(Int) | repegged(meter: Int, was: Int?) | swept
+type Undoable = planted(Int) | pulled(Int) | repegged(meter: Int, was: Int?) | swept
 
 data Model {
   readings: List<Reading>,
@@ -36,7 +36,7 @@ data Model {
   // Each swept meter, with the place of its peg.
   sweeps: Map<Int, Int?> = Map(),
   is_open: Bool = false,
-  changes: List<Change> = [],
+  changes: List<Undoable> = [],
 }
 
 fn Model.is_swept(self) -> Bool { @sweeps.has(@position) }

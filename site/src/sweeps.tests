@@ -32,7 +32,7 @@ test "the curve is on a fixed scale, and marks her dot" {
   expect [curve[0], curve[23], curve[49]] == [(0.0, 96.0), (230.0, 64.0), (490.0, 72.0)]
   tab.type("Pointer", "49")
   expect attribute_of(tab, ".sweep .dot", "d")
-    == "M{surveyed(:marigold).readings[40].paint} 100h0.001"
+    == "M{surveyed(:marigold).readings[40].across} 100h0.001"
 }
 
 test "sweeping pauses, and the curve shows only while she's at its meter" {

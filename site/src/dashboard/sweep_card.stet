@@ -41,7 +41,7 @@ pub view SweepCard(sight: Sight, curve: List<Reading>) {
     </div>
     <p class="axis">
       <span>"houses"</span>
-      <span class="dot-name" style.left="{sight.latest().paint * 100 / pavement_width}%">
+      <span class="dot-name" style.left="{sight.latest().across * 100 / pavement_width}%">
         "paint dot"
       </span>
       <span>"curb"</span>
@@ -81,9 +81,9 @@ view Curve(sight: Sight, curve: List<Reading>, pointer: Place) {
     if sight.peg_here() is some(peg) { <path class="peg-line" d="M{across_of(peg)} 0v100"/> }
     <path class="pointer" d="M{across_of(pointer)} 0v100"/>
     <path class="knob" d="M{point_of(curve[pointer])}h0.001"/>
-    <path class="dot-rim" d="M{sight.latest().paint} 100h0.001"/>
-    <path class="dot" d="M{sight.latest().paint} 100h0.001"/>
+    <path class="dot-rim" d="M{sight.latest().across} 100h0.001"/>
+    <path class="dot" d="M{sight.latest().across} 100h0.001"/>
   </svg>
 }
 
-fn point_of(reading: Reading) -> Text { "{reading.paint},{100 - reading.signal}" }
+fn point_of(reading: Reading) -> Text { "{reading.across},{100 - reading.signal}" }

@@ -1,4 +1,4 @@
-const usual = Reading { signal: 60, current: 10_000, depth: 80, paint: 300 }
+const usual = Reading { signal: 60, current: 10_000, depth: 80, across: 300 }
 
 fn change_to(after: Reading) -> Change { change_up_to([usual, after], 1, 1) }
 
@@ -20,7 +20,7 @@ test "a fall of 6% unsettles the readings at that step alone, and isn't a jolt" 
 }
 
 test "neither a weak signal nor a bend in the paint is a clue" {
-  expect not change_to(Reading { ..usual, signal: 5, paint: 500 }).is_unsettled()
+  expect not change_to(Reading { ..usual, signal: 5, across: 500 }).is_unsettled()
 }
 
 expect not jolts_at([usual], 0)

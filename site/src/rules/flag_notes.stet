@@ -230,7 +230,7 @@ pub fn widest_miss(survey: Survey, trap: Trap) -> Int {
   var widest = 0
   for meter in trap.from..=trap.to {
     cable = survey.lines[target].spot_at(meter) else continue
-    widest = max(widest, (survey.readings[meter].paint - cable.across).abs())
+    widest = max(widest, (survey.readings[meter].across - cable.across).abs())
   }
 
   widest
@@ -254,7 +254,7 @@ fn cause_of_doubt(survey: Survey, change: Change) -> Text {
 fn reassurance(survey: Survey, change: Change) -> Text {
   (before, after) = (change.before, change.after)
   var text = "The paint was right over the cable."
-  if (after.paint - before.paint).abs() >= 30 { text.add(" It bent because the cable does.") }
+  if (after.across - before.across).abs() >= 30 { text.add(" It bent because the cable does.") }
   looks_like_a_dive = after.signal < before.signal and after.depth - before.depth >= 8
   if looks_like_a_dive and faded_mostly_by_depth(survey, change) {
     text.add(" The signal faded because the cable was going deeper.")

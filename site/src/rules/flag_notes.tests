@@ -5,7 +5,7 @@ import ./receiver { Reading }
 import ./samples { each_crowded_street, each_street, survey_with, surveyed, tap }
 import ./streets { Street }
 
-const usual = Reading { signal: 60, current: 50_000, depth: 80, paint: 300 }
+const usual = Reading { signal: 60, current: 50_000, depth: 80, across: 300 }
 
 fn said(after: Reading) -> Text { describe(Change { from: 3, to: 8, before: usual, after }) }
 

@@ -40,7 +40,7 @@ fn plan_of(survey: Survey) -> List<Text> {
 }
 
 fn log_of(survey: Survey) -> List<Text> {
-  survey.readings.map(at => "{at.signal} {at.current} {at.depth} {at.paint}")
+  survey.readings.map(at => "{at.signal} {at.current} {at.depth} {at.across}")
 }
 
 fn digest_of_every_street(describe: fn(Survey) -> List<Text>) -> Text {

@@ -7,7 +7,7 @@ test "on every street, a peg on the dot or on the cable is told how far off it i
   street = each_street()
   for meter in 0..=60 {
     (cable, followed) = (street.cable_at(meter), street.followed[meter])
-    for place in [place_nearest(cable.spot.across), place_nearest(street.readings[meter].paint)] {
+    for place in [place_nearest(cable.spot.across), place_nearest(street.readings[meter].across)] {
       note = peg_notes_on(street, [Sweep { meter, peg: place }])[0]
       reading = note.reading else panic("a peg's note has its reading")
       off = (place * 10 - cable.spot.across).abs()
@@ -31,9 +31,10 @@ test "on every street, an unfound trap's note gives the nearest place that reads
       (reading.current, reading.depth) == (cable.current, cable.spot.depth)
     })
 
-    nearest = readers.min_by(reading => ((reading.paint - cable.spot.across).abs(), reading.paint))
-      else panic("no place reads the cable")
-    place = nearest.paint / 10
+    nearest = readers.min_by(
+      reading => ((reading.across - cable.spot.across).abs(), reading.across)
+    ) else panic("no place reads the cable")
+    place = nearest.across / 10
     expect note.text.contains(" at {note.meter} m. ")
     expect note.text.contains(
       " {milliamps(cable.current)} and {cable.spot.depth} cm at {place / 10}.{place % 10} m across"

@@ -11,7 +11,7 @@ import ./tally { Outcome }
 pub spec fn is_deserved(verdict: PegVerdict, survey: Survey, meter: Meter, peg: Across) -> Bool {
   is_on_cable = is_near_cable(survey, meter, peg, 50)
   is_in_trap = any trap in survey.traps() { trap.from <= meter <= trap.to }
-  is_dot_close = is_near_cable(survey, meter, survey.readings[meter].paint, 100)
+  is_dot_close = is_near_cable(survey, meter, survey.readings[meter].across, 100)
   section = survey.sections[meter]
   match verdict {
     :confirmed => is_on_cable and not is_in_trap
@@ -65,7 +65,7 @@ pub spec fn is_outcome(outcome: Outcome, survey: Survey, sweeps: [Sweep], trap: 
 }
 
 pub spec fn is_findable_at(survey: Survey, meter: Meter) -> Bool {
-  not is_near_cable(survey, meter, survey.readings[meter].paint, 100) and any place: Place {
+  not is_near_cable(survey, meter, survey.readings[meter].across, 100) and any place: Place {
     is_near_cable(survey, meter, place * 10, 50) and reads_cable(survey, meter, place)
   }
 }

@@ -17,19 +17,19 @@ pub type PegVerdict = confirmed | too_close | found | wrong_line(Conductor) | wi
 pub fn gap_to(line: Conductor, across: Int) -> Int { (line.spot.across - across).abs() }
 
 pub fn dot_gap(survey: Survey, meter: Meter) -> Int {
-  gap_to(survey.cable_at(meter), survey.readings[meter].paint)
+  gap_to(survey.cable_at(meter), survey.readings[meter].across)
 }
 
 pub fn judge_peg(survey: Survey, meter: Meter, place: Place) -> PegVerdict {
   claim is_deserved(result, survey, meter, place * 10)
 
   // She can't find the cable by pegging her own dot.
-  claim if result is :found { (place * 10 - survey.readings[meter].paint).abs() > 50 }
+  claim if result is :found { (place * 10 - survey.readings[meter].across).abs() > 50 }
 
   // Paint is never confirmed unless it's really over the cable.
   claim if result is :confirmed {
     survey.lines[target].spot_at(meter) is some(spot)
-      and (survey.readings[meter].paint - spot.across).abs() <= 5
+      and (survey.readings[meter].across - spot.across).abs() <= 5
   }
 
   across = across_of(place)

@@ -5,8 +5,9 @@ import ./layout { Across, Meter }
 
 pub type Signal = Int where 0 <= it <= 100
 
-// `current` is in microamps. `depth` is in centimeters, and so is `paint`, from the house fronts.
-pub data Reading { signal: Signal, current: Int, depth: Int, paint: Int }
+// `current` is in microamps, and `depth` in centimeters. `across` is where it was taken, in
+// centimeters from the house fronts. On the walk, though not in a sweep, she paints a dot there.
+pub data Reading { signal: Signal, current: Int, depth: Int, across: Int }
 
 // How much field it takes to move the signal's needle by one mark.
 const field_per_mark = 15
@@ -54,14 +55,14 @@ pub fn read_over(followed: Conductor, section: Section, meter: Meter) -> Reading
     signal: signal_at(section, followed.spot.across),
     current: followed.current + followed.current * wobble(meter, 1, 10) / 1000,
     depth: followed.spot.depth + wobble(meter, 2, 2),
-    paint: followed.spot.across + wobble(meter, 3, 5),
+    across: followed.spot.across + wobble(meter, 3, 5),
   }
 }
 
 pub spec fn is_faithful(reading: Reading, line: Conductor) -> Bool {
   (reading.current - line.current).abs() * 100 <= line.current
     and (reading.depth - line.spot.depth).abs() <= 2
-    and (reading.paint - line.spot.across).abs() <= 5
+    and (reading.across - line.spot.across).abs() <= 5
 }
 
 // A hand's unsteadiness, up to `most` either way. It's the same on every street and every replay.

@@ -29,6 +29,6 @@ test "a shallow pipe can be louder than a cable that has more current" {
 test "a reading is of the line that's followed, but the signal is of them all" (meter: Meter) {
   reading = read_over(gas, [cable, gas], meter)
   expect 29_700 <= reading.current <= 30_300
-  expect 38 <= reading.depth <= 42 and 325 <= reading.paint <= 335
+  expect 38 <= reading.depth <= 42 and 325 <= reading.across <= 335
   expect reading.signal == 77
 }

@@ -149,7 +149,7 @@ pub proof fn steady_readings_mean_good_paint(survey: Survey, meter: Meter) {
   require every earlier in 1..=meter { not jolts_at(survey.readings, earlier) }
   claim survey.followed[meter].line == target
   claim survey.lines[target].spot_at(meter) is some(cable)
-    and (survey.readings[meter].paint - cable.across).abs() <= 5
+    and (survey.readings[meter].across - cable.across).abs() <= 5
 
   if meter > 0 { steady_readings_mean_good_paint(survey, meter - 1) }
 }

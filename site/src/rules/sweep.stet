@@ -37,7 +37,6 @@ pub fn sweep_at(survey: Survey, meter: Meter) -> List<Reading> {
   List.filled_by(last_place + 1, place => read_place(survey, meter, place))
 }
 
-// A sweep paints nothing, so here `paint` is just where the reading was taken.
 pub fn read_place(survey: Survey, meter: Meter, place: Place) -> Reading {
   claim is_true_at(result, survey.sections[meter], place * 10)
 
@@ -54,12 +53,12 @@ pub fn read_place(survey: Survey, meter: Meter, place: Place) -> Reading {
     signal: signal_at(section, across),
     current: heard.current,
     depth: heard.spot.depth,
-    paint: across,
+    across,
   }
 }
 
 pub spec fn is_true_at(reading: Reading, section: Section, across: Across) -> Bool {
-  reading.paint == across
+  reading.across == across
     and reading.signal == signal_of_all(section, across)
     and any line in section {
       is_loudest(line, section, across)

@@ -16,7 +16,7 @@ pub type Walk {
   history: List<UndoEntry>,
 }
   // The flags are in order down the street, with at most one to a meter.
-  claim are_in_order(@flags)
+  claim are_ascending(@flags)
   // So are the sweeps, and there are never more than three.
   claim every later in 0..@sweeps.size {
     every earlier in 0..later { @sweeps[earlier].meter < @sweeps[later].meter }
@@ -31,7 +31,7 @@ pub type Walk {
   // Nothing that she does changes what's under the street.
   claim every method { identical(@survey, old @survey) }
 
-spec fn are_in_order(flags: [Meter]) -> Bool {
+spec fn are_ascending(flags: [Meter]) -> Bool {
   every later in 0..flags.size {
     every earlier in 0..later { flags[earlier] < flags[later] }
   }

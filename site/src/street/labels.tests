@@ -3,30 +3,31 @@ import ../rules/mystery { mystery_street }
 import ../rules/samples { each_street }
 
 test "a house service's name isn't written on the water main that runs 45 cm from the houses" {
-  place = place_for(mystery_street(4), 1) else panic("the service has no label")
-  expect place.across >= 45 + 40
+  anchor = anchor_for(mystery_street(4), 1) else panic("the service has no label")
+  expect anchor.across >= 45 + 40
 }
 
 // In the picture a name is about 7 m long and 40 cm high, and a line is about 40 cm wide.
 test "on every street, each name is beside its own line, and clear of every line and name" {
   survey = each_street()
-  var placed = List<Place>()
+  var anchors = List<Anchor>()
   for index, named in survey.lines {
-    place = place_for(survey, index) else panic("a line has no label")
-    expect comes_within(named, place, 6, 60)
-    expect not survey.lines.any(line => comes_within(line, place, 3, 39))
-    expect placed.all(other => {
-      (other.meter - place.meter).abs() > 7 or (other.across - place.across).abs() >= 40
+    anchor = anchor_for(survey, index) else panic("a line has no label")
+    expect comes_within(named, anchor, 6, 60)
+    expect not survey.lines.any(line => comes_within(line, anchor, 3, 39))
+    expect anchors.all(other => {
+      (other.meter - anchor.meter).abs() > 7 or (other.across - anchor.across).abs() >= 40
     })
 
-    placed.push(place)
+    anchors.push(anchor)
   }
 }
 
-fn comes_within(line: Line, place: Place, meters: Int, centimeters: Int) -> Bool {
+fn comes_within(line: Line, anchor: Anchor, meters: Int, centimeters: Int) -> Bool {
   for meter in 0..=street_length {
     spot = line.spot_at(meter) else continue
-    if (meter - place.meter).abs() <= meters and (spot.across - place.across).abs() <= centimeters {
+    if (meter - anchor.meter).abs() <= meters
+        and (spot.across - anchor.across).abs() <= centimeters {
       return true
     }
   }

@@ -19,15 +19,15 @@ pub view Scene(sight: Sight, answer: Survey?, seed: Int) {
     <Scenery seed={seed}/>
     if answer is some(opened) { <Underground survey={opened}/> }
     <Road/>
-    <Transmitter y={y_of(sight.readings[0].paint)}/>
+    <Transmitter y={y_of(sight.readings[0].across)}/>
     // The last is drawn first, so that no pole hides its neighbor's number.
     for index, meter in sight.flags.reversed() key meter {
       <Flag number={sight.flags.size - index} meter={meter}/>
     }
     for meter, reading in sight.readings key meter {
-      <circle class="paint" cx={x_of(meter)} cy={y_of(reading.paint)} r="4.6"/>
+      <circle class="paint" cx={x_of(meter)} cy={y_of(reading.across)} r="4.6"/>
     }
-    <g class="locator" style.translate="{x_of(sight.position)}px {y_of(sight.latest().paint)}px">
+    <g class="locator" style.translate="{x_of(sight.position)}px {y_of(sight.latest().across)}px">
       <Locator is_striding={sight.position % 2 == 1}/>
     </g>
     for taken in sight.sweeps {

@@ -1,7 +1,7 @@
 // The real routes, which a roll of pavement uncovers from left to right.
 import ../rules/layout { Line, street_length }
 import ../rules/survey { Survey }
-import ./labels { place_for }
+import ./labels { anchor_for }
 import ./plan { x_of, y_of }
 
 const trench_height = plan.curb - plan.house_fronts
@@ -23,11 +23,11 @@ pub view Underground(survey: Survey) {
     }
     for index, line in survey.lines key index {
       <Joint line={line}/>
-      if place_for(survey, index) is some(place) {
+      if anchor_for(survey, index) is some(anchor) {
         <text
           class="line-name kind-{line.kind.name}"
-          x={x_of(place.meter)}
-          y={y_of(place.across) + 5}
+          x={x_of(anchor.meter)}
+          y={y_of(anchor.across) + 5}
         >
           {line.kind.label}
         </text>

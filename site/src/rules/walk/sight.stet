@@ -35,7 +35,7 @@ pub fn Sight.peg_here(self) -> Place? {
   (try @sweeps.first_where(taken => taken.meter == @position)).peg
 }
 
-pub fn Sight.pointer_start(self) -> Place { @peg_here() else place_nearest(@latest().paint) }
+pub fn Sight.pointer_start(self) -> Place { @peg_here() else place_nearest(@latest().across) }
 
 pub fn Walk.answer(self) -> Survey? {
   claim (result is none) == not @is_revealed

@@ -6,7 +6,7 @@ type UndoEntry = changed(before: Snapshot) | swept
 
 // Her flags and pegs at one moment, which are all that Undo restores.
 type Snapshot { flags: List<Meter>, pegs: List<Peg> }
-  claim are_in_order(@flags)
+  claim are_ascending(@flags)
   // There's at most one peg to a meter.
   claim every peg in @pegs { @peg_at(peg.meter) == peg.place }
 
