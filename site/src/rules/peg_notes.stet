@@ -3,9 +3,9 @@ import ./gauges { milliamps }
 import ./layout { Meter, target }
 import ./peg_rubric { title_of }
 import ./peg_verdicts { dot_gap, gap_to, judge_peg, peg_reach }
-import ./receiver { Reading, loudest }
+import ./receiver { Reading }
 import ./survey { Survey, Trap }
-import ./sweep { Place, Sweep, across_of, in_meters, read_place }
+import ./sweep { Place, Sweep, across_of, in_meters, line_read_at, read_place }
 import ./tally { outcome_of, tally_of }
 import ./tone { Tone }
 
@@ -61,11 +61,9 @@ fn note_on_peg(survey: Survey, meter: Meter, place: Place) -> PegNote {
 
 // A peg can be right over the cable, and still read another line.
 fn louder_line(survey: Survey, meter: Meter, place: Place) -> Text {
-  match loudest(survey.sections[meter], across_of(place)) {
-    some(heard) if heard.line != target =>
-      " The {heard.kind.label} was louder there, so these are its current and depth."
-    else => ""
-  }
+  heard = line_read_at(survey, meter, place)
+  if heard.line == target { return "" }
+  " The {heard.kind.label} was louder there, so these are its current and depth."
 }
 
 fn note_on_trap(survey: Survey, sweeps: [Sweep], trap: Trap) -> PegNote? {

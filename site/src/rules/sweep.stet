@@ -1,5 +1,5 @@
 // What the receiver reads as she carries it across the pavement, from the house fronts to the curb.
-import ./current { Section }
+import ./current { Conductor, Section }
 import ./layout { Across, Meter, pavement_width, target }
 import ./receiver { Reading, is_loudest, loudest, signal_at, signal_of_all }
 import ./survey { Survey }
@@ -47,14 +47,24 @@ pub fn read_place(survey: Survey, meter: Meter, place: Place) -> Reading {
       and result.depth == line.spot.depth
   }
 
-  (section, across) = (survey.sections[meter], across_of(place))
-  heard = loudest(section, across) else panic("a survey has a line at every meter")
+  (heard, across) = (line_read_at(survey, meter, place), across_of(place))
   Reading {
-    signal: signal_at(section, across),
+    signal: signal_at(survey.sections[meter], across),
     current: heard.current,
     depth: heard.spot.depth,
     across,
   }
+}
+
+// The line whose current and depth a place reads.
+pub fn line_read_at(survey: Survey, meter: Meter, place: Place) -> Conductor {
+  spec section = survey.sections[meter]
+  claim is_loudest(result, section, place * 10)
+
+  // The cable wins a tie. It comes first in a section, and `loudest` keeps the first that it finds.
+  claim (result.line == target) == is_loudest(survey.cable_at(meter), section, place * 10)
+
+  loudest(survey.sections[meter], across_of(place)) else panic("a survey has a line at every meter")
 }
 
 pub spec fn is_true_at(reading: Reading, section: Section, across: Across) -> Bool {

@@ -2,9 +2,9 @@
 import ./layout { Meter, target }
 import ./peg_rubric { is_findable_at, is_near_cable, is_outcome, is_place_to_peg, reads_cable }
 import ./peg_verdicts { clear_gap, dot_gap, gap_to, judge_peg, peg_reach }
-import ./receiver { is_loudest, loudness }
+import ./receiver { is_loudest }
 import ./survey { Survey, Trap }
-import ./sweep { Place, Sweep, across_of, last_place, place_nearest, read_place }
+import ./sweep { Place, Sweep, across_of, last_place, line_read_at, place_nearest, read_place }
 
 // `not_found` has the first meter at which a sweep could have found the cable, and where to peg it.
 pub type Outcome = found | not_found(meter: Meter, place: Place) | drowned_out
@@ -45,14 +45,12 @@ fn place_to_peg(survey: Survey, meter: Meter) -> Place? {
   readers.min_by(place => (gap_to(cable, across_of(place)), place))
 }
 
-// The cable comes first in a section, so a sweep reads it even if another line is just as loud.
 fn reads_cable_nearby(survey: Survey, meter: Meter, place: Place) -> Bool {
   claim result
     == (is_near_cable(survey, meter, place * 10, 50) and reads_cable(survey, meter, place))
 
-  (cable, across) = (survey.cable_at(meter), across_of(place))
-  gap_to(cable, across) <= peg_reach
-    and survey.sections[meter].all(line => loudness(line, across) <= loudness(cable, across))
+  gap_to(survey.cable_at(meter), across_of(place)) <= peg_reach
+    and line_read_at(survey, meter, place).line == target
 }
 
 pub data Tally { found: Int, findable: Int }
