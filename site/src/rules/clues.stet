@@ -63,15 +63,23 @@ pub fn jolts_at(readings: [Reading], meter: Meter) -> Bool {
 pub fn are_unsettled_at(readings: [Reading], meter: Meter) -> Bool {
   require meter < readings.size
 
-  change_up_to(readings, meter, look_back).is_unsettled() or only_dips_at(readings, meter)
+  change_up_to(readings, meter, look_back).is_unsettled()
+    or span_of_evidence(readings, meter) == :last_step
 }
 
-// The last step is reason to check, though `look_back` as a whole isn't.
-pub fn only_dips_at(readings: [Reading], meter: Meter) -> Bool {
+// How far back a flag's evidence goes, and the least fall in the current that counts over that far.
+pub table Span | meters: Meter | least_fall: Int {
+  last_step    | 1             | dip_percent
+  last_few     | look_back     | sag_percent
+}
+
+// It's the last step if that alone unsettles the readings.
+pub fn span_of_evidence(readings: [Reading], meter: Meter) -> Span {
   require meter < readings.size
 
-  change_up_to(readings, meter, 1).current_fell(dip_percent)
+  only_dips = change_up_to(readings, meter, 1).current_fell(dip_percent)
     and not change_up_to(readings, meter, look_back).is_unsettled()
+  if only_dips { :last_step } else { :last_few }
 }
 
 pub spec fn is_plain_to_see(before: Reading, after: Reading) -> Bool {

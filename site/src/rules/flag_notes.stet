@@ -1,7 +1,5 @@
 // Puts a report into words: what the readings said at each flag, and what was really there.
-import ./clues {
-  Change, change_up_to, dip_percent, jolt_fall_percent, look_back, only_dips_at, sag_percent,
-}
+import ./clues { Change, change_up_to, jolt_fall_percent, look_back, sag_percent }
 import ./current { Conductor, share_taken }
 import ./layout { Meter, target }
 import ./flag_verdicts { JudgedFlag, Report, FlagVerdict, trap_just_left }
@@ -140,8 +138,7 @@ fn clue_ahead(survey: Survey, judged: JudgedFlag) -> Text {
 }
 
 fn seen_by(survey: Survey, judged: JudgedFlag) -> Text {
-  least_fall = if only_dips_at(survey.readings, judged.meter) { dip_percent } else { sag_percent }
-  recent = describe(judged.evidence, least_fall: least_fall)
+  recent = describe(judged.evidence, least_fall: judged.span.least_fall)
   recalled = jolts_to_recall(survey, judged)
   if recalled.is_empty() { return recent }
   "{recalled.map(jolt => describe(jolt)).join(" ")} That was the clue. {recent}"

@@ -1,5 +1,7 @@
 // How each flag is judged once the street is open.
-import ./clues { Change, are_unsettled_at, change_up_to, jolts_at, look_back, only_dips_at }
+import ./clues {
+  Change, Span, are_unsettled_at, change_up_to, jolts_at, look_back, span_of_evidence,
+}
 import ./layout { Meter, target }
 import ./flag_rubric {
   fell_in_one_step, go_down_the_street, is_called, is_called_in_time, is_deserved, is_flawless,
@@ -22,7 +24,7 @@ pub fn FlagVerdict.trap(self) -> Trap? {
   }
 }
 
-pub data JudgedFlag { key meter: Meter, verdict: FlagVerdict, evidence: Change }
+pub data JudgedFlag { key meter: Meter, verdict: FlagVerdict, span: Span, evidence: Change }
 
 pub type Report { pub readonly judged_flags: List<JudgedFlag>, pub readonly traps: List<Trap> }
   // There's one good call for each trap caught, so two flags on one can't make up for a miss.
@@ -126,8 +128,8 @@ fn judge_flag(survey: Survey, traps: [Trap], earlier: [JudgedFlag], flag: Meter)
   claim if traps.any(trap => trap.covers(flag)) { result.verdict.trap() is not none }
   claim if traps.is_empty() { result.verdict.trap() is none }
 
-  span: Meter = if only_dips_at(survey.readings, flag) { 1 } else { look_back }
-  evidence = change_up_to(survey.readings, flag, span)
+  span = span_of_evidence(survey.readings, flag)
+  evidence = change_up_to(survey.readings, flag, span.meters)
   verdict: FlagVerdict = match trap_meant(survey, traps, flag) {
     some(trap) if is_flagged(trap, earlier) => :again(trap)
     some(trap) if flag <= trap.from + grace => :caught(trap)
@@ -137,7 +139,7 @@ fn judge_flag(survey: Survey, traps: [Trap], earlier: [JudgedFlag], flag: Meter)
     none => :false_alarm
   }
 
-  JudgedFlag { meter: flag, verdict, evidence }
+  JudgedFlag { meter: flag, verdict, span, evidence }
 }
 
 fn trap_meant(survey: Survey, traps: [Trap], flag: Meter) -> Trap? {
