@@ -15,6 +15,8 @@ const coupling_gap = 70
 pub data Conductor { key line: Int, kind: Kind, spot: Spot, current: Microamps }
 pub type Section = List<Conductor>
 
+pub fn gap_to(line: Conductor, across: Int) -> Int { (line.spot.across - across).abs() }
+
 // The slice at each meter of the street.
 pub fn sections(lines: Layout) -> List<Section> {
   claim result.size == street_length + 1

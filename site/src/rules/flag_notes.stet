@@ -225,10 +225,7 @@ fn story_of(survey: Survey, trap: Trap) -> Text {
 // How far the paint gets from the cable, in centimeters.
 pub fn widest_miss(survey: Survey, trap: Trap) -> Int {
   var widest = 0
-  for meter in trap.from..=trap.to {
-    cable = survey.lines[target].spot_at(meter) else continue
-    widest = max(widest, (survey.readings[meter].across - cable.across).abs())
-  }
+  for meter in trap.from..=trap.to { widest = max(widest, survey.dot_gap(meter)) }
 
   widest
 }

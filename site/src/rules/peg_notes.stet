@@ -1,8 +1,9 @@
 // Puts her pegs and the tally into words.
+import ./current { gap_to }
 import ./gauges { milliamps }
 import ./layout { Meter, target }
 import ./peg_rubric { title_of }
-import ./peg_verdicts { dot_gap, gap_to, judge_peg, peg_reach }
+import ./peg_verdicts { judge_peg, peg_reach }
 import ./receiver { Reading }
 import ./survey { Survey, Trap }
 import ./sweep { Place, Sweep, across_of, in_meters, line_read_at, read_place }
@@ -41,9 +42,9 @@ fn note_on_peg(survey: Survey, meter: Meter, place: Place) -> PegNote {
     :too_close => (
       "Peg: Too close to tell",
       Tone.fair,
-      "The paint had strayed, but was only {dot_gap(survey, meter)} cm off.",
+      "The paint had strayed, but was only {survey.dot_gap(meter)} cm off.",
     )
-    :found => ("Peg: Found it", Tone.good, "The paint was {dot_gap(survey, meter)} cm off.")
+    :found => ("Peg: Found it", Tone.good, "The paint was {survey.dot_gap(meter)} cm off.")
     :wrong_line(line) => ("Peg: Wrong line", Tone.poor, "You pegged the {line.kind.label}.")
     :wide => ("Peg: Wide", Tone.poor, "No line within {peg_reach} cm of it carries any current.")
   }

@@ -1,5 +1,5 @@
 // How each peg is judged once the street is open.
-import ./current { Conductor }
+import ./current { Conductor, gap_to }
 import ./layout { Meter, target }
 import ./peg_rubric { is_deserved }
 import ./receiver { loudest }
@@ -13,12 +13,6 @@ pub const peg_reach = 50
 pub const clear_gap = 100
 
 pub type PegVerdict = confirmed | too_close | found | wrong_line(Conductor) | wide
-
-pub fn gap_to(line: Conductor, across: Int) -> Int { (line.spot.across - across).abs() }
-
-pub fn dot_gap(survey: Survey, meter: Meter) -> Int {
-  gap_to(survey.cable_at(meter), survey.readings[meter].across)
-}
 
 pub fn judge_peg(survey: Survey, meter: Meter, place: Place) -> PegVerdict {
   claim is_deserved(result, survey, meter, place * 10)
@@ -35,7 +29,7 @@ pub fn judge_peg(survey: Survey, meter: Meter, place: Place) -> PegVerdict {
   across = across_of(place)
   if gap_to(survey.cable_at(meter), across) <= peg_reach {
     if survey.followed[meter].line == target { return :confirmed }
-    return if dot_gap(survey, meter) <= clear_gap { :too_close } else { :found }
+    return if survey.dot_gap(meter) <= clear_gap { :too_close } else { :found }
   }
 
   near =

@@ -31,7 +31,7 @@ test "a dot that's just 100 cm from the cable is too close to tell" {
       route: [waypoint(20, 310, 40), waypoint(30, across, 40), waypoint(60, across, 40)],
     },
   ])
-  expect dot_gap(street, 40) == gap and judge_peg(street, 40, 30) == verdict
+  expect street.dot_gap(40) == gap and judge_peg(street, 40, 30) == verdict
 }
 
 test "a wrong line is the loudest within reach, and not the nearest or the loudest of all" {

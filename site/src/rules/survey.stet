@@ -1,6 +1,6 @@
 // One walk down a street, worked out in full from its layout before any of it is shown.
 import ./clues { is_plain_to_see, jolts_at }
-import ./current { Conductor, Section, has_true_currents, is_slice }
+import ./current { Conductor, Section, gap_to, has_true_currents, is_slice }
 import ./layout { Layout, Meter, street_length, target }
 import ./receiver { Reading, is_faithful, is_loudest, loudest, read_over, signal_of_all }
 
@@ -77,6 +77,11 @@ pub fn Survey.cable_at(self, meter: Meter) -> Conductor {
   claim @lines[target].spot_at(meter) == result.spot
 
   @sections[meter][0]
+}
+
+// How far her dot is from the cable, in centimeters.
+pub fn Survey.dot_gap(self, meter: Meter) -> Int {
+  gap_to(@cable_at(meter), @readings[meter].across)
 }
 
 // A stretch of paint that follows one wrong line. Both ends are part of it.

@@ -1,7 +1,8 @@
 // In which traps a sweep could find the cable, and in which of those she did.
+import ./current { gap_to }
 import ./layout { Meter, target }
 import ./peg_rubric { is_findable_at, is_near_cable, is_outcome, is_place_to_peg, reads_cable }
-import ./peg_verdicts { clear_gap, dot_gap, gap_to, judge_peg, peg_reach }
+import ./peg_verdicts { clear_gap, judge_peg, peg_reach }
 import ./receiver { is_loudest }
 import ./survey { Survey, Trap }
 import ./sweep { Place, Sweep, across_of, last_place, line_read_at, place_nearest, read_place }
@@ -34,7 +35,7 @@ fn place_to_peg(survey: Survey, meter: Meter) -> Place? {
   claim (result is not none) == is_findable_at(survey, meter)
   claim if result is some(place) { is_place_to_peg(survey, meter, place) }
 
-  if dot_gap(survey, meter) <= clear_gap { return none }
+  if survey.dot_gap(meter) <= clear_gap { return none }
   cable = survey.cable_at(meter)
   places = List<Place>.filled_by(last_place + 1, place => place)
   readers = places.filter(place => reads_cable_nearby(survey, meter, place))
