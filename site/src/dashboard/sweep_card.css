@@ -58,10 +58,9 @@ input::-moz-range-thumb { width: 24px; height: 60px; border: 0 }
 .axis { position: relative; display: flex; justify-content: space-between; margin-right: 18px; font-size: 0.68rem; color: #cfc8ee }
 .dot-name { position: absolute; translate: -50%; color: #ff9aac; white-space: nowrap }
 
-dl { display: grid; grid-template-columns: repeat(3, 1fr); gap: 4px; margin: 0; line-height: 1.2; text-align: center }
-dl div { display: block }
-dt { font-size: 0.72rem; color: #cfc8ee }
-dd { margin: 0; font-size: 0.95rem; font-weight: 700; color: var(--trace); font-variant-numeric: tabular-nums; white-space: nowrap }
+.figures { grid-template-columns: repeat(3, 1fr); line-height: 1.2; text-align: center }
+.figures :global(dt) { font-size: 0.72rem; color: #cfc8ee }
+.figures :global(dd) { font-size: 0.95rem; font-weight: 700; color: var(--trace); font-variant-numeric: tabular-nums; white-space: nowrap }
 
 .actions { display: flex; gap: 6px }
 button { flex: 1; height: 32px; min-height: 0; padding: 0 8px; border: 0; background-color: #463c7a; color: white; white-space: nowrap }

@@ -1,5 +1,6 @@
 // The sweep where she stands, with a pointer that reads any place. It's handed readings alone, so
 // it can't draw, name or count the lines.
+import ../gauge_list { GaugeList }
 import ../keys
 import ../rules/gauges { Gauge }
 import ../rules/layout { pavement_width }
@@ -46,14 +47,9 @@ pub view SweepCard(sight: Sight, curve: List<Reading>) {
       </span>
       <span>"curb"</span>
     </p>
-    <dl>
-      for gauge in Gauge.all {
-        <div class="gauge-{gauge.name}">
-          <dt>{gauge.label}</dt>
-          <dd>{gauge.figure(curve[@pointer])}</dd>
-        </div>
-      }
-    </dl>
+    <GaugeList class="figures">
+      view figure(gauge) { {gauge.figure(curve[@pointer])} }
+    </GaugeList>
     if not session.is_revealed {
       <div class="actions">
         <button class="put" on.click={session.peg(@pointer)}>"Peg the cable"</button>

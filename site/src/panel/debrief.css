@@ -9,7 +9,7 @@ ol { display: grid; gap: 10px; margin: 0; padding: 0; list-style: none }
 .tone-fair { --tone: #8a5a00 }
 .tone-poor { --tone: #b81f3d }
 
-.flag-note, .peg-note {
+.note {
   display: grid;
   gap: 6px;
   margin: 0;
@@ -25,7 +25,6 @@ ol { display: grid; gap: 10px; margin: 0; padding: 0; list-style: none }
 /* Tabbing to the button brings the rest of its note into view too. */
 .heading button { scroll-margin-bottom: 13rem; background: white; white-space: nowrap }
 
-dl { display: grid; grid-template-columns: auto auto auto; gap: 4px; margin: 0; font-size: 0.75rem }
-dl div { display: block; padding: 4px 8px; border-radius: 8px; background: white }
-dd { margin: 0 }
-dd b { display: block }
+.figures { grid-template-columns: auto auto auto; font-size: 0.75rem }
+.figures :global(div) { padding: 4px 8px; border-radius: 8px; background: white }
+.figures b { display: block }

@@ -1,9 +1,11 @@
 // The side panel after the reveal.
+import ../gauge_list { GaugeList }
 import ../rules/flag_notes { FlagNote, flag_notes_on, summary }
-import ../rules/peg_notes { PegNote, peg_notes_on, tally_sentence }
-import ../rules/gauges { Gauge }
 import ../rules/flag_verdicts { report_on }
+import ../rules/layout { Meter }
+import ../rules/peg_notes { PegNote, peg_notes_on, tally_sentence }
 import ../rules/survey { Survey }
+import ../rules/tone { Tone }
 import ../session
 import ./cutaway { Cutaway }
 import ./sweep_list { SweepList }
@@ -45,43 +47,46 @@ pub view Debrief(survey: Survey) {
 }
 
 view FlagNoteCard(note: FlagNote) {
-  <li class="flag-note tone-{note.tone.name}" class.here={session.sight.position == note.meter}>
-    <div class="heading">
-      <h3>
-        if note.flag is some(number) { "Flag {number}: {note.title}" } else { {note.title} }
-      </h3>
-      <button class="small" on.click={session.go_to(note.meter)}>"Go to {note.meter} m"</button>
-    </div>
+  <NoteCard
+    class="flag-note"
+    title={if note.flag is some(number) { "Flag {number}: {note.title}" } else { note.title }}
+    tone={note.tone}
+    meter={note.meter}
+    on.go={session.go_to(note.meter)}
+  >
     <p class="seen">{note.seen}</p>
-    <dl>
-      for gauge in Gauge.all {
-        <div>
-          <dt>{gauge.label}</dt>
-          <dd>
-            "{gauge.figure(note.evidence.before)} " <b>"→ {gauge.figure(note.evidence.after)}"</b>
-          </dd>
-        </div>
+    <GaugeList class="figures">
+      view figure(gauge) {
+        "{gauge.figure(note.evidence.before)} " <b>"→ {gauge.figure(note.evidence.after)}"</b>
       }
-    </dl>
+    </GaugeList>
     <p class="buried">{note.buried}</p>
-  </li>
+  </NoteCard>
 }
 
 view PegNoteCard(note: PegNote) {
-  <li class="peg-note tone-{note.tone.name}" class.here={session.sight.position == note.meter}>
-    <div class="heading">
-      <h3>{note.title}</h3>
-      <button class="small" on.click={session.go_to_sweep(note.meter)}>
-        "Go to {note.meter} m"
-      </button>
-    </div>
+  <NoteCard
+    class="peg-note"
+    title={note.title}
+    tone={note.tone}
+    meter={note.meter}
+    on.go={session.go_to_sweep(note.meter)}
+  >
     <p>{note.text}</p>
     if note.reading is some(reading) {
-      <dl>
-        for gauge in Gauge.all {
-          <div><dt>{gauge.label}</dt><dd><b>{gauge.figure(reading)}</b></dd></div>
-        }
-      </dl>
+      <GaugeList class="figures">
+        view figure(gauge) { <b>{gauge.figure(reading)}</b> }
+      </GaugeList>
     }
+  </NoteCard>
+}
+
+view NoteCard(title: Str, tone: Tone, meter: Meter, on.go, children: view(), ...li) {
+  <li class="note tone-{tone.name}" class.here={session.sight.position == meter} ...>
+    <div class="heading">
+      <h3>{title}</h3>
+      <button class="small" on.click={on.go()}>"Go to {meter} m"</button>
+    </div>
+    children()
   </li>
 }

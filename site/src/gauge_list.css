@@ -1,0 +1,3 @@
+dl { display: grid; gap: 4px; margin: 0 }
+dl div { display: block }
+dd { margin: 0 }
