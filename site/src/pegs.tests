@@ -34,9 +34,9 @@ test "rewinding or visiting another street keeps her sweeps and pegs" {
   expect tab.count(css(".peg")) == 1
   tab.type("Position", "30")
   tab.press("s")
-  expect tab.is_disabled("Sweep") and tab.count(css(".curve")) == 0
+  expect tab.is_disabled("Sweep") and tab.count(css(".sweep .trace")) == 0
   tab.type("Position", "50")
-  expect tab.count(css(".curve")) == 1
+  expect tab.count(css(".sweep .trace")) == 1
   expect under_pointer(tab) == ["1.1 m", "17", "22.4 mA", "94 cm"]
 }
 
@@ -54,14 +54,14 @@ test "the reveal fixes the pegs, and walking it again takes them away" {
   expect not tab.is_visible("Peg the cable") and not tab.is_visible("Pull the peg")
   tab.click("Walk it again")
   tab.type("Position", "34")
-  expect tab.count(css(".route, .peg, .curve")) == 0 and sweeps_left(tab) == "3 left"
+  expect tab.count(css(".route, .peg, .sweep .trace")) == 0 and sweeps_left(tab) == "3 left"
 }
 
 test "a reload gives the sweeps back, with no pegs" {
   tab = open_tab("/")
   peg(tab, [(0, 24)])
   tab.reload()
-  expect tab.count(css(".peg, .curve")) == 0 and sweeps_left(tab) == "3 left"
+  expect tab.count(css(".peg, .sweep .trace")) == 0 and sweeps_left(tab) == "3 left"
 }
 
 test "she can peg the cable and pull the peg from the keyboard" {

@@ -137,7 +137,7 @@ fn expect_to_show(tab: BrowserTab, model: Model) {
   expect model.flags.all(flag => tab.count(css(".flag-line[d='M{flag} 0v100']")) == 3)
   expect tab.is_disabled("Undo") == (model.is_open or model.changes.is_empty())
   expect tab.texts(css("#sweeps-left")) == ["{3 - model.sweeps.size} left"]
-  expect tab.count(css(".curve")) == Int(model.is_swept())
+  expect tab.count(css(".sweep .trace")) == Int(model.is_swept())
   expect tab.count(css(".peg")) == model.sweeps.count((_, place) => place is not none)
   for meter, pegged in model.sweeps {
     place = pegged else continue

@@ -27,7 +27,7 @@ test "a sweep reads any place across the pavement, and leaves the dials alone" {
 test "the curve is on a fixed scale, and marks her dot" {
   tab = open_tab("/")
   take_sweep(tab, 40)
-  curve = points_of(tab, ".curve")
+  curve = points_of(tab, ".sweep .trace")
   expect attribute_of(tab, ".plot svg", "viewBox") == "0 0 600 100" and curve.size == 61
   expect [curve[0], curve[23], curve[49]] == [(0.0, 96.0), (230.0, 64.0), (490.0, 72.0)]
   tab.type("Pointer", "49")
@@ -41,12 +41,12 @@ test "sweeping pauses, and the curve shows only while she's at its meter" {
   wait(1300ms)
   tab.click("Sweep")
   wait(3s)
-  expect tab.value("Position") == "2" and tab.count(css(".curve")) == 1
+  expect tab.value("Position") == "2" and tab.count(css(".sweep .trace")) == 1
   tab.click("Rewind to the start")
   tab.click("Play")
   wait(100ms)
   for meter in 0..=3 {
-    expect tab.count(css(".curve")) == Int(meter == 2)
+    expect tab.count(css(".sweep .trace")) == Int(meter == 2)
     wait(600ms)
   }
 }
@@ -98,7 +98,7 @@ test "after the reveal she can read a sweep but can't take one, until she walks 
   expect under_pointer(tab) == ["4.9 m", "28", "32.4 mA", "85 cm"]
   tab.click("Walk it again")
   tab.type("Position", "40")
-  expect sweeps_left(tab) == "3 left" and tab.count(css(".curve, .sweeps li")) == 0
+  expect sweeps_left(tab) == "3 left" and tab.count(css(".sweep .trace, .sweeps li")) == 0
 }
 
 test "the briefing and the help teach the sweep" {

@@ -208,11 +208,13 @@ test "Undo gets her no fourth sweep" {
   }
 
   tab.click("Undo")
-  expect flags(tab) == [] and tab.is_disabled("Undo") and tab.count(css(".curve")) == 1
+  expect flags(tab) == [] and tab.is_disabled("Undo") and tab.count(css(".sweep .trace")) == 1
   tab.press("ctrl+z")
   tab.type("Position", "40")
   tab.press("s")
-  expect pegs(tab).size == 3 and sweeps_left(tab) == "0 left" and tab.count(css(".curve")) == 0
+  expect pegs(tab).size == 3
+    and sweeps_left(tab) == "0 left"
+    and tab.count(css(".sweep .trace")) == 0
 }
 
 test "a false alarm can't be undone once she has seen the answer" {

@@ -15,15 +15,7 @@
 .tick { stroke: #ffffff77; stroke-width: 1.5 }
 .needle { fill: white; transition: rotate 350ms cubic-bezier(0.3, 1.5, 0.6, 1) }
 
-.chart { position: relative; background: #1c1738 }
-.chart svg { position: absolute; width: 100%; height: 100%; overflow: visible }
-.chart svg * { vector-effect: non-scaling-stroke }
-.chart small { position: absolute; left: calc(100% + 2px); font-size: 0.62rem; color: #b3aadb }
-.top { top: 0 }
-.bottom { bottom: 0 }
-.rule { stroke: #ffffff18 }
-.area { fill: var(--trace); opacity: 0.14 }
-.trace { fill: none; stroke: var(--trace); stroke-width: 2.5; stroke-linejoin: round }
+.chart { --scale-gap: 2px; position: relative; background: #1c1738 }
 .pen { stroke: white; stroke-width: 8; stroke-linecap: round }
 .flag-line { stroke: #ff7ac8; stroke-width: 2; stroke-dasharray: 4 3 }
 .trap { fill: #ff9d5c2e }

@@ -4,6 +4,7 @@ import ../rules/layout { street_length }
 import ../rules/receiver { Reading }
 import ../rules/survey { Trap }
 import ../rules/walk { Sight }
+import ./chart { Chart, ScaleLabels, Trace }
 
 // `traps` is empty until the reveal.
 pub view Instruments(sight: Sight, traps: List<Trap>) {
@@ -46,27 +47,20 @@ fn points_of(gauge: Gauge, readings: [Reading]) -> Text {
 }
 
 view StripChart(gauge: Gauge, sight: Sight, traps: List<Trap>) {
-  points = points_of(gauge, sight.readings)
-  zero = if gauge == :depth { 0 } else { 100 }
-
   <div class="chart">
-    <svg
-      viewBox="0 0 {street_length} 100"
-      preserveAspectRatio="none"
+    <Chart
+      width={street_length}
+      rule_spacing={10}
       role="img"
       aria-label="{gauge.label} from 0 to {sight.position} m"
     >
-      for meter in 0..=street_length by 10 { <path class="rule" d="M{meter} 0v100"/> }
-      for y in [25, 50, 75] { <path class="rule" d="M0 {y}h{street_length}"/> }
       for trap in traps {
         <rect class="trap" x={trap.from} width={trap.to - trap.from} height="100"/>
       }
       for meter in sight.flags { <path class="flag-line" d="M{meter} 0v100"/> }
-      <polygon class="area" points="0,{zero} {points} {sight.position},{zero}"/>
-      <polyline class="trace" points={points}/>
+      <Trace gauge={gauge} points={points_of(gauge, sight.readings)} end={sight.position}/>
       <path class="pen" d="M{sight.position} {gauge.chart_y(sight.latest()).to_fixed(1)}h0.001"/>
-    </svg>
-    <small class="top">{gauge.top_label}</small>
-    <small class="bottom">{gauge.bottom_label}</small>
+    </Chart>
+    <ScaleLabels gauge={gauge}/>
   </div>
 }

@@ -23,16 +23,9 @@ h2 { font-size: 0.95rem; font-weight: 800 }
 header p { font-size: 0.8rem; color: #cfc8ee }
 .place { font-size: 0.95rem; color: white; font-variant-numeric: tabular-nums }
 
-.plot { position: relative; flex: 1; min-height: 60px; margin-right: 18px; background: #1c1738 }
+.plot { --scale-gap: 5px; position: relative; flex: 1; min-height: 60px; margin-right: 18px; background: #1c1738 }
 .plot:has(:focus-visible) { outline: 2px solid white; outline-offset: 1px }
-.plot svg { position: absolute; width: 100%; height: 100%; overflow: visible }
-.plot svg * { vector-effect: non-scaling-stroke }
-.plot small { position: absolute; left: calc(100% + 5px); font-size: 0.62rem; color: #b3aadb; pointer-events: none }
-.top { top: 0 }
-.bottom { bottom: 0 }
-.rule { stroke: #ffffff18 }
-.area { fill: #ffd84d; opacity: 0.14 }
-.curve { fill: none; stroke: #ffd84d; stroke-width: 2.5; stroke-linejoin: round }
+.plot :global(small) { pointer-events: none }
 .peg-line { stroke: #4d9bff; stroke-width: 7 }
 .pointer { stroke: white; stroke-width: 2 }
 .knob, .dot-rim { stroke: white; stroke-width: 12; stroke-linecap: round }

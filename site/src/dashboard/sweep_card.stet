@@ -8,6 +8,7 @@ import ../rules/receiver { Reading }
 import ../rules/sweep { Place, across_of, in_meters, last_place }
 import ../rules/walk { Sight }
 import ../session
+import ./chart { Chart, ScaleLabels, Trace }
 
 // The card lies over the far end of the street, until she passes this meter and would be under it.
 const last_clear_meter = 26
@@ -25,7 +26,7 @@ pub view SweepCard(sight: Sight, curve: List<Reading>) {
       <h2>"Sweep at {sight.position} m"</h2>
       <p><b class="place">{in_meters(@pointer)}</b> " across"</p>
     </header>
-    <div class="plot">
+    <div class="plot gauge-signal">
       <Curve sight={sight} curve={curve} pointer={@pointer}/>
       <input
         id="pointer"
@@ -37,8 +38,7 @@ pub view SweepCard(sight: Sight, curve: List<Reading>) {
         value={edit @pointer}
         on.keydown={keys.press_on_pointer(event)}
       />
-      <small class="top">{Gauge.signal.top_label}</small>
-      <small class="bottom">{Gauge.signal.bottom_label}</small>
+      <ScaleLabels gauge={:signal}/>
     </div>
     <p class="axis">
       <span>"houses"</span>
@@ -67,19 +67,14 @@ fn spoken(reading: Reading) -> Text {
 
 // It's drawn in centimeters across, and marks of the signal's dial up.
 view Curve(sight: Sight, curve: List<Reading>, pointer: Place) {
-  points = curve.map(point_of).join(" ")
-
-  <svg viewBox="0 0 {pavement_width} 100" preserveAspectRatio="none" aria-hidden="true">
-    for across in 0..=pavement_width by 100 { <path class="rule" d="M{across} 0v100"/> }
-    for y in [25, 50, 75] { <path class="rule" d="M0 {y}h{pavement_width}"/> }
-    <polygon class="area" points="0,100 {points} {pavement_width},100"/>
-    <polyline class="curve" points={points}/>
+  <Chart width={pavement_width} rule_spacing={100} aria-hidden="true">
+    <Trace gauge={:signal} points={curve.map(point_of).join(" ")} end={pavement_width}/>
     if sight.peg_here() is some(peg) { <path class="peg-line" d="M{across_of(peg)} 0v100"/> }
     <path class="pointer" d="M{across_of(pointer)} 0v100"/>
     <path class="knob" d="M{point_of(curve[pointer])}h0.001"/>
     <path class="dot-rim" d="M{sight.latest().across} 100h0.001"/>
     <path class="dot" d="M{sight.latest().across} 100h0.001"/>
-  </svg>
+  </Chart>
 }
 
 fn point_of(reading: Reading) -> Text { "{reading.across},{100 - reading.signal}" }
