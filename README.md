@@ -1,50 +1,76 @@
 # Cable Trace Replay
 
-A strong signal can belong to the wrong pipe. This page replays a locator's walk along a buried cable, and asks you to call the moment that her signal strays onto something else.
+This page teaches new cable locators that a strong signal can belong to the wrong pipe. It replays a locator's walk along a buried cable, with her readings and her dots of paint. You plant a flag wherever you stop trusting the paint, and look for the cable yourself. Then the street peels back to show the real routes, and explains each of your calls.
 
-1. Pick a street and press **Play**. Watch the paint, the dials and the charts.
-2. **Plant a flag** wherever you stop trusting the paint. Skip and rewind as you like.
-3. **Sweep** across the pavement, look for a second peak or for where the pointer's current and depth change, and **Peg the cable** where you think it really is.
-4. At the end, **Peel back the street**. Each flag, each peg and each missed trap is explained, and you can replay the walk over the open ground, with a slice through it beside you.
+## Walk a street
 
-Six streets are laid out by hand, and one of them is trouble-free. There are also 999 mystery streets, and a crew that types the same number gets the same one. All seven tabs always show, on several rows if need be. Each street keeps its own walk, and **Another** draws one that you haven't opened yet. Space plays and pauses, F plants a flag, S sweeps, Ctrl+Z or Cmd+Z undoes, and the arrow keys step, except where the focus has its own use for them: the arrows on the tabs and on a sweep's pointer, those and Space on the pace menu, and any key in the number's field. Enter presses a button. Nothing is saved, so a reload clears and covers every street for the next trainee.
+You need Stet, and Node 22.15 or later. Run this, and open the address that it prints.
 
-It's written in Stet, whose pages are experimental. It has been tried only in Chromium, and needs Node 22.15 or later to build.
+    stet run --watch
 
-    stet run --watch    # serves the page
-    stet test           # runs the tests
-    stet prove          # proves the claims
-    stet release        # writes the site to site/dist
+1. The page opens on Marigold Lane. Press **Play**, and watch the dials and charts. At 27 m the current drops, though the signal holds.
+2. Move the slider to 27 m, and press **Plant a flag**.
+3. Move it to 40 m, and press **Sweep**. The curve shows the signal right across the pavement.
+4. Drag the pointer to the second peak, 4.9 m across, and press **Peg the cable**.
+5. Press **Skip to the end**, and then **Peel back the street**.
 
-## The model
+You get "Spot on!", three stars and this summary, with a note on your flag and one on your peg:
 
-It's made for teaching, and real ground is far messier.
+> 1 of 1 trap caught in time. No false alarms. You found the cable in 1 of 1 trap.
+
+## The rules
+
+### The replay
+
+- Six streets are laid out by hand, and one of them is trouble-free. There are also 999 mystery streets. The same number always gives the same one, and **Another** draws one that you haven't opened yet. All seven tabs always show, on several rows if need be.
+- Each street keeps its own walk. Nothing is saved, so a reload clears and covers every street.
+- A meter has the same readings and paint however you reach it. Moving changes no flag, sweep or peg.
+- Nothing gives away the routes until you peel back the street, which you can do only at the last meter. This is the **reveal**, and until then every street has the same briefing.
+- The reveal fixes your flags, sweeps and pegs. You can still read the sweeps, and replay the walk with a slice through the ground beside you. Each line's name is beside it, and covers no line or other name.
+- **Walk it again** is offered only after the reveal. It covers the street, clears your flags, pegs and changes, and gives back your sweeps.
+- Space plays and pauses, F plants a flag, S sweeps, Ctrl+Z or Cmd+Z undoes, the arrows step, and Enter presses a button. The tabs and a sweep's pointer keep the arrows for themselves, the pace menu keeps those and Space, and the number's field keeps every key.
+- Bringing a sweep or the street into view can put another control under your finger. So for a second after that tap or click, another on the same spot changes nothing. The rest of the screen works as ever.
+
+### The readings
+
+The model is made for teaching, and real ground is far messier.
 
 - A transmitter sends 90 mA down the cable, and the soil takes 0.5% each meter. A joint passes a share to another line, and a bare main takes a share at each meter that it's within 70 cm.
-- A line's loudness is `current × depth / (depth² + distance to the side²)`. At each meter the locator steps straight ahead, moves over the line that's loudest from there, paints it, and reads its current and depth, with a small fixed wobble. The signal is the sum of all the lines.
-- A **trap** is a stretch of paint on a wrong line, and a **return** is the meter where the signal comes back to the cable. A **jolt** is a step in which the current falls at least 30% or rises at least 15%, or the depth changes by at least 25 cm.
-- The readings are **unsettled** where the current has fallen at least 6% in the last step, or at least 12% over the last 5 m, or where they've changed over those 5 m as much as in a jolt.
+- A line's loudness is `current × depth / (depth² + distance to the side²)`. The signal is the sum of all the lines, as far as the dial's 100. No reading runs off its chart.
+- At each meter the locator steps straight ahead, moves over the line that's loudest from there, and paints and reads it. A fixed wobble puts her dot, depth and current out by up to 5 cm, 2 cm and 1%.
+- A **trap** is a stretch of paint on a wrong line, and a **return** is the meter where the signal comes back to the cable.
+- A **jolt** is a step in which the current falls at least 30% or rises at least 15%, or the depth changes by at least 25 cm.
+- The readings are **unsettled** where the current has fallen at least 6% in the last step or 12% over the last 5 m, or where they've changed over those 5 m as much as in a jolt.
+- Every street is **fair**. Its cable runs the whole way, and its readings jolt wherever the locator changes lines and nowhere else.
+
+### Flags
 
 | A flag is | if it's |
 |-|-|
 | a good call | up to 4 m into a trap, on the last good dot, or in a run of unsettled readings that leads up to the trap. Such a run counts only once the trap's own line has begun to take current, and from the fifth meter after a return |
 | right, but late | further into the trap |
 | already called | for a trap that an earlier flag marks |
-| a fair doubt | on a return, or on good paint in the 4 m after it. It catches no later trap, unless it's on that trap's last good dot, which makes it a good call |
+| a fair doubt | on a return, or on good paint in the 4 m after it, unless that's the next trap's last good dot |
 | a fair doubt, too | on other good paint where the readings are unsettled |
 | a false alarm | anywhere else |
 
-Three stars need every trap caught in time, and no false alarm. Two allow late flags and one false alarm, and one is for flagging any trap.
+Three stars need every trap caught in time, and no false alarm. Two allow late flags and one false alarm, and one is for flagging any trap. Pegs don't change the stars.
 
-## Sweeps and pegs
+Each missed trap gets a note with the readings of its jolt, and each flag gets one with its verdict.
 
-- A walk has three **sweeps**, and asking again at a swept meter is free. Only **Walk it again** or a reload gives them back, with no pegs.
-- A sweep has 61 places, 10 cm apart, from the house fronts to the curb. Each reads the signal there, and the current and depth of the line that's loudest from there, with no wobble. It never draws, names or counts the lines.
-- Its curve shows only while you're at its meter, on a card over the other end of the street, or under the buttons on a phone. The pointer starts on your peg, or else on the place nearest the dot, a tie going toward the houses. Sweeping, or going back to a sweep from the list or a note, gives the pointer the focus, so that the arrows, Home and End move it.
-- Bringing a sweep or the street into view can put another control under your finger. So for a second after that tap or click, another on the same spot changes nothing. The rest of the screen works as ever.
-- A sweep has one **peg**, which you can move or pull. The reveal fixes the sweeps and the pegs, and you can still read them.
+- A flag's note compares its readings with those from 5 m before, or from 1 m before if only the last step unsettles them. It tells of that change and of each jolt in those 5 m, and a good call's always tells of a real change.
+- It says whether the paint was good, and names the line if it wasn't. It blames a fading signal on depth only where depth was most of the cause.
+- A good call on a last good dot opens with its trap's jolt. No other flag's note tells of a later reading.
 
-A peg gets the first verdict that fits. Distances are across the pavement, and "within" includes the limit.
+### Sweeps and pegs
+
+- A walk has three **sweeps**, and asking again at a swept meter is free. Sweeping and pegging make no sound.
+- A sweep has 61 places, 10 cm apart, from the house fronts to the curb. Each reads the signal there, and the current and depth of the line that's loudest from there, with no wobble. The cable wins a tie. A place beside the dot can disagree with the dials. A sweep never draws, names or counts the lines.
+- Its curve shows only while you're at its meter, on a card over the other end of the street, or under the buttons on a phone.
+- The pointer starts on your peg, or else on the place nearest the dot. Sweeping, or going back to a sweep from the list or a note, gives it the focus, so that the arrows, Home and End move it.
+- A sweep has one **peg**, which you can move or pull.
+
+A peg gets the first verdict that fits, in a note with its distance from the cable and the readings at its place. Distances are across the pavement, "within" includes the limit, and a tie for the nearest place goes toward the houses.
 
 | A peg is | if it's |
 |-|-|
@@ -54,93 +80,53 @@ A peg gets the first verdict that fits. Distances are across the pavement, and "
 | Wrong line | within 50 cm of another line that carries current. Its note names the one of those that's loudest from the peg |
 | Wide | anywhere else |
 
-A trap is **findable** if, at some meter of it, the dot is over 100 cm from the cable, and one of the sweep's places within 50 cm of the cable reads the cable. The summary counts the findable traps, and those of them that have a Found it. For one that you didn't find, you're told the first such meter, and the cable's current and depth at the nearest place that reads it, a tie going toward the houses. Any other trap is said to be drowned out, whatever you pegged there. Pegs don't change the stars.
+A trap is **findable** if, at some meter of it, the dot is over 100 cm from the cable and a place within 50 cm of the cable reads the cable. The summary counts the findable traps, and those of them that have a Found it. For one that you didn't find, you're told the first such meter, and the cable's current and depth at the nearest place that reads it, where there's usually no second peak. Any other trap is said to be drowned out, whatever you pegged there.
 
-## Undo
+### Undo
 
-**Undo** takes back your last change: planting or pulling a flag, or putting, moving or pulling a peg. Each press goes back one more, and holding Ctrl+Z down counts as one press. There's no redo.
+**Undo** takes back your last change to a flag or a peg on this street, and each press goes back one more. Moving isn't a change, and nor is a press that changed nothing. Holding Ctrl+Z down counts as one press, and there's no redo.
 
-- It pauses the replay. You stay at your meter, and an open sweep's pointer stays where it is.
-- Moving isn't a change, and nor is a press that changed nothing.
-- Each street remembers its own changes, until **Walk it again** or a reload.
-- With nothing to undo, the button is disabled, and the keys don't even pause.
-- **A sweep is never taken back.** You've seen its curve, and would otherwise get to see a fourth. Each new sweep still takes one press, in its turn among your changes. That press pauses, changes no flag or peg, and says "A sweep can't be taken back." Asking again at a swept meter takes no press.
-- That message goes when you move, play, open another street, change a flag or a peg, take a new sweep or peel back the street. It also goes at the next Undo, even if that's Ctrl+Z with nothing left to undo. Moving the pointer leaves it.
-- **There's nothing to undo after the reveal,** which fixes the flags and pegs. You could otherwise take back a false alarm once you'd seen the answer.
+- It pauses the replay. You stay at your meter, and a sweep's pointer stays where it is.
+- With nothing to undo, the button is disabled, and the keys don't even pause. There's nothing to undo after the reveal, or you could take back a false alarm once you'd seen the answer.
+- A sweep is never taken back, or you'd get to see a fourth. Each new sweep still takes one press, in its turn among your changes. That press changes no flag or peg, and says "A sweep can't be taken back."
+- That message goes when you move, play, open another street, change a flag or a peg, take a new sweep or peel back the street. It also goes at the next Undo, even with nothing left to undo. Moving the pointer leaves it.
 
-## Limits
+### Limits
 
 - Mystery traps begin only at 13 to 22 m or 42 to 51 m, so two memorized flags usually score.
-- A peg's note gives the readings at its place, which may not be those of the line that it names.
+- The readings in a peg's note may not be those of the line that it names.
 - A light high-contrast theme hides the needles and the pointer.
+- A second tap on a flag's × can pull the next flag, whose row has slid up. Undo brings it back.
 
-## The rules, and how they're kept
+## What is proved, and what is only tested
 
-The rules are in site/src/rules/, which has no vars or views. ground.stet hands the page its streets, and session.stet has the state of the replay.
+The proofs are about the code in site/src/rules, and not about the page. So it's only tested that each button and key does the right thing, that the page draws the result, and that no street affects another. Tests "on every street" cover all 1,005, and none of those crashes.
 
-The proofs are about those rules, and not about the page. So for every rule below, these are only tested:
-- Each button and key does the right thing, and the page draws the result.
-- Each street, laid out or mystery, keeps its own walk, and nothing that you do on one touches another.
-- Making, sweeping, marking and explaining a street never crashes. That's tested on all 1,005 streets.
+**The replay.** It's proved that a meter reads the same however you reach it, and that a step changes only the flag, sweep or peg that it's for. So are the rules for the reveal and for starting over, except that it's only tested when you can start over. It's also only tested that the lines' names are clear, and that each number keeps its street. That test fails if an edit to the generator or the model changes any of the 999.
 
-**Nothing gives away the routes before the reveal.**
-- Proved: a walk keeps its layout from the page until you peel back the street, which you can do only at the last meter. It then gives the street that you walked, and starting over covers that street again.
-- Proved: until then, what the page is given to draw depends only on what you've done, the readings up to your meter, and the readings of your sweeps.
-- Checked by the compiler: the page gets each street already covered, and can't peel back a copy of it. That wouldn't stop a leak that's written into ground.stet, session.stet or `Walk`, which is what the next tests are for.
-- Tested, on two pairs of layouts: for as long as the two read alike, the page has the same HTML and the same tones at each meter. Every attribute is compared, apart from the random ids in the logbook. The logbook and the help are compared at the last such meter, and the tone on a skip to the end for one pair.
-- Tested, on two pairs with the same sweeps and pegs: the HTML is the same at each meter, and wherever the pointer is in a sweep that reads alike. One pair differs by a plastic drain, and in the other a peg will get different verdicts. Sweeping and pegging make no sound.
-- Tested: the six streets and three mystery ones draw nothing buried, and have the same briefing.
-- Checked by the compiler: only audio/, where the tests listen, makes any sound, and it can't import the rest of the page.
-- Not checked: the focus, the scroll, a canvas's pixels, and a hint that's written by hand, such as a street's name. The layouts are in the page's script, so none of this will stop someone with a debugger.
+**The hidden routes.** It's proved that until the reveal, what the page is given to draw depends only on what you've done and the readings that you've had. The compiler checks that the page gets each street covered and can't peel back a copy, and that only site/src/audio makes a sound. A leak could still be written into ground.stet, session.stet or `Walk`. So tests bury pairs of layouts under one street, and compare the page's HTML and tones for as long as the two read alike. Nothing checks the focus, the scroll, a canvas's pixels, or a hint that's written by hand, such as a street's name. Anyone with a debugger can read the layouts.
 
-**A moment is the same however you reach it, and rewinding keeps your flags.**
-- Proved: a meter has the same readings and paint, whatever you did to get there.
-- Proved: moving changes no flag, and planting or pulling one changes no other. The reveal fixes them all, and starting over clears them.
+**The readings.** It's proved that the currents, the signal and the locator's readings follow the model, and that the traps are exactly the stretches of wrong paint. Fairness is checked each time that a street is made, and it's proved that no street can skip that check, so that each trap begins with a jolt. It's only tested that every street passes the check and stays on its charts. A route is proved to pass through its waypoints if they're in order. Their order, and the curve between them, are only tested.
 
-**The readings follow from the layout.**
-- Proved: each line carries the current that the model gives it. The signal adds up all the lines, each once, as far as the dial's 100.
-- Proved: the locator follows the line that's loudest straight ahead of where she last stood. Her dot, depth and current are within 5 cm, 2 cm and 1% of that line's. Another line can be louder a little to the side, so a sweep beside the dot can disagree with the dials, as on Mystery No. 61 at 17 m.
-- Proved: a route passes through its waypoints, if they're listed in order down the street. That they are is only tested, on all 1,005 streets. The curve between them is only tested against figures worked out by hand.
+**Flags.** The table and the stars are proved for any flags on any street, as are the verdict and the readings in each note. No trap can count as caught twice, and flagging just the jolts always earns three stars. The summary's words are only tested, and so are the notes' sentences, for a flag at each meter after the start, on every street.
 
-**Every trap leaves a clue.**
-- Checked each time that a street is made: a layout is refused unless its readings jolt wherever the locator changes lines, and nowhere else. Its cable has to run the whole street, too.
-- Proved: no street can skip that check. The traps are exactly the stretches of paint on a wrong line, and each begins with a jolt, as the model defines it. The paint is within 5 cm of the cable until the first jolt.
-- Tested: the six streets pass the check, all 999 numbers give a street that does, and no reading runs off its chart.
+**Sweeps and pegs.** It's proved that you never see a fourth curve in a walk, that each shows just at its meter, and that its readings follow the model. Also proved are the pegs' table, the verdict and readings in a peg's note, which traps are findable and found, and the meter and place that you're sent to, where a peg would be a Found it. Where the pointer starts, the notes' sentences, and that each unfound trap gets its note are only tested. Four traps in all are drowned out.
 
-**Each flag is judged by the table, and explained by the readings that you had.**
-- Proved, for any flags on any street: each flag gets the table's verdict, and the stars follow the rule below the table. No trap counts as caught twice, and flagging just the jolts always earns three stars.
-- Proved: a flag on wrong paint is put down to the line that was really followed. A flag before a trap's last good dot catches it only if the trap's own line had begun to take current. A flag where the current has just fallen 6% in a step is never a false alarm.
-- Proved: each flag has a note with its verdict, the readings at the flag, and those from 5 m before it. Where only the last step unsettles them, it has those from 1 m before. Each missed trap has a note with the readings of its jolt.
-- Only tested: the summary, and the notes' sentences. Those are checked for a flag at each meter after the start, on all 1,005 streets:
-  - The note tells of the change between its readings, and of each jolt in its last 5 m. For a good call, there's always a real change in the current or the depth.
-  - It says rightly whether the paint was good, and names the line if it wasn't. It blames a fading signal on depth only where depth was most of the cause.
-  - A good call on a last good dot opens with its trap's jolt. No other flag's note tells of a reading from after the flag.
+**Undo.** What it does to flags, pegs, sweeps and your position is proved, wherever you've gone since the change. Its pause, its button, its message and the pointer are only tested.
 
-**You see at most three sweeps of a street, and each follows from the layout.**
-- Proved: until you start over, nothing that you do gets you a curve at a fourth meter. Asking for a sweep takes one, unless the meter is swept, you've had three, or the street is open.
-- Proved: there's a curve just when you're at a swept meter, and it's the same whenever you return. Each of its 61 places reads the signal of all the lines, and the exact current and depth of the loudest. No place reads a line that has no current, other than the cable.
-- Proved: moving and flagging change no sweep or peg, and pegging changes only the sweep where you stand. The reveal fixes them all, and starting over clears them.
-- Only tested: that you can't start over, and so get your sweeps back, before the reveal.
-- Proved: which place is nearest the dot. That the pointer starts there, or on your peg, is only tested.
+**The screen.** The layout, the keyboard and second taps are only tested, in Chromium with emulated touch, at widths from 320 to 1920 px. Stet's pages are experimental, and nobody has tried this one in another browser, on a real phone, with pinch zoom, enlarged text or a screen reader, or listened to its sound.
 
-**Undo puts every flag and peg back, and never moves you or touches another street.**
-- Proved: Undo puts every flag and peg where it was before your last change to one, wherever you've gone since, after one press for each new sweep. Earlier changes are then undone in turn, and a press that changed nothing doesn't count as one.
-- Proved: one Undo after a new sweep changes no flag or peg, wherever you've gone since.
-- Proved: it doesn't move you, and neither takes a sweep nor gives one back. After the reveal, or with nothing to undo, it changes nothing. Starting over forgets every change.
-- Only tested: that it leaves other streets alone, pauses the replay, keeps the pointer where it is, is disabled when it should be, and shows its message just when it should. In Chromium, it works by keyboard and by touch, and it and its message are in view on a phone and in a 1366 by 650 window. The message is in a status region, but nobody has heard a screen reader announce it.
+## Change the code
 
-**A second tap on Sweep costs you nothing.** This is only tested, in Chromium with an emulated touch screen. Each of the five buttons that can make the page jump is tapped again within a second, in four windows, and Sweep on five sizes of phone as well. It isn't tested with the page pinched to a larger size, or with enlarged text.
+    stet test       # runs the tests
+    stet prove      # proves the claims
+    stet release    # writes the site to site/dist
 
-**Each peg is judged by its table, and the tally counts the findable traps.**
-- Proved, for any pegs on any street: each gets the table's verdict, and a note with that verdict and the readings at its place. A peg within 50 cm of the dot is never a Found it, and paint is Confirmed only where it's within 5 cm of the cable.
-- Proved: the tally's two numbers, which traps are findable and found, and the first meter at which each is findable. The place that's picked for its note is the nearest that reads the cable's own current and depth, and a peg there would be a Found it. The curve usually has no second peak there.
-- Proved: a trap counts as drowned out only if it isn't findable, and so never if some place in it reads the cable and would be a Found it.
-- Only tested: the notes' sentences, and that each trap that's drowned out or wasn't found gets its note. On all 1,005 streets, that covers the meter, place and figures in each unfound trap's note. It also covers a peg's distance and the wrong line's name at each meter, for a peg on the dot and one on the cable. Four of their traps aren't findable.
+Everything is in site/src.
 
-**The same number gives the same street.** This is only tested. The layouts and readings of all 999 are pinned down, and the page is checked against three of them. An edit to the generator or the model that changes a street fails that test. The generator draws only by calls that Stet promises to keep the same from one release to the next.
+- rules/ has the model and the judging, with no vars or views. Start at survey.stet, which works out a street's readings, and walk.stet, which has what a trainee can do.
+- The rubrics there, the spec functions and the tests' models say the rules again, to check the code. Never merge one with the code that it checks.
+- session.stet has the page's state, and gets its streets from ground.stet. app.stet puts together the views in street/, dashboard/ and panel/.
+- The page's tests share page_helpers.tests. Those of layout are in fit.tests, and readme.tests walks the example above.
 
-It's tested on all 1,005 streets that, at the reveal, each line's name is beside it and covers no line or other name. It's tested in Chromium that all seven streets' names show whole, at 60 widths from 320 to 1920 px. It's also tested there that a sweep works by keyboard and by touch, and that in a 1366 by 650 window it moves nothing and each of seven notes is whole when you tab to it. The sound's pitch is tested, but nobody has listened to it.
-
-## Stet's parts
-
-The page uses the look, icons, tabs, dialog, tooltips, shortcuts and data_table. It leaves out zoomable, since the street has to stay lined up with the charts (on a phone it follows the locator instead), and toasts, since a flag is seen where it's planted, and the page can't withdraw a plain toast when you move, as Undo's message needs. There's no part for charts, so those are plain SVG, and a sweep's pointer is the browser's own slider.
+The page uses Stet's look, icons, tabs, dialog, tooltips, shortcuts and data_table. It leaves out zoomable, since the street has to stay lined up with the charts, and on a phone follows the locator. It leaves out toasts too, since the page can't withdraw a plain toast when you move, as Undo's message needs. Stet has no part for charts, so those are plain SVG.
