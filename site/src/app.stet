@@ -24,7 +24,7 @@ with Ground = RealGround {}, Beeper = RealBeeper {}, Onlooker = NoOnlooker {}
 
 // No view, handler or task can look up a street's layout or survey one for itself.
 claim never uses Ground except [new_walk]
-claim never uses Street.lines except [new_walk]
+claim never uses Street.lines except [RealGround.under_street]
 claim never uses Survey.of_layout except [new_walk]
 
 // Nor can one take a copy of a walk to the end and peel that back, which would show it all too.
